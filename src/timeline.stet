@@ -1,0 +1,44 @@
+// Something that has exactly one value at a time from its first day on, such as a copy's owner.
+import ./days { Day, Span }
+
+pub data Change<T> { day: Day, value: T }
+
+// The day of a handover is in both the period that it ends and the one that it begins.
+pub data Period<T> { span: Span, value: T }
+
+pub type Timeline<T: Copy> { pub readonly changes: List<Change<T>> }
+  claim @changes.size > 0
+  claim every i in 1..@changes.size { @changes[i - 1].day <= @changes[i].day }
+
+pub fn starting<T: Copy>(day: Day, take value: T) -> Timeline<T> {
+  Timeline { changes: [Change { day, value }] }
+}
+
+pub fn Timeline.first_day(self) -> Day { @changes[0].day }
+
+pub fn Timeline.latest(self) -> read Change<T> { @changes[@changes.size - 1] }
+
+pub fn Timeline.add(edit self, day: Day, take value: T) {
+  require @latest().day <= day
+
+  @changes.push(Change { day, value })
+}
+
+// Returns the period in force at the end of `day`, or none before the timeline begins.
+pub fn Timeline.period_on(self, day: Day) -> Period<T>? {
+  @period(try @changes.find_last_where(change => change.day <= day))
+}
+
+pub fn Timeline.on(self, day: Day) -> T? { @period_on(day)?.value }
+
+pub fn Timeline.periods(self) -> List<Period<T>> {
+  List.filled_by(@changes.size, index => @period(index))
+}
+
+fn Timeline.period(self, index: Size) -> Period<T> {
+  change = @changes[index]
+  Period {
+    span: Span { first: change.day, last: @changes.get(index + 1)?.day },
+    value: change.value,
+  }
+}

@@ -1,7 +1,7 @@
 // Helpers that several modules' tests share.
 import ./catalog { PartyId, WorkId }
 import ./days { Day, Span }
-import ./piece { Journey, Piece, Sale, Shipment }
+import ./piece { Booking, Journey, Piece, Sale, Shipment }
 
 pub const gallery = PartyId(0)
 pub const museum = PartyId(1)
@@ -23,4 +23,16 @@ pub fn sale(date: Str, seller: PartyId, buyer: PartyId) -> Sale {
 
 pub fn shipment(from: PartyId, to: PartyId, when: Span) -> Shipment {
   Shipment { journey: Journey { shipper, from, to }, departs: when.first, arrives: when.last }
+}
+
+// A loan to the museum, which is five days away.
+pub fn loan(when: Span) -> Booking {
+  Booking {
+    kind: :loan,
+    party: museum,
+    exhibition: none,
+    span: when,
+    travel_days: 5,
+    is_in_house: false,
+  }
 }

@@ -1,7 +1,7 @@
 // One numbered copy of a work, with who has owned it and, separately, who has had it. The code
 // calls a copy a piece, because `copy` is a keyword.
-import ./catalog { PartyId, WorkId }
-import ./days { Day }
+import ./catalog { ExhibitionId, PartyId, WorkId }
+import ./days { Day, DayCount, Span }
 import ./timeline { Timeline }
 
 pub type Custody = held_by(PartyId) | in_transit(Journey)
@@ -11,6 +11,18 @@ pub data Sale { day: Day, seller: PartyId, buyer: PartyId }
 
 // `arrives` is none until the day is known.
 pub data Shipment { journey: Journey, departs: Day, arrives: Day? }
+
+pub type BookingKind = loan | promise
+
+// A loan or a promise. It's only an agreement, and it takes a shipment to move the copy.
+pub data Booking {
+  kind: BookingKind,
+  party: PartyId,
+  exhibition: ExhibitionId?,
+  span: Span,
+  travel_days: DayCount,  // each way
+  is_in_house: Bool,      // the party is the gallery, which has nobody to send the copy back to
+} where not span.is_empty()
 
 // Why a sale or a shipment doesn't follow from the history before it.
 pub type Gap =
@@ -25,6 +37,7 @@ pub type Piece {
   pub readonly number: Int,
   pub readonly ownership: Timeline<PartyId>,
   pub readonly custody: Timeline<Custody>,
+  pub readonly bookings: List<Booking> = [],
 }
 
 pub fn Piece.new(work: WorkId, number: Int, since: Day, owner: PartyId, holder: PartyId) -> Piece {
@@ -83,6 +96,9 @@ pub fn Piece.ship(edit self, shipment: Shipment) {
   @custody.add(shipment.departs, :in_transit(shipment.journey))
   if shipment.arrives is some(day) { @custody.add(day, :held_by(shipment.journey.to)) }
 }
+
+// Bookings may overlap, as a promise does with the loan that fulfills it.
+pub fn Piece.book(edit self, booking: Booking) { @bookings.push(booking) }
 
 // Returns whoever has the copy in their hands.
 pub fn Custody.keeper(self) -> PartyId {

@@ -16,11 +16,13 @@ pub spec fn ties_up(piece: Piece, booking: Booking, rest_days: Int, today: Day, 
 }
 
 // The days of departure and arrival both count.
-pub spec fn is_with_shipper(piece: Piece, day: Day) -> Bool {
-  any period in piece.custody.periods() { period.value is :in_transit(_) and period.span.has(day) }
+pub spec fn is_with_shipper(piece: Piece, day: Int) -> Bool {
+  any period in piece.custody.periods() {
+    period.value is :in_transit(_) and period.span.first <= day <= (period.span.last else day)
+  }
 }
 
-pub spec fn is_committed(piece: Piece, rest_days: Int, today: Day, day: Day) -> Bool {
+pub spec fn is_committed(piece: Piece, rest_days: Int, today: Day, day: Int) -> Bool {
   is_with_shipper(piece, day)
     or any booking in piece.bookings { ties_up(piece, booking, rest_days, today, day) }
 }

@@ -1,0 +1,68 @@
+// Decides whether a copy is free for a proposed exhibition.
+import ./commitments { Commitment, is_committed }
+import ./days { Day, DayCount, Span }
+import ./piece { Booking, Piece }
+
+pub data Proposal {
+  opens: Day,
+  closes: Day,
+  travel_days: DayCount,  // each way
+} where opens <= closes
+
+pub fn Proposal.showing(self) -> Span { Span { first: @opens, last: @closes } }
+
+// The days from leaving until coming back.
+pub fn Proposal.trip(self) -> Span { @whole_period(rest_days: 0) }
+
+pub fn Proposal.whole_period(self, rest_days: DayCount) -> Span {
+  Span { first: @opens - @travel_days, last: @closes + @travel_days + rest_days }
+}
+
+// Returns the commitment that best explains why the copy can't be offered, or none if it can.
+pub fn obstacle(piece: Piece, rest_days: DayCount, proposal: Proposal, today: Day) -> Commitment? {
+  spec leaves = proposal.opens - proposal.travel_days
+  spec back = proposal.closes + proposal.travel_days
+
+  // A copy is offered exactly when it's uncommitted on every day of travel, showing and rest.
+  claim (result is none) == every day: Day {
+    if leaves <= day <= back + rest_days { not is_committed(piece, rest_days, today, day) }
+  }
+
+  needed = proposal.whole_period(rest_days)
+  commitments.of_piece(piece, rest_days, today)
+    .filter(commitment => commitment.span.overlaps(needed))
+    .min_by(commitment => Int(commitment.reason))
+}
+
+pub proof fn an_offer_leaves_room(
+  piece: Piece,
+  rest_days: DayCount,
+  proposal: Proposal,
+  today: Day,
+  booking: Booking,
+) {
+  require obstacle(piece, rest_days, proposal, today) is none
+  require piece.bookings.has(booking)
+
+  spec journeys = booking.travel_days + proposal.travel_days
+
+  // An offered copy is never wanted in two places, and there's time to get it between them.
+  claim is_apart(booking.span, proposal, journeys)
+
+  // It never hangs twice without its whole rest in between, on top of those journeys.
+  claim if booking.kind is :loan or booking.exhibition is not none {
+    is_apart(booking.span, proposal, journeys + rest_days)
+  }
+
+  // A booking that was any closer would tie the copy up on the later of the two departures.
+  spec departure =
+    max(proposal.opens - proposal.travel_days, booking.span.first - booking.travel_days)
+  prove if commitments.ties_up(piece, booking, rest_days, today, departure) {
+    is_committed(piece, rest_days, today, departure)
+  }
+}
+
+// At least `gap` whole days lie between the span and the proposed showing, whichever comes first.
+spec fn is_apart(span: Span, proposal: Proposal, gap: Int) -> Bool {
+  span.first - proposal.closes > gap or (span.last is some(last) and proposal.opens - last > gap)
+}

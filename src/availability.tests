@@ -1,0 +1,64 @@
+import ./commitments { Reason }
+import ./fixtures {
+  collector, day, gallery, loan, museum, onward, sale, shipment, span, stock_piece,
+}
+
+// The copy leaves on August 25, is back on December 7, and has rested by the end of January 6.
+fn reason_for_fall(piece: Piece) -> Reason? {
+  fall = Proposal { opens: day("2027-09-01"), closes: day("2027-11-30"), travel_days: 7 }
+  obstacle(piece, 30, fall, day("2027-01-07"))?.reason
+}
+
+fn reason_with(booking: Booking) -> Reason? {
+  var piece = stock_piece()
+  piece.book(booking)
+  reason_for_fall(piece)
+}
+
+test "an earlier loan has to be back and rested before the copy leaves" {
+  expect reason_with(loan(span("2027-05-01", "2027-07-20"))) is none
+  expect reason_with(loan(span("2027-05-01", "2027-07-21"))) == :rest
+  expect reason_with(loan(span("2027-05-01", "2027-08-20"))) == :travel
+  expect reason_with(loan(span("2027-05-01", "2027-08-25"))) == :loan
+}
+
+test "the copy has to be back and rested before it leaves for a later loan" {
+  expect reason_with(loan(span("2028-01-12", "2028-03-01"))) is none
+  expect reason_with(loan(span("2028-01-11", "2028-03-01"))) == :travel
+}
+
+test "a promise of a single day is enough to hold a copy back" {
+  expect reason_with(Booking { ..loan(span("2027-10-10", "2027-10-10")), kind: :promise })
+    == :promise
+}
+
+test "a loan that ends in the far future, or never, holds a copy back" {
+  expect reason_with(loan(each(onward("2021-01-01"), span("2021-01-01", "9999-12-31")))) == :loan
+}
+
+test "a shipment counts from the day that it departs through the day that it arrives" {
+  (when, is_free) = each(
+    (span("2027-08-20", "2027-08-24"), true),
+    (span("2027-08-20", "2027-08-25"), false),
+    (span("2027-10-10", "2027-10-10"), false),
+    (span("2028-01-06", "2028-01-09"), false),
+    (span("2028-01-07", "2028-01-09"), true),
+    (onward("2026-12-01"), false),
+  )
+  var piece = stock_piece()
+  piece.ship(shipment(gallery, collector, when))
+  expect reason_for_fall(piece) == if is_free { none } else { :shipment }
+}
+
+test "a copy that a borrower never sent back isn't offered" {
+  var piece = stock_piece()
+  piece.book(loan(span("2024-03-01", "2024-03-31")))
+  piece.ship(shipment(gallery, museum, span("2024-02-25", "2024-02-27")))
+  expect reason_for_fall(piece) == :unreturned
+}
+
+test "a sale doesn't commit a copy" {
+  var piece = stock_piece()
+  piece.sell(sale("2027-10-10", gallery, collector))
+  expect reason_for_fall(piece) is none
+}

@@ -1,0 +1,30 @@
+// All that the gallery knows. It doesn't change once it's loaded.
+import ./availability { Proposal }
+import ./catalog { Exhibition, ExhibitionId, Party, PartyId, Work, WorkId }
+import ./commitments { Commitment }
+import ./days { Day }
+import ./piece { Piece }
+
+pub type PieceId = distinct Int
+
+pub data Register {
+  parties: List<Party> = [],
+  works: List<Work> = [],
+  exhibitions: List<Exhibition> = [],
+  pieces: List<Piece> = [],  // by artist, title and number
+}
+
+pub fn Register.party(self, id: PartyId) -> read Party { @parties[Int(id)] }
+pub fn Register.work(self, id: WorkId) -> read Work { @works[Int(id)] }
+pub fn Register.exhibition(self, id: ExhibitionId) -> read Exhibition { @exhibitions[Int(id)] }
+pub fn Register.piece(self, id: PieceId) -> read Piece { @pieces[Int(id)] }
+
+pub fn Register.obstacle(self, piece: Piece, proposal: Proposal, today: Day) -> Commitment? {
+  availability.obstacle(piece, @work(piece.work).rest_days, proposal, today)
+}
+
+// Such as "Low Tide 2/5".
+pub fn Register.label(self, piece: Piece) -> Text {
+  work = @work(piece.work)
+  "{work.title} {piece.number}/{work.edition_size}"
+}

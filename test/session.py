@@ -1,0 +1,46 @@
+"""Runs the built program, $PROGRAM, on a pseudo-terminal."""
+import fcntl
+import os
+import pty
+import select
+import struct
+import subprocess
+import termios
+
+TIMEOUT_SECONDS = 50
+
+
+class Session:
+    def __init__(self, *arguments):
+        self.keyboard, terminal = pty.openpty()
+        fcntl.ioctl(terminal, termios.TIOCSWINSZ, struct.pack("4H", 30, 100, 0, 0))
+        command = [os.environ["PROGRAM"], *arguments]
+        self.program = subprocess.Popen(command, stdin=terminal, stdout=terminal)
+        os.close(terminal)
+        self.wait_for("Artwork whereabouts")
+
+    def read(self):
+        ready, _, _ = select.select([self.keyboard], [], [], TIMEOUT_SECONDS)
+        assert ready, "the program stopped drawing"
+        try:
+            return os.read(self.keyboard, 65536)
+        except OSError:
+            return b""  # On Linux, this is how a read says that the terminal has closed.
+
+    def wait_for(self, text):
+        drawn = b""
+        while text.encode() not in drawn:
+            more = self.read()
+            assert more, f"the program ended without showing {text}"
+            drawn += more
+
+    def press(self, keys, shows):
+        # Only what has changed is drawn, so Ctrl-L asks for the whole screen.
+        os.write(self.keyboard, keys.encode() + b"\x0c")
+        self.wait_for(shows)
+
+    def quit(self):
+        os.write(self.keyboard, b"q")
+        while self.read():
+            pass
+        assert self.program.wait() == 0

@@ -1,17 +1,58 @@
 // The state of the browser, and what the registrar can do to it. It knows nothing of the screen.
 import ./days { Day }
+import ./filter { Filter, Form, Mistake }
 import ./pages { Listing }
 import ./register { Register }
+
+pub type Dialog = artist(ArtistPicker) | dates(DatesForm)
+pub data ArtistPicker { query: Text = "", selected: Size = 0 }
+pub data DatesForm { form: Form, mistake: Mistake? = none }
 
 // The state is copied for each key, so whatever can be large is frozen.
 pub type App {
   pub readonly register: Frozen<Register>,
   pub readonly today: Day,
+  pub readonly filter: Filter = Filter {},
   pub readonly listing: Frozen<Listing>,
   pub selected: Size = 0,
+  pub dialog: Dialog? = none,
+  last_form: Form = Form {},
 }
 
 pub fn App.new(take register: Register, today: Day) -> App {
-  listing = Frozen.of(pages.search(register, today))
+  listing = Frozen.of(pages.search(register, Filter {}, today))
   App { register: Frozen.of(register), today, listing }
+}
+
+pub fn App.ask_for_artist(edit self) { @dialog = :artist(ArtistPicker {}) }
+
+pub fn App.choose_artist(edit self, take artist: Text?) { @search(Filter { ..@filter, artist }) }
+
+pub fn App.ask_for_dates(edit self) { @dialog = :dates(DatesForm { form: @last_form }) }
+
+// A form with a mistake stays open, to be corrected.
+pub fn App.submit_dates(edit self, take form: Form) {
+  proposal = form.proposal() catch mistake {
+    @dialog = :dates(DatesForm { form, mistake })
+    return
+  }
+
+  @last_form = form
+  @search(Filter { ..@filter, proposal })
+}
+
+pub fn App.toggle_unavailable(edit self) {
+  @search(Filter { ..@filter, shows_unavailable: not @filter.shows_unavailable })
+}
+
+pub fn App.clear_filter(edit self) {
+  @last_form = Form {}
+  @search(Filter {})
+}
+
+fn App.search(edit self, take filter: Filter) {
+  @listing = Frozen.of(pages.search(@register, filter, @today))
+  @filter = filter
+  @selected = 0
+  @dialog = none
 }

@@ -4,7 +4,14 @@ import ./days { Day, DayCount, Span }
 import ./piece { Booking, Piece }
 
 // Where several apply, the first of these explains the most.
-pub type Reason = loan | promise | unreturned | shipment | travel | rest
+pub table Reason | label: Str {
+  loan           | "On loan"
+  promise        | "Promised"
+  unreturned     | "Not returned"
+  shipment       | "In transit"
+  travel         | "Traveling"
+  rest           | "Resting"
+}
 
 pub data Commitment { span: Span, reason: Reason, party: PartyId }
 

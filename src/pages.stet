@@ -1,12 +1,13 @@
 // What each page of the browser lists. This module words the rows, and the view draws them.
 import ./days { Day }
+import ./filter { Filter }
 import ./piece { Piece }
 import ./register { PieceId, Register }
 
 // A short column is never cut off, and the others share the room that's left.
 pub data Column { title: Text, is_short: Bool = false }
-pub data Row { cells: List<Text> }
-pub data Listing { columns: List<Column>, rows: List<Row> }
+pub data Row { cells: List<Text>, is_faded: Bool = false }
+pub data Listing { summary: Text, columns: List<Column>, rows: List<Row> }
 
 const caption_columns: List<Column> = [
   Column { title: "Artist" },
@@ -14,14 +15,31 @@ const caption_columns: List<Column> = [
   Column { title: "No.", is_short: true },
 ]
 
-pub fn search(register: Register, today: Day) -> Listing {
-  rows = register.pieces.map(piece => Row {
-    cells: caption_cells(register, piece)
-      + [owner_text(register, piece, today), whereabouts_text(register, piece, today)],
-  })
+pub fn search(register: Register, filter: Filter, today: Day) -> Listing {
+  shows_status = filter.proposal is not none and filter.shows_unavailable
+  first_column = if filter.artist is none { 0 } else { 1 }  // A chosen artist is in the heading.
+  var columns =
+    caption_columns[first_column..] + [Column { title: "Owner" }, Column { title: "Whereabouts" }]
+  if shows_status {
+    columns.push(Column { title: "Those dates", is_short: true })
+  }
 
+  candidates = filter.candidates(register, today)
+  var rows = List<Row>()
+  for found in candidates {
+    if found.obstacle is not none and not shows_status { continue }
+    piece = register.piece(found.id)
+    var cells = caption_cells(register, piece)[first_column..]
+      + [owner_text(register, piece, today), whereabouts_text(register, piece, today)]
+    if shows_status { cells.push(found.obstacle?.reason.label else "Free") }
+    rows.push(Row { cells, is_faded: found.obstacle is not none })
+  }
+
+  total = candidates.size.with_noun("copy", "copies")
+  free = candidates.count(found => found.obstacle is none)
   Listing {
-    columns: caption_columns + [Column { title: "Owner" }, Column { title: "Whereabouts" }],
+    summary: if filter.proposal is none { total } else { "{free} of {total} free" },
+    columns,
     rows,
   }
 }

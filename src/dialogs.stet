@@ -1,0 +1,65 @@
+// The boxes that open over a page.
+import extra/term_ui as ui
+import ./app { App }
+import ./filter
+
+pub fn show(edit app: App) {
+  match app.dialog else return {
+    :artist(_) => ui.dialog("artist", "Artist", () => artist_picker(edit app))
+    :dates(_) =>
+      ui.dialog("dates", "Proposed exhibition", width: :fixed(54), () => dates_form(edit app))
+  }
+}
+
+fn artist_picker(edit app: App) {
+  if edit app.dialog is some(:artist(picker)) {
+    is_chosen = ui.text_input("query", edit picker.query, placeholder: "Type part of a name")
+    if ui.has_changed("typed", picker.query) { picker.selected = 0 }
+
+    var choices: List<Text?> = if picker.query.is_blank() { [none] } else { [] }
+    for artist in filter.artists(app.register, picker.query) { choices.push(artist) }
+    ui.separator()
+    picker.selected = ui.list(
+      "artists",
+      choices.size,
+      picker.selected,
+      takes_focus: false,
+      height: :fixed(8),
+      at => { ui.label(choices[at] else "All artists") },
+    )
+    if is_chosen and choices.get(picker.selected) is some(choice) { app.choose_artist(choice) }
+  }
+
+  footer(edit app, "Enter choose")
+}
+
+fn dates_form(edit app: App) {
+  if edit app.dialog is some(:dates(dates)) {
+    if field("Opens", edit dates.form.opens, "YYYY-MM-DD or YYYY-MM") { ui.focus("Closes") }
+    if field("Closes", edit dates.form.closes, "YYYY-MM-DD or YYYY-MM") {
+      ui.focus("Travel days, each way")
+    }
+
+    is_submitted = field("Travel days, each way", edit dates.form.travel_days, "")
+    ui.label(dates.mistake?.message else "", style: ui.theme().error)
+    if is_submitted { app.submit_dates(dates.form) }
+  }
+
+  footer(edit app, "Enter next, then search  Tab move")
+}
+
+// Returns true when Enter is pressed in it.
+fn field(title: Str, edit value: Text, placeholder: Str) -> Bool {
+  var is_entered = false
+  ui.row(() => {
+    ui.label(title, width: :fixed(23))
+    is_entered = ui.text_input(title, edit value, placeholder: placeholder)
+  })
+
+  is_entered
+}
+
+fn footer(edit app: App, help: Str) {
+  ui.label("{help}  Esc cancel", style: ui.theme().muted)
+  if ui.is_pressed(:escape) { app.dialog = none }
+}

@@ -1,27 +1,45 @@
 // The state of the browser, and what the registrar can do to it. It knows nothing of the screen.
 import ./days { Day }
 import ./filter { Filter, Form, Mistake }
-import ./pages { Listing }
+import ./pages { Listing, Page }
 import ./register { Register }
 
 pub type Dialog = artist(ArtistPicker) | dates(DatesForm)
 pub data ArtistPicker { query: Text = "", selected: Size = 0 }
 pub data DatesForm { form: Form, mistake: Mistake? = none }
 
+// A page, and the registrar's place in it.
+pub data Visit { page: Page, listing: Frozen<Listing>, selected: Size = 0, zoom: Size = 0 }
+
 // The state is copied for each key, so whatever can be large is frozen.
 pub type App {
   pub readonly register: Frozen<Register>,
   pub readonly today: Day,
   pub readonly filter: Filter = Filter {},
-  pub readonly listing: Frozen<Listing>,
-  pub selected: Size = 0,
+  pub current: Visit,
+  pub readonly trail: List<Visit> = [],  // the pages that led here, oldest first
   pub dialog: Dialog? = none,
   last_form: Form = Form {},
 }
 
 pub fn App.new(take register: Register, today: Day) -> App {
-  listing = Frozen.of(pages.search(register, Filter {}, today))
-  App { register: Frozen.of(register), today, listing }
+  listing = Frozen.of(Page.search.listing(register, Filter {}, today))
+  App { register: Frozen.of(register), today, current: Visit { page: :search, listing } }
+}
+
+pub fn App.selected_link(self) -> Page? { (try @current.listing.rows.get(@current.selected)).link }
+
+pub fn App.open(edit self, page: Page) {
+  next = @visit(page)
+  @trail.push(replace(edit @current, next))
+}
+
+pub fn App.go_back(edit self) {
+  if @trail.pop() is some(previous) { @current = previous }
+}
+
+fn App.visit(self, page: Page) -> Visit {
+  Visit { page, listing: Frozen.of(page.listing(@register, @filter, @today)) }
 }
 
 pub fn App.ask_for_artist(edit self) { @dialog = :artist(ArtistPicker {}) }
@@ -51,8 +69,7 @@ pub fn App.clear_filter(edit self) {
 }
 
 fn App.search(edit self, take filter: Filter) {
-  @listing = Frozen.of(pages.search(@register, filter, @today))
   @filter = filter
-  @selected = 0
+  @current = @visit(:search)
   @dialog = none
 }

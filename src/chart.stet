@@ -21,6 +21,8 @@ pub table Stroke | start: Str | fill: Str | color: tui.Color {
   shown          | "█"        | "█"       | :magenta
 }
 
+pub const legend = "» travel  █ loan  ▒ promise  ░ rest  ╍ not returned"
+
 pub data Bar { span: Span, stroke: Stroke, label: Text = "" }
 pub data Lane { title: Text, bars: List<Bar> }
 

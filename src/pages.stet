@@ -1,12 +1,22 @@
 // What each page of the browser lists. This module words the rows, and the view draws them.
 import ./days { Day }
 import ./filter { Filter }
+import ./history
 import ./piece { Piece }
 import ./register { PieceId, Register }
 
+pub type Page = search | piece(PieceId)
+
 // A short column is never cut off, and the others share the room that's left.
 pub data Column { title: Text, is_short: Bool = false }
-pub data Row { cells: List<Text>, is_faded: Bool = false }
+
+pub data Row {
+  cells: List<Text>,
+  link: Page? = none,  // what Enter opens
+  day: Day? = none,    // where it is on the timelines
+  is_faded: Bool = false,
+}
+
 pub data Listing { summary: Text, columns: List<Column>, rows: List<Row> }
 
 const caption_columns: List<Column> = [
@@ -15,7 +25,21 @@ const caption_columns: List<Column> = [
   Column { title: "No.", is_short: true },
 ]
 
-pub fn search(register: Register, filter: Filter, today: Day) -> Listing {
+pub fn Page.title(self, register: Register) -> Text {
+  match self {
+    :search => "Artwork whereabouts"
+    :piece(id) => register.label(register.piece(id))
+  }
+}
+
+pub fn Page.listing(self, register: Register, filter: Filter, today: Day) -> Listing {
+  match self {
+    :search => search(register, filter, today)
+    :piece(id) => history.listing(register, register.piece(id), today)
+  }
+}
+
+fn search(register: Register, filter: Filter, today: Day) -> Listing {
   shows_status = filter.proposal is not none and filter.shows_unavailable
   first_column = if filter.artist is none { 0 } else { 1 }  // A chosen artist is in the heading.
   var columns =
@@ -32,7 +56,7 @@ pub fn search(register: Register, filter: Filter, today: Day) -> Listing {
     var cells = caption_cells(register, piece)[first_column..]
       + [owner_text(register, piece, today), whereabouts_text(register, piece, today)]
     if shows_status { cells.push(found.obstacle?.reason.label else "Free") }
-    rows.push(Row { cells, is_faded: found.obstacle is not none })
+    rows.push(Row { cells, link: :piece(found.id), is_faded: found.obstacle is not none })
   }
 
   total = candidates.size.with_noun("copy", "copies")

@@ -62,3 +62,44 @@ test "dates that leave no time to travel get a warning" {
   expect shows("d2027-01-13\r2027-02\r\r", "would have had to leave on 2027-01-06")
   expect not shows("d2027-01-14\r2027-02\r\r", "would have had to leave")
 }
+
+test "a copy opens into parallel timelines, and a list of the same periods" {
+  screen = screen_after("\r")
+  expect screen.any(line => line.starts_with("Owner ┣") and line.contains("━┣Corvid Foundation━"))
+  expect screen.any(line => line.starts_with("Custody ┣") and line.contains("»┣Margit Voss━"))
+  expect screen.filter(line => line.get(4) == '-') == [
+    "2020-03-02 2020-11-20 Owned Inés Okafor",
+    "2020-03-02 2021-02-08 Held Halden Gallery",
+    "2020-11-20 2024-04-15 Owned Margit Voss (private)",
+    "2021-02-08 2021-02-10 In transit Swift Art Transit, to Margit Voss",
+    "2021-02-10 2024-01-29 Held Margit Voss",
+    "2024-01-29 2024-02-02 In transit Meridian Freight, to Northgate Museum",
+    "2024-02-02 2024-07-02 Held Northgate Museum",
+    "2024-02-10 2024-06-30 On loan Northgate Museum, for The Working Coast",
+    "2024-04-15 onward Owned Corvid Foundation",
+    "2024-07-02 2024-07-05 In transit Meridian Freight, to Corvid Foundation",
+    "2024-07-05 onward Held Corvid Foundation",
+    "2024-07-08 2024-10-05 Resting Northgate Museum, for The Working Coast",
+  ]
+}
+
+test "selecting a sale shows where the copy was that day, and + zooms in on it" {
+  keys = "\r{down.repeat(8)}"
+  expect shows(keys, "▲ 2024-04-15")
+  expect shows(keys, "Owner: Corvid Foundation Whereabouts: Northgate Museum")
+  expect shows("{keys}+++", "┣Northgate Museum━") and not shows(keys, "┣Northgate Museum━")
+  expect screen_after("{keys}++--") == screen_after(keys)
+}
+
+test "a copy's page says whether it's free, and if not, why" {
+  expect shows("{next_fall}\r", "Free 2027-08-25 to 2028-03-06, with travel and rest")
+  resting = "{next_fall}u{down.repeat(9)}\r"
+  expect shows(resting, "Not free 2027-08-25 to 2028-06-04")
+  expect shows(resting, "Resting 2027-07-12 to 2028-01-07 (Fotohaus Aare)")
+}
+
+test "going back returns to the same row" {
+  var app = sample_app()
+  frame = frame_after(edit app, "{down}{down}\r{down}{escape}")
+  expect ui.highlighted_text(frame).contains("3/5")
+}

@@ -1,0 +1,99 @@
+// What each page shows above its list, and the keys that belong to it.
+import extra/term_ui as ui
+import extra/tui { Style }
+import ./app { App }
+import ./chart
+import ./days
+import ./filter { Filter }
+import ./history
+import ./pages
+import ./piece { Piece }
+
+const bold = Style { bold: true }
+
+pub fn show(edit app: App) {
+  register = app.register
+  match app.current.page {
+    :search => search_heading(edit app)
+    :piece(id) => piece_heading(edit app, register.piece(id))
+  }
+}
+
+fn search_heading(edit app: App) {
+  ui.row(gap: 2, () => {
+    fact("Artist", app.filter.artist else "All")
+    ui.label(app.current.listing.summary, style: bold)
+  })
+
+  if app.filter.proposal is some(proposal) {
+    travel = proposal.travel_days.with_noun("day", "days")
+    fact("Dates", "{proposal.showing().text()}, plus {travel} of travel each way, and rest")
+    if proposal.trip().first < app.today {
+      fact("", "A copy would have had to leave on {days.date_text(proposal.trip().first)}.", Style {
+        color: :yellow,
+      })
+    }
+  } else {
+    fact("Dates", "Any")
+  }
+
+  if ui.is_pressed(:char('a'), help: "artist") { app.ask_for_artist() }
+  if ui.is_pressed(:char('d'), help: "dates") { app.ask_for_dates() }
+  if app.filter.proposal is not none and ui.is_pressed(:char('u'), help: "unavailable") {
+    app.toggle_unavailable()
+  }
+
+  if app.filter != Filter {} and ui.is_pressed(:char('c'), help: "clear") { app.clear_filter() }
+}
+
+fn fact(title: Str, value: Str, style: Style = Style {}) {
+  ui.row(() => {
+    ui.label(title, style: ui.theme().muted, width: :fixed(10))
+    ui.label(value, style: style, width: :fill)
+  })
+}
+
+fn piece_heading(edit app: App, piece: Piece) {
+  work = app.register.work(piece.work)
+  caption = [work.artist, work.title, work.year, work.medium].filter(part => not part.is_empty())
+  ui.row(gap: 2, () => {
+    ui.label(caption.join(", "), style: bold, width: :fill)
+    ui.label("Rests {work.rest_days.with_noun("day", "days")}")
+  })
+
+  verdict(app, piece)
+  ui.separator()
+  timelines(edit app, piece)
+}
+
+fn verdict(app: App, piece: Piece) {
+  proposal = app.filter.proposal else return
+  needed = proposal.whole_period(app.register.work(piece.work).rest_days)
+  period = "{needed.text()}, with travel and rest"
+  obstacle = app.register.obstacle(piece, proposal, app.today)
+    else return fact("Free", period, Style { color: :green })
+  fact("Not free", period, Style { color: :red })
+  fact(
+    "",
+    "{obstacle.reason.label} {obstacle.span.text()} ({app.register.party(obstacle.party).name})",
+  )
+}
+
+fn timelines(edit app: App, piece: Piece) {
+  lanes = history.lanes(app.register, piece, app.filter.proposal, app.today)
+  marked = app.current.listing.rows[app.current.selected].day else app.today
+  window = chart.overview(lanes, app.today).zoomed(app.current.zoom, marked)
+  ui.canvas(height: :fixed(chart.height(lanes)), (edit frame) => {
+    chart.draw(edit frame, lanes, window, app.today, marked)
+  })
+
+  owner = pages.owner_text(app.register, piece, marked)
+  fact(
+    "On ▲",
+    "Owner: {owner}   Whereabouts: {pages.whereabouts_text(app.register, piece, marked)}",
+  )
+  fact("", chart.legend, ui.theme().muted)
+
+  if window.can_halve() and ui.is_pressed(:char('+'), help: "zoom in") { app.current.zoom += 1 }
+  if app.current.zoom > 0 and ui.is_pressed(:char('-'), help: "zoom out") { app.current.zoom -= 1 }
+}

@@ -38,6 +38,10 @@ pub fn App.go_back(edit self) {
   if @trail.pop() is some(previous) { @current = previous }
 }
 
+pub fn App.return_to_search(edit self) {
+  while not @trail.is_empty() { @go_back() }
+}
+
 fn App.visit(self, page: Page) -> Visit {
   Visit { page, listing: Frozen.of(page.listing(@register, @filter, @today)) }
 }

@@ -13,10 +13,30 @@ const bold = Style { bold: true }
 
 pub fn show(edit app: App) {
   register = app.register
+  summary = app.current.listing.summary
   match app.current.page {
     :search => search_heading(edit app)
     :piece(id) => piece_heading(edit app, register.piece(id))
+    :party(id) => {
+      party = register.party(id)
+      headline(party.name, summary)
+      if party.is_private { ui.label("Has asked not to be named in print.") }
+    }
+    :exhibition(id) => {
+      exhibition = register.exhibition(id)
+      headline(exhibition.title, summary)
+      ui.label("{register.party(exhibition.venue).name}, {exhibition.span.text()}")
+    }
+    :owners => headline("Owners, past and present", summary)
+    :exhibitions => headline("Exhibitions, latest first", summary)
   }
+}
+
+fn headline(title: Str, summary: Str) {
+  ui.row(gap: 2, () => {
+    ui.label(title, style: bold, width: :fill)
+    ui.label(summary)
+  })
 }
 
 fn search_heading(edit app: App) {
@@ -44,6 +64,8 @@ fn search_heading(edit app: App) {
   }
 
   if app.filter != Filter {} and ui.is_pressed(:char('c'), help: "clear") { app.clear_filter() }
+  if ui.is_pressed(:char('o'), help: "owners") { app.open(:owners) }
+  if ui.is_pressed(:char('e'), help: "exhibitions") { app.open(:exhibitions) }
 }
 
 fn fact(title: Str, value: Str, style: Style = Style {}) {
@@ -56,10 +78,7 @@ fn fact(title: Str, value: Str, style: Style = Style {}) {
 fn piece_heading(edit app: App, piece: Piece) {
   work = app.register.work(piece.work)
   caption = [work.artist, work.title, work.year, work.medium].filter(part => not part.is_empty())
-  ui.row(gap: 2, () => {
-    ui.label(caption.join(", "), style: bold, width: :fill)
-    ui.label("Rests {work.rest_days.with_noun("day", "days")}")
-  })
+  headline(caption.join(", "), "Rests {work.rest_days.with_noun("day", "days")}")
 
   verdict(app, piece)
   ui.separator()

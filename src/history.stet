@@ -3,7 +3,7 @@ import ./availability { Proposal }
 import ./chart { Bar, Lane, Stroke }
 import ./commitments { Reason }
 import ./days { Day, Span }
-import ./pages { Column, Listing, Row }
+import ./pages { Column, Listing, Page, Row }
 import ./piece { Piece }
 import ./register { Register }
 
@@ -25,19 +25,16 @@ pub fn listing(register: Register, piece: Piece, today: Day) -> Listing {
   }
 }
 
-fn entry(span: Span, what: Str, who: Str) -> Row {
+fn entry(span: Span, what: Str, who: Str, link: Page) -> Row {
   until = if span.last is some(last) { days.date_text(last) } else { "onward" }
-  Row { cells: [days.date_text(span.first), until, what, who], day: span.first }
+  Row { cells: [days.date_text(span.first), until, what, who], link, day: span.first }
 }
 
 fn ownership_rows(register: Register, piece: Piece) -> List<Row> {
   piece.ownership.periods().map(period => {
     owner = register.party(period.value)
-    entry(
-      period.span,
-      "Owned",
-      if owner.is_private { "{owner.name} (private)" } else { owner.name },
-    )
+    who = if owner.is_private { "{owner.name} (private)" } else { owner.name }
+    entry(period.span, "Owned", who, :party(period.value))
   })
 }
 
@@ -45,29 +42,27 @@ fn custody_rows(register: Register, piece: Piece) -> List<Row> {
   piece.custody.periods().map(period => {
     keeper = period.value.keeper()
     name = register.party(keeper).name
-    match period.value {
-      :held_by(_) => entry(period.span, "Held", name)
-      :in_transit(journey) =>
-        entry(period.span, "In transit", "{name}, to {register.party(journey.to).name}")
-    }
+    :in_transit(journey) = period.value else return entry(period.span, "Held", name, :party(keeper))
+    who = "{name}, to {register.party(journey.to).name}"
+    entry(period.span, "In transit", who, :party(keeper))
   })
 }
 
 fn booking_rows(register: Register, piece: Piece, today: Day) -> List<Row> {
+  rest_days = register.work(piece.work).rest_days
   var rows = List<Row>()
   for booking in piece.bookings {
-    var who = copy register.party(booking.party).name
-    if booking.exhibition is some(id) { who += ", for {register.exhibition(id).title}" }
-    for stage in commitments.of_booking(
-      piece,
-      booking,
-      register.work(piece.work).rest_days,
-      today,
-    ) {
+    var who = copy register.party(booking.party).name, link = Page.party(booking.party)
+    if booking.exhibition is some(id) {
+      who += ", for {register.exhibition(id).title}"
+      link = :exhibition(id)
+    }
+
+    for stage in commitments.of_booking(piece, booking, rest_days, today) {
       // The shipments tell of past travel better than the days that were allowed for it.
       is_past_travel = stage.reason is :travel and stage.span.last is some(last) and last < today
       if stage.span.is_empty() or is_past_travel { continue }
-      rows.push(entry(stage.span, stage.reason.label, who))
+      rows.push(entry(stage.span, stage.reason.label, who, link))
     }
   }
 

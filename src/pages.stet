@@ -1,11 +1,19 @@
 // What each page of the browser lists. This module words the rows, and the view draws them.
+import ./catalog { ExhibitionId, PartyId }
 import ./days { Day }
 import ./filter { Filter }
 import ./history
 import ./piece { Piece }
 import ./register { PieceId, Register }
+import ./related
 
-pub type Page = search | piece(PieceId)
+pub type Page =
+  | search
+  | piece(PieceId)
+  | party(PartyId)
+  | exhibition(ExhibitionId)
+  | owners
+  | exhibitions
 
 // A short column is never cut off, and the others share the room that's left.
 pub data Column { title: Text, is_short: Bool = false }
@@ -19,7 +27,7 @@ pub data Row {
 
 pub data Listing { summary: Text, columns: List<Column>, rows: List<Row> }
 
-const caption_columns: List<Column> = [
+pub const caption_columns: List<Column> = [
   Column { title: "Artist" },
   Column { title: "Work" },
   Column { title: "No.", is_short: true },
@@ -29,6 +37,10 @@ pub fn Page.title(self, register: Register) -> Text {
   match self {
     :search => "Artwork whereabouts"
     :piece(id) => register.label(register.piece(id))
+    :party(id) => register.party(id).name
+    :exhibition(id) => register.exhibition(id).title
+    :owners => "Owners"
+    :exhibitions => "Exhibitions"
   }
 }
 
@@ -36,6 +48,10 @@ pub fn Page.listing(self, register: Register, filter: Filter, today: Day) -> Lis
   match self {
     :search => search(register, filter, today)
     :piece(id) => history.listing(register, register.piece(id), today)
+    :party(id) => related.party_listing(register, id, today)
+    :exhibition(id) => related.exhibition_listing(register, id, today)
+    :owners => related.owners_listing(register, today)
+    :exhibitions => related.exhibitions_listing(register)
   }
 }
 
@@ -68,7 +84,7 @@ fn search(register: Register, filter: Filter, today: Day) -> Listing {
   }
 }
 
-fn caption_cells(register: Register, piece: Piece) -> List<Text> {
+pub fn caption_cells(register: Register, piece: Piece) -> List<Text> {
   work = register.work(piece.work)
   [work.artist, work.title, "{piece.number}/{work.edition_size}"]
 }

@@ -20,6 +20,10 @@ pub fn show(edit app: App) {
 
   if app.selected_link() is some(page) and ui.is_pressed(:enter, help: "open") { app.open(page) }
   if not app.trail.is_empty() and ui.is_pressed(:escape, help: "back") { app.go_back() }
+  if not app.trail.is_empty() and ui.is_pressed(:char('s'), help: "search") {
+    app.return_to_search()
+  }
+
   if ui.is_pressed(:char('q'), help: "quit") { ui.quit() }
   dialogs.show(edit app)
 }

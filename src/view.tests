@@ -103,3 +103,39 @@ test "going back returns to the same row" {
   frame = frame_after(edit app, "{down}{down}\r{down}{escape}")
   expect ui.highlighted_text(frame).contains("3/5")
 }
+
+test "an owner in a copy's history opens into their other works, and those open too" {
+  voss = "\r{down}{down}\r"
+  expect shows(voss, "Low Tide 1/5 › Margit Voss") and shows(voss, "Margit Voss Owns 3 copies")
+  expect screen_after(voss)[5..10] == [
+    "Inés Okafor Low Tide 2/5 Owns Northgate Museum",
+    "Inés Okafor Salt Works 1/3 Owns Dockside Storage",
+    "Tomas Lindqvist Birch Study IV 1/3 Owns, Has it Margit Voss",
+    "Inés Okafor Low Tide 1/5 Owned, Had it Corvid Foundation",
+    "",
+  ]
+  expect shows("{voss}{down}\r", "Margit Voss › Salt Works 1/3")
+  expect screen_after("{voss}{down}\rs") == screen_after("")
+}
+
+test "a loan opens into the exhibition's other works" {
+  keys = "\r{down.repeat(7)}\r"
+  expect shows(keys, "The Working Coast 2 copies") and shows(keys, "Salt Works 2/3 Loan")
+}
+
+test "a shipper opens into what it has carried" {
+  keys = "\r{down.repeat(5)}\r"
+  expect shows(keys, "Night Ferry 2/3 Has it") and shows(keys, "Low Tide 1/5 Had it")
+}
+
+test "every owner and exhibition can be reached from the search" {
+  expect shows("o", "5 owners") and shows("o", "Margit Voss Private 3")
+  expect shows("o\r", "Night Ferry 1/3 Borrower, Has it")
+  expect shows("e", "6 exhibitions") and shows("e\r", "Stairwell, Osaka 2/2 Promise")
+}
+
+test "a sale that's still to come isn't shown as done" {
+  var app = App.new(sample.gallery(), day("2024-04-14"))
+  screen = frame_after(edit app, "o\r").text()
+  expect screen.contains("Owns 0 copies") and screen.contains("Will own, Will have it")
+}

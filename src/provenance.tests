@@ -1,0 +1,71 @@
+import ./fixtures { day }
+import ./sample
+
+fn print(register: Register, label: Str, today: Str = "2027-01-07") -> Printout {
+  printout(register, register.piece(sample.find(register, label)), day(today))
+}
+
+test "a history has the caption and every owner, and doesn't name a private one" {
+  printed = print(sample.gallery(), "Low Tide 1/5")
+  expect printed.file_stem == "ines-okafor-low-tide-1"
+  expect printed.text == """
+    Inés Okafor
+    Low Tide, 2019
+    Gelatin silver print
+    Number 1 from an edition of 5
+
+    Ownership history, as of 2027-01-07
+      2020-03-02 to 2020-11-20  Inés Okafor
+      2020-11-20 to 2024-04-15  Private collection
+      2024-04-15 to present     Corvid Foundation
+
+    """
+}
+
+test "no history in the sample names its private owner, who also held copies" {
+  register = sample.gallery()
+  for piece in register.pieces {
+    expect not printout(register, piece, day("2027-01-07")).text.contains("Voss")
+  }
+}
+
+test "a sale is printed from its day on" {
+  register = sample.gallery()
+  expect print(register, "Low Tide 1/5", "2020-03-01").text.ends_with("None is recorded yet.\n")
+  expect print(register, "Low Tide 1/5", "2024-04-14").text
+    .ends_with("present     Private collection\n")
+  expect print(register, "Low Tide 1/5", "2024-04-15").text
+    .ends_with("present     Corvid Foundation\n")
+}
+
+test "a history isn't printed if its title names a private owner" {
+  (name, title) = each(("Zoë Hart", "ZOE HART's Garden"), ("原田 芽衣", "原田芽衣の肖像"))
+  register = sample.gallery_with([
+    ("parties.csv", "sitter,{name},yes,no"),
+    ("works.csv", "new,Ann,{title},,,1,0"),
+    ("copies.csv", "new,1,2020-01-01,sitter,sitter"),
+  ])
+  expect print(register, "{title} 1/1") fails WouldName { .. }
+}
+
+test "nor if another owner's name does" {
+  register = sample.gallery_with([
+    ("parties.csv", "estate,Estate of Margit Voss,no,no"),
+    ("sales.csv", "salt,1,2026-01-01,voss,estate"),
+  ])
+  expect print(register, "Salt Works 1/3") fails WouldName { name: "Margit Voss" }
+}
+
+test "a name that's only part of a word doesn't stop a history" {
+  register = sample.gallery_with([("parties.csv", "lo,Lo,yes,no")])
+  expect print(register, "Low Tide 1/5").text.contains("Low Tide")
+}
+
+test "an artist who owns a copy privately is named only as the artist" {
+  register = sample.gallery_with([
+    ("parties.csv", "harada,Mei Harada,yes,no"),
+    ("sales.csv", "stair,1,2026-02-01,halden,harada"),
+  ])
+  text = print(register, "Stairwell, Osaka 1/2").text
+  expect text.count("Harada") == 1 and text.ends_with("Private collection\n")
+}

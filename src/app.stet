@@ -2,9 +2,16 @@
 import ./days { Day }
 import ./filter { Filter, Form, Mistake }
 import ./pages { Listing, Page }
-import ./register { Register }
+import ./printer
+import ./provenance { Printout }
+import ./register { PieceId, Register }
 
-pub type Dialog = artist(ArtistPicker) | dates(DatesForm)
+pub type Dialog =
+  | artist(ArtistPicker)
+  | dates(DatesForm)
+  | preview(Printout)
+  | notice(title: Text, message: Text)
+
 pub data ArtistPicker { query: Text = "", selected: Size = 0 }
 pub data DatesForm { form: Form, mistake: Mistake? = none }
 
@@ -70,6 +77,33 @@ pub fn App.toggle_unavailable(edit self) {
 pub fn App.clear_filter(edit self) {
   @last_form = Form {}
   @search(Filter {})
+}
+
+// Returns the copy that's open, or else the one that's selected.
+pub fn App.chosen_piece(self) -> PieceId? {
+  if @current.page is :piece(id) { return id }
+  if @selected_link() is some(:piece(id)) { id } else { none }
+}
+
+pub fn App.preview(edit self, id: PieceId) {
+  printout = provenance.printout(@register, @register.piece(id), @today) catch named {
+    @dialog = :notice(
+      "Not printed",
+      "{named.name} has asked for privacy, but that name is part of this work's caption or of another owner's name.",
+    )
+    return
+  }
+
+  @dialog = :preview(printout)
+}
+
+pub fn App.print(edit self, printout: Printout, folder: Path) {
+  path = printer.save(folder, printout) catch e {
+    @dialog = :notice("Not printed", e.unquoted())
+    return
+  }
+
+  @dialog = :notice("Printed", "The history is in {path.display()}")
 }
 
 fn App.search(edit self, take filter: Filter) {

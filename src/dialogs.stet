@@ -2,12 +2,15 @@
 import extra/term_ui as ui
 import ./app { App }
 import ./filter
+import ./provenance { Printout }
 
-pub fn show(edit app: App) {
+pub fn show(edit app: App, print_folder: Path) {
   match app.dialog else return {
     :artist(_) => ui.dialog("artist", "Artist", () => artist_picker(edit app))
     :dates(_) =>
       ui.dialog("dates", "Proposed exhibition", width: :fixed(54), () => dates_form(edit app))
+    :preview(printout) => preview(edit app, printout, print_folder)
+    :notice(title, message) => notice(edit app, title, message)
   }
 }
 
@@ -57,6 +60,22 @@ fn field(title: Str, edit value: Text, placeholder: Str) -> Bool {
   })
 
   is_entered
+}
+
+fn preview(edit app: App, printout: Printout, print_folder: Path) {
+  ui.dialog("preview", "Print", width: :fill, height: :fill, () => {
+    ui.scroll("sheet", () => ui.text(printout.text))
+    if ui.is_pressed(:enter) { app.print(printout, print_folder) }
+    footer(edit app, "Enter print to a file")
+  })
+}
+
+fn notice(edit app: App, title: Str, message: Str) {
+  ui.dialog("notice", title, width: :percent(90), () => {
+    ui.text(message)
+    ui.label("Enter close", style: ui.theme().muted)
+    if ui.is_pressed(:enter) or ui.is_pressed(:escape) { app.dialog = none }
+  })
 }
 
 fn footer(edit app: App, help: Str) {

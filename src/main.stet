@@ -11,28 +11,37 @@ import zone
 import extra/term_ui as ui
 import ./app { App }
 import ./load
+import ./printer
 import ./register { Register }
 import ./sheet
 import ./view
 
+// The records are only read, and nothing is written but printed histories.
+claim never uses files except [files.read, printer.save]
+
 // Follows each copy of a gallery's artworks, and finds those that are free for an exhibition.
 data Options {
   folder: cli.File,   // the folder of CSV files
+  out: cli.File?,     // where printed histories go (default: histories)
   today: time.Date?,  // take this date as today's
 }
 
-Options is cli.Cli { folder as "FOLDER", today as "--today DATE" }
+Options is cli.Cli {
+  folder as "FOLDER", out as "--out FOLDER", today as "--today DATE"
+}
 
 // How long the program has to finish after a signal such as SIGTERM.
 const time_to_stop = 5s
 
 // Takes over the terminal, runs the view until it ends, and then puts the terminal back.
-fn run_on_screen(edit app: App) -> ui.Ending {
+fn run_on_screen(edit app: App, print_folder: Path) -> ui.Ending {
   (ending, received) = terminal.full_screen(time_to_stop, screen => with ScreenIo = screen.io() {
     ui.run(
       edit app,
       ui.Options { uses_alt: false },
-      (edit draft, edit provider) => with ui.View = edit provider { view.show(edit draft) },
+      (edit draft, edit provider) => with ui.View = edit provider {
+        view.show(edit draft, print_folder)
+      },
     )
   })
 
@@ -65,7 +74,8 @@ fn main() -> u8 {
 
   register = load_register(options.folder.path()) else return 1
   var app = App.new(register, today.day_number())
-  ending = run_on_screen(edit app) catch e {
+  print_folder: Path = if options.out is some(folder) { folder.path() } else { "histories" }
+  ending = run_on_screen(edit app, print_folder) catch e {
     return io.report(1, "whereabouts: can't use the terminal: {e}")
   }
 

@@ -8,7 +8,7 @@ import ./dialogs
 import ./headings
 
 // This runs again after every key, so it changes the state only inside a handler.
-pub fn show(edit app: App) {
+pub fn show(edit app: App, print_folder: Path) {
   title_bar(app)
   ui.column(padding: (1, 0), () => {
     headings.show(edit app)
@@ -19,13 +19,14 @@ pub fn show(edit app: App) {
   })
 
   if app.selected_link() is some(page) and ui.is_pressed(:enter, help: "open") { app.open(page) }
+  if app.chosen_piece() is some(id) and ui.is_pressed(:char('p'), help: "print") { app.preview(id) }
   if not app.trail.is_empty() and ui.is_pressed(:escape, help: "back") { app.go_back() }
   if not app.trail.is_empty() and ui.is_pressed(:char('s'), help: "search") {
     app.return_to_search()
   }
 
   if ui.is_pressed(:char('q'), help: "quit") { ui.quit() }
-  dialogs.show(edit app)
+  dialogs.show(edit app, print_folder)
 }
 
 fn title_bar(app: App) {

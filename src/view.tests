@@ -1,7 +1,11 @@
 // A Session runs the view with no terminal.
+import system { FakeDisk }
 import extra/tui { Frame }
 import ./fixtures { day }
 import ./sample
+import ./register { Register }
+
+with Fs, Disk, FileInfo, FileControl = FakeDisk.new()
 
 const escape = "\x1b"
 const down = "\x1b[B"
@@ -11,7 +15,7 @@ const next_fall = "d2027-09\r2027-11\r\r"
 fn sample_app() -> App { App.new(sample.gallery(), day("2027-01-07")) }
 
 fn render(edit session: ui.Session, edit app: App) -> Frame {
-  session.render((edit provider) => with ui.View = edit provider { show(edit app) })
+  session.render((edit provider) => with ui.View = edit provider { show(edit app, "histories") })
 }
 
 fn frame_after(edit app: App, keys: Str) -> Frame {
@@ -138,4 +142,62 @@ test "a sale that's still to come isn't shown as done" {
   var app = App.new(sample.gallery(), day("2024-04-14"))
   screen = frame_after(edit app, "o\r").text()
   expect screen.contains("Owns 0 copies") and screen.contains("Will own, Will have it")
+}
+
+test "p shows the history, and saves it only after Enter" {
+  expect shows("p", "2020-11-20 to 2024-04-15 Private collection")
+  expect screen_after("p{escape}") == screen_after("") and Fs.files.is_empty()
+  expect shows("p\r", "The history is in histories/ines-okafor-low-tide-1.txt")
+  saved = Fs.files["histories/ines-okafor-low-tide-1.txt"]
+  expect saved.contains("Private collection") and not saved.contains("Voss")
+}
+
+test "the copy that prints is the one that's open or selected" {
+  expect shows("{down}\r{down}p", "Number 2 from an edition of 5")
+  expect shows("e\rp", "Number 3 from an edition of 5")
+  expect screen_after("op") == screen_after("o")
+}
+
+test "printing never replaces a file" {
+  Fs.files["histories/ines-okafor-low-tide-1.txt"] = copy "as it was sent".bytes
+  expect shows("p\r\rp\r", "histories/ines-okafor-low-tide-1-v3.txt")
+  expect Fs.files["histories/ines-okafor-low-tide-1.txt"] == "as it was sent"
+}
+
+test "a history that can't be saved says so" {
+  Fs.free_bytes = 0
+  expect shows("p\r", "Not printed") and Fs.files.is_empty()
+}
+
+test "a history that would name a private owner says so, and isn't saved" {
+  register = sample.gallery_with([("parties.csv", "person,Corvid,yes,no")])
+  var app = App.new(register, day("2027-01-07"))
+  expect frame_after(edit app, "p").text().contains("Corvid has asked for privacy")
+  _ = frame_after(edit app, "\r")
+  expect app.dialog is none and Fs.files.is_empty()
+}
+
+test "a gallery with no records can be browsed" {
+  var app = App.new(Register {}, day("2027-01-07"))
+  frame = frame_after(edit app, "\rpa\r{next_fall}uo\rse\rs")
+  expect frame.text().contains("0 of 0 copies free") and frame.text().contains("Nothing to list.")
+}
+
+test "no keys, on a screen of any size, print a private name" (
+  choices: [u8; 24],
+  columns: u8,
+  lines: u8,
+) {
+  var app = sample_app(), session = ui.Session.new((Int(columns), Int(lines % 50)))
+  session.send_keys(next_fall)
+  _ = render(edit session, edit app)
+  for choice in choices {
+    events = session.active_events()
+    session.send_event(events[choice % events.size])
+    _ = render(edit session, edit app)
+  }
+
+  expect Fs.files.all(
+    (name, contents) => not name.contains("voss") and not contents.contains("Voss")
+  )
 }

@@ -6,5 +6,13 @@ from session import Session
 
 sample = Path(__file__).resolve().parent.parent / "sample"
 session = Session(sample, "--today", "2027-01-07")
-session.press("", shows="Low Tide")
+session.press("aokafor\r", shows="11 copies")
+session.press("d2027-09\r2027-11\r\r", shows="6 of 11 copies free")
+session.press("\r", shows="Margit Voss (private)")
+session.press("p\r", shows="The history is in")
+session.press("\r", shows="Custody")
 session.quit()
+
+printed = Path("histories/ines-okafor-low-tide-1.txt").read_text(encoding="utf-8")
+assert "2020-11-20 to 2024-04-15  Private collection" in printed, printed
+assert "Voss" not in printed, printed

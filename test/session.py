@@ -2,12 +2,18 @@
 import fcntl
 import os
 import pty
+import re
 import select
 import struct
 import subprocess
 import termios
 
 TIMEOUT_SECONDS = 50
+
+
+def visible(output):
+    """Drops control codes and spaces, since a space may be drawn by moving the cursor."""
+    return re.sub(rb"\x1b\[[0-9;?]*[A-Za-z]| ", b"", output)
 
 
 class Session:
@@ -29,7 +35,7 @@ class Session:
 
     def wait_for(self, text):
         drawn = b""
-        while text.encode() not in drawn:
+        while visible(text.encode()) not in visible(drawn):
             more = self.read()
             assert more, f"the program ended without showing {text}"
             drawn += more

@@ -1,0 +1,21 @@
+// Saves printed histories. Nothing else in the program writes a file.
+import io
+import ./provenance { Printout }
+
+// Returns where the history went. It never replaces a file, since that may have been sent already,
+// or be the history of another work with the same title.
+pub fn save(folder: Path, printout: Printout) -> Path {
+  claim before io.save_new(_, contents, _) { contents == printout.text.bytes }
+
+  io.make_folders(folder)
+  var path: Path = "{folder}/{printout.file_stem}.txt", version = 1
+  loop {
+    io.save_new(path, printout.text) catch io.Error { reason: :exists, .. } {
+      version += 1
+      path = "{folder}/{printout.file_stem}-v{version}.txt"
+      continue
+    }
+
+    return path
+  }
+}

@@ -78,7 +78,7 @@ fn search(register: Register, filter: Filter, today: Day) -> Listing {
   total = candidates.size.with_noun("copy", "copies")
   free = candidates.count(found => found.obstacle is none)
   Listing {
-    summary: if filter.proposal is none { total } else { "{free} of {total} free" },
+    summary: if filter.proposal is none { total } else { "{free.with_commas()} of {total} free" },
     columns,
     rows,
   }

@@ -1,0 +1,47 @@
+#!/usr/bin/env python3
+"""Browses a gallery of 100,000 copies, each of which has been sold, lent and shipped twice."""
+from contextlib import ExitStack
+from pathlib import Path
+
+from session import Session
+
+WORKS, EDITION_SIZE, COLLECTORS, ARTISTS = 20_000, 5, 10_000, 1_000
+
+sample = Path(__file__).resolve().parent.parent / "sample"
+Path("records").mkdir()
+with ExitStack() as stack:
+    files = {}
+    for path in sample.glob("*.csv"):
+        files[path.stem] = stack.enter_context(open(f"records/{path.name}", "w"))
+        print(path.read_text(encoding="utf-8").splitlines()[0], file=files[path.stem])
+
+    def add(name, line):
+        print(line, file=files[name])
+
+    add("parties", "gallery,Gallery,no,yes\nmuseum,Museum,no,no\nvan,Van,no,no")
+    add("exhibitions", "past,Past,museum,2024-01-01,2024-03-01")
+    for collector in range(COLLECTORS):
+        add("parties", f"c{collector},Collector {collector},yes,no")
+    for work in range(WORKS):
+        add("works", f"w{work},Artist {work % ARTISTS:03},Title {work},2020,Print,{EDITION_SIZE},90")
+        add("promises", f"w{work},1,museum,,2027-10-01,2027-10-31,7")
+        for number in range(1, EDITION_SIZE + 1):
+            piece = f"w{work},{number}"
+            add("copies", f"{piece},2020-01-01,gallery,gallery")
+            add("sales", f"{piece},2021-01-01,gallery,c{work % COLLECTORS}")
+            add("loans", f"{piece},museum,past,2024-01-01,2024-03-01,7")
+            add("shipments", f"{piece},van,museum,gallery,2024-03-02,2024-03-04")
+            add("shipments", f"{piece},van,gallery,museum,2023-12-27,2023-12-29")
+
+session = Session("records", "--today", "2027-01-07", "--out", "printed")
+session.press("d2027-09\r2027-11\r\r", shows="80,000 of 100,000 copies free")
+session.press("o", shows="10,001 owners")
+session.press("se\r", shows="Past 100,000 copies")
+session.press("sa999\r", shows="80 of 100 copies free")
+session.press("\r\r", shows="Owned, Has it")
+session.press("p\r", shows="The history is in")
+session.press("\r", shows="Connection")
+session.quit()
+
+[printed] = Path("printed").iterdir()
+assert "Private collection" in printed.read_text() and "Collector" not in printed.read_text()

@@ -31,8 +31,8 @@ pub fn show(edit app: App, print_folder: Path) {
 
 fn title_bar(app: App) {
   titles = (app.trail + [app.current]).map(visit => visit.page.title(app.register))
-  style = Style { reverse: true, bold: true }
-  ui.row(gap: 2, padding: (1, 0), style: style, () => {
+  style = Style { bold: true }
+  ui.row(gap: 2, padding: (1, 0), style: Style { reverse: true }, () => {
     ui.with_size(height: :fixed(1), (columns, _) => {
       ui.label(unicode.truncate_start(titles.join(" › "), columns), style: style)
     })

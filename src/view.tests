@@ -201,3 +201,8 @@ test "no keys, on a screen of any size, print a private name" (
     (name, contents) => not name.contains("voss") and not contents.contains("Voss")
   )
 }
+
+test "the title bar is one unbroken band" {
+  var app = sample_app()
+  expect frame_after(edit app, "").runs()[0].all(run => run.style.reverse)
+}

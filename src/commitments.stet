@@ -113,8 +113,32 @@ pub fn return_day(piece: Piece, booking: Booking, today: Day) -> Day? {
     booking.span.last is some(last) and back >= last + booking.travel_days
   }
 
+  // It's back as agreed if it isn't due yet, and no later sale or shipment is on record.
+  claim if booking.span.last is some(last) and today <= last and is_settled_by(piece, last) {
+    result == last + booking.travel_days
+  }
+
+  // Nobody counts on a copy that a borrower has kept, without buying it or extending the loan.
+  claim if is_overdue(piece, booking, today) { result is none }
+
   last = try booking.span.last
   max(last + booking.travel_days, try delayed_until(piece, booking, last, today))
+}
+
+spec fn is_settled_by(piece: Piece, day: Day) -> Bool {
+  piece.custody.latest().value is :held_by(_)
+    and piece.custody.latest().day <= day
+    and piece.ownership.latest().day <= day
+}
+
+spec fn is_overdue(piece: Piece, booking: Booking, today: Day) -> Bool {
+  last = booking.span.last else return false
+  latest = piece.custody.latest()
+  latest.value == :held_by(booking.party)
+    and latest.day <= last < today
+    and not booking.is_in_house
+    and every change in piece.ownership.changes { change.value != booking.party }
+    and every other in piece.bookings { other.party != booking.party or not other.span.has(today) }
 }
 
 // Follows the copy from a booking's `last` day until the borrower is done with it. Returns `last`

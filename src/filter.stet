@@ -16,6 +16,19 @@ pub data Match { id: PieceId, obstacle: Commitment? }
 
 // Returns the artist's copies, each with what keeps it from the proposal, if anything does.
 pub fn Filter.candidates(self, register: Register, today: Day) -> List<Match> {
+  // None of the artist's copies is left out, and each is judged by its own records.
+  claim every at, piece in register.pieces {
+    if @artist is none or @artist == register.work(piece.work).artist {
+      any candidate in result { Int(candidate.id) == at }
+    }
+  }
+
+  claim if @proposal is some(proposal) {
+    every candidate in result {
+      candidate.obstacle == register.obstacle(register.piece(candidate.id), proposal, today)
+    }
+  }
+
   var found = List<Match>()
   for at, piece in register.pieces {
     if @artist is some(artist) and register.work(piece.work).artist != artist { continue }

@@ -4,7 +4,7 @@
 - **Is a copy that a collector owns offered?** Taken as yes, since galleries arrange such loans. The list names the owner to ask. An owner's refusal can be recorded as a promise with no end.
 - **Do days in a crate count as rest from light?** Taken as no, which offers fewer copies: the rest begins after the journey back.
 - **Does a copy that's with its owner see light?** The records can't say, so only loans and promises to exhibitions are followed by a rest.
-- **What if a title, or another owner's name, contains a private owner's name,** as in "Portrait of Margit Voss"? The history isn't printed, and the screen says why. Blanking a known title would give the owner away. The artist is always named as the artist, even one who is also a private owner.
+- **What if a title, or another owner's name, contains a private owner's name,** as in "Portrait of Margit Voss"? The history isn't printed, and the screen says why. Blanking a known title would give the owner away. This goes for any private party, and only their whole name is looked for, so "Voss Family Trust" has to be marked private itself. The artist is always named as the artist, even one who is also a private owner.
 - **Does "prints" mean paper?** Taken as a text file that's ready for a printer or an e-mail. The program runs no printer.
 
 ## Rules that must always hold
@@ -14,3 +14,17 @@
 4. A copy that's free for the whole period is never kept from me.
 5. An owner who asked for privacy is never named in a printed history.
 6. A history has no gaps: only its owner can sell a copy, and it can only leave the place where it is. Records that say otherwise are refused, and never skipped.
+
+## Other rules
+- Both ends of a period count, and so do a shipment's days of departure and arrival.
+- Only a shipment moves a copy. A loan commits it, but doesn't move it.
+- A loan or a promise commits a copy for all of its dates and travel days, even if the copy comes back early. Each venue of a tour needs its own row.
+- If a copy comes back late, its rest begins after it arrives.
+- A copy that a borrower still has after the end, with no shipment out on record, is "not returned", and isn't offered for any later date. That doesn't apply if the borrower has bought it, has another loan or promise of it running today, or is the gallery itself.
+- A promise that names no exhibition, such as a hold for a buyer, is followed by no rest.
+- Loans and promises may overlap. One that names an exhibition has to share at least a day with it.
+- Rows may be in any order, except that a copy's sales on one day are taken in the file's order. Ids ignore case, and other columns are ignored. All eight files have to be there, even with no rows.
+- Two parties with the same name have to agree about privacy.
+- A month typed as the opening means its first day, and as the closing its last. Dates for which a copy would already have had to leave get a warning, and are still searched.
+- The screen names private owners, since it's the registrar's. A printed history calls each "Private collection", and leaves out custody, exhibitions and sales dated after today.
+- Printing never replaces a file. A second print of a copy ends in `-v2`.

@@ -32,6 +32,14 @@ pub fn Timeline.period_on(self, day: Day) -> Period<T>? {
 pub fn Timeline.on(self, day: Day) -> T? { @period_on(day)?.value }
 
 pub fn Timeline.periods(self) -> List<Period<T>> {
+  // Other claims read the history through this, so it has to have every change and no gaps.
+  claim result.size == @changes.size and result[result.size - 1].span.last is none
+  claim every i, change in @changes {
+    result[i].span.first == change.day and identical(result[i].value, change.value)
+  }
+
+  claim every i in 1..result.size { result[i - 1].span.last == result[i].span.first }
+
   List.filled_by(@changes.size, index => @period(index))
 }
 

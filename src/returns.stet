@@ -1,5 +1,6 @@
 // Works out when a copy is back from a loan or a promise, which is when its rest can begin.
-import ./days { Day, Span }
+import ./catalog { PartyId }
+import ./days { Day }
 import ./piece { Booking, Piece }
 
 // Returns the day on which the copy is back from a booking, or none if nobody can say yet.
@@ -18,7 +19,11 @@ pub fn return_day(piece: Piece, booking: Booking, today: Day) -> Day? {
   claim if is_overdue(piece, booking, today) { result is none }
 
   last = try booking.span.last
-  max(last + booking.travel_days, try delayed_until(piece, booking, last, today))
+  agreed = last + booking.travel_days
+  done = done_day(piece, booking, last)
+    else return max(agreed, try expected_day(piece, booking, last, today))
+  landed = try landing_day(piece, done)
+  max(agreed, landed)
 }
 
 spec fn is_settled_by(piece: Piece, day: Day) -> Bool {
@@ -37,27 +42,59 @@ spec fn is_overdue(piece: Piece, booking: Booking, today: Day) -> Bool {
     and every other in piece.bookings { other.party != booking.party or not other.span.has(today) }
 }
 
-// Follows the copy from a booking's `last` day until the borrower is done with it. Returns `last`
-// if the records show no delay, and none if they show no end to it.
-fn delayed_until(piece: Piece, booking: Booking, last: Day, today: Day) -> Day? {
-  stay = piece.custody.period_on(last) else return last
-  :held_by(holder) = stay.value else return stay.span.last
-  if holder != booking.party or booking.is_in_house { return last }
+// Returns the day, from the booking's `last` on, by which the borrower has given the copy up or
+// bought it, or none if that isn't on record.
+fn done_day(piece: Piece, booking: Booking, last: Day) -> Day? {
+  received = received_day(piece, booking, last) else return last
+  due = max(last, received)
+  given_up = day_elsewhere(piece, booking.party, due)
+  bought =
+    piece.ownership.first_day_where(due, owner => owner == booking.party) else return given_up
+  min(bought, given_up else bought)
+}
 
-  // A borrower who buys the copy may keep it.
-  overstay = Span { first: last, last: stay.span.last }
-  for owned in piece.ownership.periods() {
-    if owned.value == holder and owned.span.overlaps(overstay) {
-      return max(last, owned.span.first)
-    }
+// Returns the day from which the borrower had the copy for this booking, or none if it never did.
+// That's after the `last` day if the copy came late, or if its records begin late.
+fn received_day(piece: Piece, booking: Booking, last: Day) -> Day? {
+  if booking.is_in_house { return none }
+  received = try piece.custody.first_day_where(
+    booking.span.first,
+    custody => custody == :held_by(booking.party),
+  )
+  if piece.ownership.on(max(last, received)) == booking.party { return none }
+
+  // A copy that's sent after the end may be meant for the same party's next booking.
+  is_sent_after = day_elsewhere(piece, booking.party, last) is some(day) and day < received
+  is_for_next = is_sent_after and piece.bookings.any(next => {
+    next.party == booking.party and last < next.span.first < received + (received - last)
+  })
+
+  if is_for_next { none } else { received }
+}
+
+// Returns the first day, from `from` on, that the copy is with someone other than `borrower`.
+fn day_elsewhere(piece: Piece, borrower: PartyId, from: Day) -> Day? {
+  piece.custody.first_day_where(from, custody => custody is :held_by(holder) and holder != borrower)
+}
+
+// Returns the first day, from `from` on, that the copy isn't on a journey.
+fn landing_day(piece: Piece, from: Day) -> Day? {
+  if piece.custody.on(from) is none { return from }
+  piece.custody.first_day_where(from, custody => custody is :held_by(_))
+}
+
+// Returns when a copy that the borrower isn't done with should be back, or none if it's overdue.
+fn expected_day(piece: Piece, booking: Booking, last: Day, today: Day) -> Day? {
+  stay = piece.custody.latest()
+  if stay.value is :in_transit(_) { return none }
+  if today <= last { return max(last, stay.day) + booking.travel_days }
+
+  var latest: Day? = none
+  for renewal in piece.bookings {
+    if renewal.party != booking.party or not renewal.span.has(today) { continue }
+    back = max(try renewal.span.last, stay.day) + renewal.travel_days
+    latest = max(back, latest else back)
   }
 
-  // Whatever follows a stay is a journey.
-  for journey in piece.custody.periods() {
-    if journey.span.first > last { return journey.span.last }
-  }
-
-  if today <= last { return last }
-  renewal = try piece.bookings.first_where(other => other.party == holder and other.span.has(today))
-  (try renewal.span.last) + renewal.travel_days
+  latest
 }

@@ -1,3 +1,5 @@
+import ./catalog { WorkId }
+import ./days { Span }
 import ./fixtures {
   collector, day, gallery, loan, museum, onward, sale, shipment, span, stock_piece,
 }
@@ -50,4 +52,78 @@ test "a loan that was renewed isn't overdue until the renewal is" {
 test "the gallery's own show needs no shipment back" {
   own_show = Booking { ..march_loan(), party: gallery, travel_days: 0, is_in_house: true }
   expect return_day(stock_piece(), own_show, day("2027-01-07")) == day("2026-03-31")
+}
+
+// The copy is lent for March, and goes to the museum on these days.
+fn sent(journey: Span) -> Piece {
+  var piece = stock_piece()
+  piece.book(march_loan())
+  piece.ship(shipment(gallery, museum, journey))
+  piece
+}
+
+test "a copy that reaches the borrower after the loan's last day still has to come back" {
+  var piece = sent(span(each("2026-03-29", "2026-03-31", "2026-04-01"), "2026-04-02"))
+  expect back_on(piece) == "unknown"
+  expect back_on(piece, today: "2026-03-01") == "2026-04-07"
+  piece.ship(shipment(museum, gallery, span("2026-06-01", "2026-06-03")))
+  expect back_on(piece) == "2026-06-03"
+}
+
+test "so does one whose records begin with the borrower, unless the borrower owns it by then" {
+  (owner, kept, sent_back) =
+    each((gallery, "unknown", "2026-12-08"), (museum, "2026-04-05", "2026-04-05"))
+  var piece = Piece.new(WorkId(0), 1, day("2026-12-01"), owner, museum)
+  piece.book(march_loan())
+  piece.book(loan(span("2027-02-01", "2027-02-28")))
+  expect back_on(piece) == kept
+  piece.ship(shipment(museum, gallery, span("2026-12-05", "2026-12-08")))
+  expect back_on(piece) == sent_back
+}
+
+test "a loan from before the records is back on time if they begin with someone else" {
+  var piece = Piece.new(WorkId(0), 1, day("2026-12-01"), gallery, gallery)
+  piece.book(march_loan())
+  expect back_on(piece) == "2026-04-05"
+}
+
+test "a copy that's sent after the end belongs to the borrower's nearer booking" {
+  (next_starts, expected) = each(("2026-04-19", "2026-04-05"), ("2026-04-20", "unknown"))
+  var piece = sent(span("2026-04-08", "2026-04-10"))
+  piece.book(loan(span(next_starts, "2026-04-30")))
+  expect back_on(piece) == expected
+}
+
+test "a loan that came back isn't reopened when the copy goes there again" {
+  var piece = lent_for_march()
+  piece.ship(shipment(museum, gallery, span("2026-04-01", "2026-04-02")))
+  piece.ship(shipment(gallery, museum, span("2026-12-01", "2026-12-02")))
+  expect back_on(piece) == "2026-04-05"
+}
+
+test "a move between the borrower's own buildings isn't a return" {
+  var piece = lent_for_march()
+  piece.ship(shipment(museum, museum, span("2026-05-01", "2026-05-02")))
+  expect back_on(piece) == "unknown"
+}
+
+test "a copy that changes trucks on the way isn't back until the last one arrives" {
+  var piece = lent_for_march()
+  piece.ship(shipment(museum, collector, span("2026-06-01", "2026-06-03")))
+  piece.ship(shipment(collector, gallery, span("2026-06-03", "2026-06-20")))
+  expect back_on(piece) == "2026-06-20"
+}
+
+test "a borrower who has sold the copy has to return it like any other" {
+  var piece = lent_for_march()
+  piece.sell(sale("2026-03-05", gallery, museum))
+  piece.sell(sale(each("2026-03-30", "2026-03-31"), museum, collector))
+  expect back_on(piece) == "unknown"
+}
+
+test "of two renewals the later counts, whichever is listed first" {
+  (first, second) = each(("2026-06-30", "2026-09-30"), ("2026-09-30", "2026-06-30"))
+  var piece = lent_for_march()
+  for last in [first, second] { piece.book(loan(span("2026-04-01", last))) }
+  expect back_on(piece, today: "2026-05-01") == "2026-10-05"
 }

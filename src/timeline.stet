@@ -31,6 +31,17 @@ pub fn Timeline.period_on(self, day: Day) -> Period<T>? {
 
 pub fn Timeline.on(self, day: Day) -> T? { @period_on(day)?.value }
 
+// Returns the first day, from `from` on, that ends with a value that `matches`.
+pub fn Timeline.first_day_where(self, from: Day, matches: fn(T) -> Bool) -> Day? {
+  if @on(from) is some(value) and matches(value) { return from }
+  for at, change in @changes {
+    is_last_of_its_day = @changes.get(at + 1)?.day != change.day
+    if change.day > from and is_last_of_its_day and matches(change.value) { return change.day }
+  }
+
+  none
+}
+
 pub fn Timeline.periods(self) -> List<Period<T>> {
   // Other claims read the history through this, so it has to have every change and no gaps.
   claim result.size == @changes.size and result[result.size - 1].span.last is none

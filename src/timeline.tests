@@ -17,3 +17,14 @@ test "of two changes on one day the later holds, and both stay in the history" {
     Period { span: Span { first: 20, last: none }, value: 'c' },
   ]
 }
+
+test "a search finds the first day that ends with a value" {
+  var letters = starting(10, 'a')
+  letters.add(20, 'b')
+  letters.add(20, 'c')
+  letters.add(30, 'b')
+  expect letters.first_day_where(0, letter => letter == 'a') == 10
+  expect letters.first_day_where(19, letter => letter == 'a') == 19
+  expect letters.first_day_where(20, letter => letter == 'a') is none
+  expect letters.first_day_where(0, letter => letter == 'b') == 30
+}

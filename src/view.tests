@@ -55,6 +55,19 @@ test "dates narrow the list to the free copies, and u shows why the others aren'
   expect shows("{keys}c", "Artist All 15 copies")
 }
 
+test "a copy that's still with its borrower isn't offered, however late it got there" {
+  register = sample.gallery_with([
+    ("works.csv", "late,Ann,Latecomer,,,2,30"),
+    ("copies.csv", "late,1,2020-01-01,halden,halden\nlate,2,2026-12-01,halden,aare"),
+    ("shipments.csv", "late,1,swift,halden,aare,2026-03-08,2026-03-12"),
+    ("loans.csv", "late,1,aare,,2026-03-01,2026-03-10,4\nlate,2,aare,,2026-03-01,2026-10-10,4"),
+  ])
+  var app = App.new(register, day("2027-01-07"))
+  offers = frame_after(edit app, "aann\r{next_fall}").text()
+  expect offers.contains("0 of 2 copies free") and not offers.contains("Latecomer")
+  expect frame_after(edit app, "u").text().count("Not returned") == 2
+}
+
 test "a mistake in the dates can be corrected, and changes nothing until then" {
   backward = "d2027-09\r2027-08\r\r"
   expect shows(backward, "It can't close before it opens.")

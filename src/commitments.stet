@@ -19,7 +19,7 @@ pub data Commitment { span: Span, reason: Reason, party: PartyId }
 // A booking ties a copy up from when it has to leave until it's back and, if it was shown, rested.
 pub spec fn ties_up(piece: Piece, booking: Booking, rest_days: Int, today: Day, day: Int) -> Bool {
   rest = if booking.kind is :promise and booking.exhibition is none { 0 } else { rest_days }
-  is_over = returns.return_day(piece, booking, today) is some(back) and day > back + rest
+  is_over = returns.is_back_by(piece, booking, today, day - rest - 1)
   booking.span.first - booking.travel_days <= day and not is_over
 }
 

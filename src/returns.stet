@@ -3,8 +3,93 @@ import ./catalog { PartyId }
 import ./days { Day }
 import ./piece { Booking, Piece }
 
+// The spec functions say, a day at a time, when a copy is back. They call none of the code that
+// works it out.
+pub spec fn is_with(piece: Piece, party: PartyId, day: Day) -> Bool {
+  piece.custody.on(day) == :held_by(party)
+}
+
+pub spec fn is_elsewhere(piece: Piece, party: PartyId, day: Day) -> Bool {
+  piece.custody.on(day) is some(:held_by(holder)) and holder != party
+}
+
+pub spec fn is_on_the_road(piece: Piece, day: Day) -> Bool {
+  piece.custody.on(day) is some(:in_transit(_))
+}
+
+pub spec fn is_owned_by(piece: Piece, party: PartyId, day: Day) -> Bool {
+  piece.ownership.on(day) == party
+}
+
+// The borrower got the copy for this booking on `day`, and will have to give it up.
+spec fn is_received_on(piece: Piece, booking: Booking, last: Day, day: Day) -> Bool {
+  party = booking.party
+  is_sent_after = any earlier: Day {
+    last <= earlier < day and is_elsewhere(piece, party, earlier)
+  }
+
+  is_nearer_to_next = any next in piece.bookings {
+    next.party == party and last < next.span.first and next.span.first - day < day - last
+  }
+
+  booking.span.first <= day
+    and is_with(piece, party, day)
+    and every earlier: Day {
+      not (booking.span.first <= earlier < day and is_with(piece, party, earlier))
+    }
+    and not booking.is_in_house
+    and not is_owned_by(piece, party, max(last, day))
+    and not (is_sent_after and is_nearer_to_next)
+}
+
+// The booking is over, and a borrower who got the copy has now given it up or owns it.
+spec fn is_done_on(piece: Piece, booking: Booking, last: Day, day: Day) -> Bool {
+  is_released = is_elsewhere(piece, booking.party, day) or is_owned_by(piece, booking.party, day)
+  last <= day and every received: Day {
+    if is_received_on(piece, booking, last, received) { received <= day and is_released }
+  }
+}
+
+// The records end with the borrower, who isn't late yet, and has time to get it back by `day`.
+spec fn is_due_by(piece: Piece, booking: Booking, last: Day, today: Day, day: Int) -> Bool {
+  stay = piece.custody.latest()
+  if stay.value is :in_transit(_) { return false }
+  if today <= last { return max(last, stay.day) + booking.travel_days <= day }
+
+  is_renewed(piece, booking.party, today) and every other in piece.bookings {
+    if other.party == booking.party and other.span.has(today) {
+      other.span.last is some(end) and max(end, stay.day) + other.travel_days <= day
+    }
+  }
+}
+
+pub spec fn is_renewed(piece: Piece, party: PartyId, today: Day) -> Bool {
+  any other in piece.bookings { other.party == party and other.span.has(today) }
+}
+
+pub spec fn is_back_by(piece: Piece, booking: Booking, today: Day, day: Int) -> Bool {
+  last = booking.span.last else return false
+  if day < last + booking.travel_days { return false }
+  if every done: Day { not is_done_on(piece, booking, last, done) } {
+    return is_due_by(piece, booking, last, today, day)
+  }
+
+  any done: Day {
+    is_done_on(piece, booking, last, done) and has_landed(piece, done, day)
+  }
+}
+
+// Any journey that was under way on `from` has ended by `until`.
+spec fn has_landed(piece: Piece, from: Day, until: Int) -> Bool {
+  any day: Day { from <= day <= until and not is_on_the_road(piece, day) }
+}
+
 // Returns the day on which the copy is back from a booking, or none if nobody can say yet.
 pub fn return_day(piece: Piece, booking: Booking, today: Day) -> Day? {
+  claim every day: Day {
+    is_back_by(piece, booking, today, day) == (result is some(back) and back <= day)
+  }
+
   // What really happened can make it later than agreed, but never earlier.
   claim if result is some(back) {
     booking.span.last is some(last) and back >= last + booking.travel_days
@@ -45,6 +130,11 @@ spec fn is_overdue(piece: Piece, booking: Booking, today: Day) -> Bool {
 // Returns the day, from the booking's `last` on, by which the borrower has given the copy up or
 // bought it, or none if that isn't on record.
 fn done_day(piece: Piece, booking: Booking, last: Day) -> Day? {
+  claim if result is some(done) { is_done_on(piece, booking, last, done) }
+  claim every day: Day {
+    if is_done_on(piece, booking, last, day) { result is some(done) and done <= day }
+  }
+
   received = received_day(piece, booking, last) else return last
   due = max(last, received)
   given_up = day_elsewhere(piece, booking.party, due)
@@ -56,6 +146,11 @@ fn done_day(piece: Piece, booking: Booking, last: Day) -> Day? {
 // Returns the day from which the borrower had the copy for this booking, or none if it never did.
 // That's after the `last` day if the copy came late, or if its records begin late.
 fn received_day(piece: Piece, booking: Booking, last: Day) -> Day? {
+  claim if result is some(day) { is_received_on(piece, booking, last, day) }
+  claim every day: Day {
+    if is_received_on(piece, booking, last, day) { result == day }
+  }
+
   if booking.is_in_house { return none }
   received = try piece.custody.first_day_where(
     booking.span.first,
@@ -74,27 +169,38 @@ fn received_day(piece: Piece, booking: Booking, last: Day) -> Day? {
 
 // Returns the first day, from `from` on, that the copy is with someone other than `borrower`.
 fn day_elsewhere(piece: Piece, borrower: PartyId, from: Day) -> Day? {
+  claim if result is some(first) { from <= first and is_elsewhere(piece, borrower, first) }
+  claim every day: Day {
+    if from <= day and is_elsewhere(piece, borrower, day) { result is some(first) and first <= day }
+  }
+
   piece.custody.first_day_where(from, custody => custody is :held_by(holder) and holder != borrower)
 }
 
 // Returns the first day, from `from` on, that the copy isn't on a journey.
 fn landing_day(piece: Piece, from: Day) -> Day? {
+  claim if result is some(first) { from <= first and not is_on_the_road(piece, first) }
+  claim every day: Day {
+    if from <= day and not is_on_the_road(piece, day) { result is some(first) and first <= day }
+  }
+
   if piece.custody.on(from) is none { return from }
   piece.custody.first_day_where(from, custody => custody is :held_by(_))
 }
 
 // Returns when a copy that the borrower isn't done with should be back, or none if it's overdue.
 fn expected_day(piece: Piece, booking: Booking, last: Day, today: Day) -> Day? {
+  claim every day: Day {
+    is_due_by(piece, booking, last, today, day) == (result is some(back) and back <= day)
+  }
+
   stay = piece.custody.latest()
   if stay.value is :in_transit(_) { return none }
   if today <= last { return max(last, stay.day) + booking.travel_days }
 
-  var latest: Day? = none
-  for renewal in piece.bookings {
-    if renewal.party != booking.party or not renewal.span.has(today) { continue }
-    back = max(try renewal.span.last, stay.day) + renewal.travel_days
-    latest = max(back, latest else back)
-  }
-
-  latest
+  renewals = piece.bookings.filter(other => other.party == booking.party and other.span.has(today))
+  if renewals.any(renewal => renewal.span.last is none) { return none }
+  renewals
+    .map(renewal => max(renewal.span.last else stay.day, stay.day) + renewal.travel_days)
+    .max()
 }

@@ -8,7 +8,9 @@ pub data Period<T> { span: Span, value: T }
 
 pub type Timeline<T: Copy> { pub readonly changes: List<Change<T>> }
   claim @changes.size > 0
-  claim every i in 1..@changes.size { @changes[i - 1].day <= @changes[i].day }
+  claim every j in 0..@changes.size {
+    every i in 0..j { @changes[i].day <= @changes[j].day }
+  }
 
 pub fn starting<T: Copy>(day: Day, take value: T) -> Timeline<T> {
   Timeline { changes: [Change { day, value }] }
@@ -33,6 +35,16 @@ pub fn Timeline.on(self, day: Day) -> T? { @period_on(day)?.value }
 
 // Returns the first day, from `from` on, that ends with a value that `matches`.
 pub fn Timeline.first_day_where(self, from: Day, matches: fn(T) -> Bool) -> Day? {
+  claim if result is some(first) {
+    from <= first and @on(first) is some(value) and matches(value)
+  }
+
+  claim every day: Day {
+    if from <= day and @on(day) is some(value) and matches(value) {
+      result is some(first) and first <= day
+    }
+  }
+
   if @on(from) is some(value) and matches(value) { return from }
   for at, change in @changes {
     is_last_of_its_day = @changes.get(at + 1)?.day != change.day

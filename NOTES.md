@@ -4,7 +4,7 @@
 - **Is a copy that a collector owns offered?** Taken as yes, since galleries arrange such loans. The list names the owner to ask. An owner's refusal can be recorded as a promise with no end.
 - **Do days in a crate count as rest from light?** Taken as no, which offers fewer copies: the rest begins after the journey back.
 - **Does a copy that's with its owner see light?** The records can't say, so only loans and promises to exhibitions are followed by a rest.
-- **Which loan does a copy belong to, if it reaches a borrower after the loan has ended?** Taken as that loan, which offers fewer copies, so it has to come back and rest. The same goes if its records begin with the borrower. There are two exceptions: the borrower owns it when it gets there, or it was sent after the end and arrives nearer to the start of that party's next loan or promise. A loan that came back isn't reopened by a later shipment.
+- **Which loan does a copy belong to, if it reaches a borrower after the loan has ended?** Taken as that loan, which offers fewer copies, so it has to come back and rest. There are two exceptions: the borrower owns it when it gets there, or it was sent after the end and arrives nearer to the start of that party's next loan or promise. A loan that came back isn't reopened by a later shipment.
 - **What if a copy stays with someone other than the loan's party,** such as the exhibition's venue? Taken as back, since nothing says that it shouldn't be there. So a loan has to name the party that the copy is shipped to.
 - **What if a title, or another owner's name, contains a private owner's name,** as in "Portrait of Margit Voss"? The history isn't printed, and the screen says why. Blanking a known title would give the owner away. This goes for any private party, and only their whole name is looked for, so "Voss Family Trust" has to be marked private itself. The artist is always named as the artist, even one who is also a private owner.
 - **Does "prints" mean paper?** Taken as a text file that's ready for a printer or an e-mail. The program runs no printer.
@@ -19,6 +19,7 @@
 
 ## Other rules
 - Both ends of a period count, and so do a shipment's days of departure and arrival.
+- For a loan or a promise from before a copy's records begin, its first owner and holder are taken to have had it then too.
 - Only a shipment moves a copy. A loan commits it, but doesn't move it.
 - A loan or a promise commits a copy for all of its dates and travel days, even if the copy comes back early. Each venue of a tour needs its own row.
 - If a copy comes back late, its rest begins after it arrives. It hasn't arrived if it travels on that same day, or only moves from the borrower to the borrower.

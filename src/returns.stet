@@ -6,19 +6,19 @@ import ./piece { Booking, Piece }
 // The spec functions say, a day at a time, when a copy is back. They call none of the code that
 // works it out.
 pub spec fn is_with(piece: Piece, party: PartyId, day: Day) -> Bool {
-  piece.custody.on(day) == :held_by(party)
+  piece.custody.presumed_on(day) == :held_by(party)
 }
 
 pub spec fn is_elsewhere(piece: Piece, party: PartyId, day: Day) -> Bool {
-  piece.custody.on(day) is some(:held_by(holder)) and holder != party
+  piece.custody.presumed_on(day) is :held_by(holder) and holder != party
 }
 
 pub spec fn is_on_the_road(piece: Piece, day: Day) -> Bool {
-  piece.custody.on(day) is some(:in_transit(_))
+  piece.custody.presumed_on(day) is :in_transit(_)
 }
 
 pub spec fn is_owned_by(piece: Piece, party: PartyId, day: Day) -> Bool {
-  piece.ownership.on(day) == party
+  piece.ownership.presumed_on(day) == party
 }
 
 // The borrower got the copy for this booking on `day`, and will have to give it up.
@@ -144,7 +144,7 @@ fn done_day(piece: Piece, booking: Booking, last: Day) -> Day? {
 }
 
 // Returns the day from which the borrower had the copy for this booking, or none if it never did.
-// That's after the `last` day if the copy came late, or if its records begin late.
+// That's after the `last` day if the copy came late.
 fn received_day(piece: Piece, booking: Booking, last: Day) -> Day? {
   claim if result is some(day) { is_received_on(piece, booking, last, day) }
   claim every day: Day {
@@ -156,7 +156,7 @@ fn received_day(piece: Piece, booking: Booking, last: Day) -> Day? {
     booking.span.first,
     custody => custody == :held_by(booking.party),
   )
-  if piece.ownership.on(max(last, received)) == booking.party { return none }
+  if piece.ownership.presumed_on(max(last, received)) == booking.party { return none }
 
   // A copy that's sent after the end may be meant for the same party's next booking.
   is_sent_after = day_elsewhere(piece, booking.party, last) is some(day) and day < received
@@ -184,7 +184,6 @@ fn landing_day(piece: Piece, from: Day) -> Day? {
     if from <= day and not is_on_the_road(piece, day) { result is some(first) and first <= day }
   }
 
-  if piece.custody.on(from) is none { return from }
   piece.custody.first_day_where(from, custody => custody is :held_by(_))
 }
 

@@ -127,3 +127,10 @@ test "of two renewals the later counts, whichever is listed first" {
   for last in [first, second] { piece.book(loan(span("2026-04-01", last))) }
   expect back_on(piece, today: "2026-05-01") == "2026-10-05"
 }
+
+test "a copy that leaves the borrower on the day its records begin rests after it arrives" {
+  var piece = Piece.new(WorkId(0), 1, day("2026-12-01"), gallery, museum)
+  piece.book(march_loan())
+  piece.ship(shipment(museum, gallery, span("2026-12-01", "2026-12-08")))
+  expect back_on(piece) == "2026-12-08"
+}

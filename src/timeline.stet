@@ -33,19 +33,17 @@ pub fn Timeline.period_on(self, day: Day) -> Period<T>? {
 
 pub fn Timeline.on(self, day: Day) -> T? { @period_on(day)?.value }
 
-// Returns the first day, from `from` on, that ends with a value that `matches`.
+// Like `on`, but takes the days before the timeline to have been as it begins.
+pub fn Timeline.presumed_on(self, day: Day) -> T { @on(day) else @changes[0].value }
+
+// Returns the first day, from `from` on, whose presumed value `matches`.
 pub fn Timeline.first_day_where(self, from: Day, matches: fn(T) -> Bool) -> Day? {
-  claim if result is some(first) {
-    from <= first and @on(first) is some(value) and matches(value)
-  }
-
+  claim if result is some(first) { from <= first and matches(@presumed_on(first)) }
   claim every day: Day {
-    if from <= day and @on(day) is some(value) and matches(value) {
-      result is some(first) and first <= day
-    }
+    if from <= day and matches(@presumed_on(day)) { result is some(first) and first <= day }
   }
 
-  if @on(from) is some(value) and matches(value) { return from }
+  if matches(@presumed_on(from)) { return from }
   for at, change in @changes {
     is_last_of_its_day = @changes.get(at + 1)?.day != change.day
     if change.day > from and is_last_of_its_day and matches(change.value) { return change.day }

@@ -23,7 +23,7 @@ test "a search finds the first day that ends with a value" {
   letters.add(20, 'b')
   letters.add(20, 'c')
   letters.add(30, 'b')
-  expect letters.first_day_where(0, letter => letter == 'a') == 10
+  expect letters.first_day_where(0, letter => letter == 'a') == 0
   expect letters.first_day_where(19, letter => letter == 'a') == 19
   expect letters.first_day_where(20, letter => letter == 'a') is none
   expect letters.first_day_where(0, letter => letter == 'b') == 30

@@ -2,6 +2,7 @@
 import ./commitments { Commitment, is_committed }
 import ./days { Day, DayCount, Span }
 import ./piece { Booking, Piece }
+import ./returns
 
 pub data Proposal {
   opens: Day,
@@ -55,6 +56,49 @@ pub proof fn an_offer_leaves_room(
   }
 
   // A booking that was any closer would tie the copy up on the later of the two departures.
+  spec departure =
+    max(proposal.opens - proposal.travel_days, booking.span.first - booking.travel_days)
+  prove if commitments.ties_up(piece, booking, rest_days, today, departure) {
+    is_committed(piece, rest_days, today, departure)
+  }
+}
+
+// A copy that a borrower has kept isn't offered for any later date.
+pub proof fn a_kept_copy_is_never_offered(
+  piece: Piece,
+  rest_days: DayCount,
+  proposal: Proposal,
+  today: Day,
+  booking: Booking,
+) {
+  require piece.bookings.has(booking) and returns.is_overdue(piece, booking, today)
+  require booking.span.first <= proposal.closes
+
+  claim obstacle(piece, rest_days, proposal, today) is not none
+
+  returns.an_overdue_copy_is_never_back(piece, booking, today)
+  prove commitments.ties_up(piece, booking, rest_days, today, proposal.closes)
+}
+
+// A copy that comes back late from a showing has its whole rest after it has really arrived.
+pub proof fn a_late_copy_rests_after_it_arrives(
+  piece: Piece,
+  rest_days: DayCount,
+  proposal: Proposal,
+  today: Day,
+  booking: Booking,
+  arrives: Day,
+) {
+  require obstacle(piece, rest_days, proposal, today) is none
+  require piece.bookings.has(booking) and booking.span.first <= proposal.closes
+  require booking.kind is :loan or booking.exhibition is not none
+  require returns.comes_back_on(piece, booking, arrives)
+
+  claim arrives + rest_days < proposal.opens - proposal.travel_days
+
+  returns.a_copy_is_not_back_before_it_arrives(piece, booking, today, arrives)
+
+  // Otherwise the booking would tie the copy up on the later of the two departures.
   spec departure =
     max(proposal.opens - proposal.travel_days, booking.span.first - booking.travel_days)
   prove if commitments.ties_up(piece, booking, rest_days, today, departure) {

@@ -1,4 +1,6 @@
 // Works out when a copy is back from a loan or a promise, which is when its rest can begin.
+part proofs/returns
+
 import ./catalog { PartyId }
 import ./days { Day }
 import ./piece { Booking, Piece }
@@ -21,6 +23,12 @@ pub spec fn is_owned_by(piece: Piece, party: PartyId, day: Day) -> Bool {
   piece.ownership.presumed_on(day) == party
 }
 
+spec fn is_first_day_with(piece: Piece, party: PartyId, from: Day, day: Day) -> Bool {
+  from <= day and is_with(piece, party, day) and every earlier: Day {
+    if from <= earlier < day { not is_with(piece, party, earlier) }
+  }
+}
+
 // The borrower got the copy for this booking on `day`, and will have to give it up.
 spec fn is_received_on(piece: Piece, booking: Booking, last: Day, day: Day) -> Bool {
   party = booking.party
@@ -32,11 +40,7 @@ spec fn is_received_on(piece: Piece, booking: Booking, last: Day, day: Day) -> B
     next.party == party and last < next.span.first and next.span.first - day < day - last
   }
 
-  booking.span.first <= day
-    and is_with(piece, party, day)
-    and every earlier: Day {
-      not (booking.span.first <= earlier < day and is_with(piece, party, earlier))
-    }
+  is_first_day_with(piece, party, booking.span.first, day)
     and not booking.is_in_house
     and not is_owned_by(piece, party, max(last, day))
     and not (is_sent_after and is_nearer_to_next)
@@ -101,7 +105,16 @@ pub fn return_day(piece: Piece, booking: Booking, today: Day) -> Day? {
   }
 
   // Nobody counts on a copy that a borrower has kept, without buying it or extending the loan.
-  claim if is_overdue(piece, booking, today) { result is none }
+  claim if is_overdue(piece, booking, today) { result is none } by {
+    an_overdue_copy_is_never_back(piece, booking, today)
+  }
+
+  // One that the borrower sent back is back as agreed, or when it really arrives if that's later.
+  claim every arrives: Day {
+    if comes_back_on(piece, booking, arrives) and was_lent_before(piece, booking, arrives) {
+      booking.span.last is some(last) and result == max(last + booking.travel_days, arrives)
+    }
+  }
 
   last = try booking.span.last
   agreed = last + booking.travel_days
@@ -117,14 +130,56 @@ spec fn is_settled_by(piece: Piece, day: Day) -> Bool {
     and piece.ownership.latest().day <= day
 }
 
-spec fn is_overdue(piece: Piece, booking: Booking, today: Day) -> Bool {
+// The booking has ended, and the records end with its borrower, who has no right to keep the copy.
+pub spec fn is_overdue(piece: Piece, booking: Booking, today: Day) -> Bool {
   last = booking.span.last else return false
-  latest = piece.custody.latest()
-  latest.value == :held_by(booking.party)
-    and latest.day <= last < today
+  party = booking.party
+
+  // This holds however late it arrived, and however late its records begin.
+  has_never_left = every day: Day {
+    if day >= last { not is_elsewhere(piece, party, day) }
+  }
+
+  // It may even have been sent after the end, if there's no later booking that it could be for.
+  is_only_stay = every day: Day {
+    if day >= booking.span.first and is_with(piece, party, day) {
+      day >= piece.custody.latest().day
+    }
+  }
+
+  is_last_booking = every other in piece.bookings {
+    other.party != party or other.span.first <= last
+  }
+
+  last < today
+    and piece.custody.latest().value == :held_by(party)
+    and (has_never_left or (is_only_stay and is_last_booking))
     and not booking.is_in_house
-    and every change in piece.ownership.changes { change.value != booking.party }
-    and every other in piece.bookings { other.party != booking.party or not other.span.has(today) }
+    and not is_renewed(piece, party, today)
+    and every day: Day {
+      if day >= last { not is_owned_by(piece, party, day) }
+    }
+}
+
+// From the booking's last day until it reached someone else on `arrives`, the copy was on the road
+// or with a borrower who didn't own it.
+pub spec fn comes_back_on(piece: Piece, booking: Booking, arrives: Day) -> Bool {
+  last = booking.span.last else return false
+  party = booking.party
+  last <= arrives
+    and is_elsewhere(piece, party, arrives)
+    and not booking.is_in_house
+    and every day: Day {
+      if last <= day < arrives {
+        not is_elsewhere(piece, party, day) and not is_owned_by(piece, party, day)
+      }
+    }
+}
+
+spec fn was_lent_before(piece: Piece, booking: Booking, arrives: Day) -> Bool {
+  any day: Day {
+    booking.span.first <= day < arrives and is_with(piece, booking.party, day)
+  }
 }
 
 // Returns the day, from the booking's `last` on, by which the borrower has given the copy up or

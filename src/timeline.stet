@@ -26,12 +26,18 @@ pub fn Timeline.add(edit self, day: Day, take value: T) {
   @changes.push(Change { day, value })
 }
 
-// Returns the period in force at the end of `day`, or none before the timeline begins.
-pub fn Timeline.period_on(self, day: Day) -> Period<T>? {
-  @period(try @changes.find_last_where(change => change.day <= day))
-}
+// Returns the value at the end of `day`, or none before the timeline begins.
+pub fn Timeline.on(self, day: Day) -> T? {
+  // The rules and their claims both read a timeline through this, so it needs claims of its own.
+  claim (result is none) == (day < @changes[0].day)
+  claim every at, change in @changes {
+    if change.day <= day and (at + 1 == @changes.size or day < @changes[at + 1].day) {
+      result is some(value) and identical(value, change.value)
+    }
+  }
 
-pub fn Timeline.on(self, day: Day) -> T? { @period_on(day)?.value }
+  (try @changes.last_where(change => change.day <= day)).value
+}
 
 // Like `on`, but takes the days before the timeline to have been as it begins.
 pub fn Timeline.presumed_on(self, day: Day) -> T { @on(day) else @changes[0].value }

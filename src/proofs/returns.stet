@@ -1,0 +1,54 @@
+// Lemmas about the day of return.
+part of returns
+
+pub proof fn an_overdue_copy_is_never_back(piece: Piece, booking: Booking, today: Day) {
+  require is_overdue(piece, booking, today)
+
+  claim booking.span.last is some(last)
+    and every day: Day { not is_done_on(piece, booking, last, day) }
+  claim every day: Day { not is_back_by(piece, booking, today, day) }
+
+  a_stay_has_a_first_day(piece, booking, max(booking.span.first, piece.custody.latest().day))
+}
+
+pub proof fn a_copy_is_not_back_before_it_arrives(
+  piece: Piece,
+  booking: Booking,
+  today: Day,
+  arrives: Day,
+) {
+  require comes_back_on(piece, booking, arrives)
+
+  claim every day: Day {
+    if is_back_by(piece, booking, today, day) { arrives <= day }
+  }
+
+  prove every day: Day {
+    if booking.span.first <= day and is_with(piece, booking.party, day) {
+      any first: Day {
+        first <= day and is_first_day_with(piece, booking.party, booking.span.first, first)
+      }
+    }
+  } by {
+    a_stay_has_a_first_day(piece, booking, day)
+  }
+}
+
+proof fn a_stay_has_a_first_day(piece: Piece, booking: Booking, day: Day) {
+  require booking.span.first <= day and is_with(piece, booking.party, day)
+  claim any first: Day {
+    first <= day and is_first_day_with(piece, booking.party, booking.span.first, first)
+  }
+
+  decreases day - booking.span.first
+
+  prove every earlier: Day {
+    if booking.span.first <= earlier < day and is_with(piece, booking.party, earlier) {
+      any first: Day {
+        first <= day and is_first_day_with(piece, booking.party, booking.span.first, first)
+      }
+    }
+  } by {
+    a_stay_has_a_first_day(piece, booking, earlier)
+  }
+}

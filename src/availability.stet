@@ -106,6 +106,24 @@ pub proof fn a_late_copy_rests_after_it_arrives(
   }
 }
 
+// An offered copy isn't with a shipper on any day that it's needed.
+pub proof fn an_offered_copy_is_never_in_transit(
+  piece: Piece,
+  rest_days: DayCount,
+  proposal: Proposal,
+  today: Day,
+  day: Day,
+) {
+  require obstacle(piece, rest_days, proposal, today) is none
+  require proposal.opens - proposal.travel_days
+    <= day
+    <= proposal.closes + proposal.travel_days + rest_days
+
+  claim piece.custody.on(day) is not some(:in_transit(_))
+
+  prove not is_committed(piece, rest_days, today, day)
+}
+
 // At least `gap` whole days lie between the span and the proposed showing, whichever comes first.
 spec fn is_apart(span: Span, proposal: Proposal, gap: Int) -> Bool {
   span.first - proposal.closes > gap or (span.last is some(last) and proposal.opens - last > gap)

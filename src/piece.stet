@@ -2,7 +2,7 @@
 // calls a copy a piece, because `copy` is a keyword.
 import ./catalog { ExhibitionId, PartyId, WorkId }
 import ./days { Day, DayCount, Span }
-import ./timeline { Timeline }
+import ./timeline { Change, Timeline }
 
 pub type Custody = held_by(PartyId) | in_transit(Journey)
 pub data Journey { shipper: PartyId, from: PartyId, to: PartyId }
@@ -41,6 +41,9 @@ pub type Piece {
 }
 
 pub fn Piece.new(work: WorkId, number: Int, since: Day, owner: PartyId, holder: PartyId) -> Piece {
+  claim result.ownership.changes == [Change { day: since, value: owner }]
+  claim result.custody.changes == [Change { day: since, value: Custody.held_by(holder) }]
+
   Piece {
     work,
     number,
@@ -64,6 +67,11 @@ pub fn Piece.sell(edit self, sale: Sale) {
     }
   }
 
+  // Even an owner of less than a day stays in the history.
+  claim if succeeds {
+    @ownership.changes == before.changes + [Change { day: sale.day, value: sale.buyer }]
+  }
+
   latest = @ownership.latest()
   if sale.day < latest.day { fail Gap.before_records(latest.day) }
   if sale.seller != latest.value { fail Gap.owned_by(latest.value) }
@@ -76,13 +84,36 @@ pub fn Piece.ship(edit self, shipment: Shipment) {
   claim identical(self, Piece { ..old self, custody: @custody })
   claim if fails { identical(self, old self) }
 
-  // It can only leave the place where it is, and it ends up where it was sent.
+  // It's accepted exactly when it leaves the place where the copy is, and doesn't go back in time.
+  spec before = old @custody
+  claim succeeds
+    == (before.latest().value == :held_by(shipment.journey.from)
+      and before.latest().day <= shipment.departs <= (shipment.arrives else shipment.departs))
+
   claim if succeeds {
-    (old @custody).on(shipment.departs) == :held_by(shipment.journey.from)
+    before.on(shipment.departs) == :held_by(shipment.journey.from)
   }
 
-  claim if succeeds and shipment.arrives is some(day) {
-    @custody.on(day) == :held_by(shipment.journey.to)
+  // The past stays as it was. The shipper then has the copy until it's where it was sent.
+  claim if succeeds {
+    every day: Day {
+      if day < shipment.departs {
+        @custody.on(day) == before.on(day)
+      } else if shipment.arrives is some(arrival) and day >= arrival {
+        @custody.on(day) == :held_by(shipment.journey.to)
+      } else {
+        @custody.on(day) == :in_transit(shipment.journey)
+      }
+    }
+  }
+
+  // `on` can't see a stay or a journey of less than a day, but the history has to keep those too.
+  claim if succeeds {
+    before.changes.is_prefix_of(@custody.changes)
+      and @custody.changes.size
+        == before.changes.size + if shipment.arrives is none { 1 } else { 2 }
+      and @custody.changes[before.changes.size]
+        == Change { day: shipment.departs, value: Custody.in_transit(shipment.journey) }
   }
 
   since = @custody.first_day()
@@ -98,7 +129,13 @@ pub fn Piece.ship(edit self, shipment: Shipment) {
 }
 
 // Bookings may overlap, as a promise does with the loan that fulfills it.
-pub fn Piece.book(edit self, booking: Booking) { @bookings.push(booking) }
+pub fn Piece.book(edit self, booking: Booking) {
+  // No booking is lost, and none moves or sells the copy.
+  claim identical(self, Piece { ..old self, bookings: @bookings })
+  claim @bookings == old @bookings + [booking]
+
+  @bookings.push(booking)
+}
 
 // Returns whoever has the copy in their hands.
 pub fn Custody.keeper(self) -> PartyId {

@@ -15,7 +15,8 @@ pub type Printout { pub readonly file_stem: Text, pub readonly text: Text }
 // The name of a private party is part of some other text that would be printed, such as the title.
 pub data WouldName { name: Text }
 
-data Credit { owner: Text, span: Span }
+// A private owner has no name here.
+data Credit { name: Text?, span: Span }
 
 pub fn printout(register: Register, piece: Piece, today: Day) -> Printout {
   claim if succeeds {
@@ -29,7 +30,7 @@ pub fn printout(register: Register, piece: Piece, today: Day) -> Printout {
 
   work = register.work(piece.work)
   owners = credits(register.parties, piece, today)
-  phrases = (owners.map(credit => credit.owner) + [work.title, work.year, work.medium]).map(
+  phrases = (owners.filter_map(credit => credit.name) + [work.title, work.year, work.medium]).map(
     phrase => spaced_words(phrase)
   )
   for party in register.parties {
@@ -65,11 +66,11 @@ pub proof fn private_names_leave_no_trace(
 fn credits(parties: [Party], piece: Piece, today: Day) -> List<Credit> {
   piece.ownership.periods()
     .filter(period => period.span.first <= today)
-    .map(period => Credit { owner: public_name(parties[Int(period.value)]), span: period.span })
+    .map(period => Credit { name: public_name(parties[Int(period.value)]), span: period.span })
 }
 
-fn public_name(party: Party) -> Text {
-  if party.is_private { "Private collection" } else { party.name }
+fn public_name(party: Party) -> Text? {
+  if party.is_private { none } else { party.name }
 }
 
 fn lay_out(work: Work, number: Int, owners: [Credit], today: Day) -> Printout {
@@ -86,7 +87,8 @@ fn lay_out(work: Work, number: Int, owners: [Credit], today: Day) -> Printout {
       "present"
     }
 
-    text += "  {days.date_text(credit.span.first)} to {until.pad_end(10)}  {credit.owner}\n"
+    owner = credit.name else "Private collection"
+    text += "  {days.date_text(credit.span.first)} to {until.pad_end(10)}  {owner}\n"
   }
 
   stem = words("{work.artist} {work.title}").join("-")

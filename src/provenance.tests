@@ -69,3 +69,8 @@ test "an artist who owns a copy privately is named only as the artist" {
   text = print(register, "Stairwell, Osaka 1/2").text
   expect text.count("Harada") == 1 and text.ends_with("Private collection\n")
 }
+
+test "a private party called Private Collection doesn't stop other histories" {
+  register = sample.gallery_with([("parties.csv", "unknown,Private Collection,yes,no")])
+  expect print(register, "Low Tide 1/5") == print(sample.gallery(), "Low Tide 1/5")
+}

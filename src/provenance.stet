@@ -28,17 +28,20 @@ pub fn printout(register: Register, piece: Piece, today: Day) -> Printout {
     )
   }
 
+  // It's refused only to protect a private party whose name was found in it, and then always.
+  claim fails == register.parties.any(party => {
+    party.is_private
+      and is_named(
+        party,
+        phrases(register.work(piece.work), credits(register.parties, piece, today)),
+      )
+  })
+
   work = register.work(piece.work)
   owners = credits(register.parties, piece, today)
-  phrases = (owners.filter_map(credit => credit.name) + [work.title, work.year, work.medium]).map(
-    phrase => spaced_words(phrase)
-  )
+  printed = phrases(work, owners)
   for party in register.parties {
-    if not party.is_private { continue }
-    name = spaced_words(party.name)
-    if not name.is_blank() and phrases.any(phrase => phrase.contains(name)) {
-      fail WouldName { name: party.name }
-    }
+    if party.is_private and is_named(party, printed) { fail WouldName { name: party.name } }
   }
 
   lay_out(work, piece.number, owners, today)
@@ -62,11 +65,34 @@ pub proof fn private_names_leave_no_trace(
   }
 }
 
-// A sale that's dated after today isn't history yet.
 fn credits(parties: [Party], piece: Piece, today: Day) -> List<Credit> {
-  piece.ownership.periods()
-    .filter(period => period.span.first <= today)
-    .map(period => Credit { name: public_name(parties[Int(period.value)]), span: period.span })
+  spec changes = piece.ownership.changes
+
+  // Every owner up to today is listed, in order. A sale that's dated after today isn't history yet.
+  claim result.size <= changes.size
+  claim every at, change in changes { (at < result.size) == (change.day <= today) }
+
+  // Each has it from the day they got it until the next one did, and the last until the present.
+  claim every at, credit in result {
+    credit.span.first == changes[at].day
+      and credit.span.last == if at + 1 < result.size { changes[at + 1].day } else { none }
+  }
+
+  // An owner is named unless they asked for privacy.
+  claim every at, credit in result {
+    owner = parties[Int(changes[at].value)]
+    if owner.is_private { credit.name is none } else { credit.name == owner.name }
+  }
+
+  periods = piece.ownership.periods()
+  count = periods.find_where(period => period.span.first > today) else periods.size
+  List.filled_by(count, at => Credit {
+    name: public_name(parties[Int(periods[at].value)]),
+    span: Span {
+      ..periods[at].span,
+      last: if at + 1 < count { periods[at].span.last } else { none },
+    },
+  })
 }
 
 fn public_name(party: Party) -> Text? {
@@ -74,25 +100,48 @@ fn public_name(party: Party) -> Text? {
 }
 
 fn lay_out(work: Work, number: Int, owners: [Credit], today: Day) -> Printout {
+  // Below the heading, there's a line for each owner in turn, and nothing else.
+  claim if not owners.is_empty() {
+    result.text == heading(work, number, today) + owners.map(credit => line(credit)).join("")
+  }
+
+  lines = if owners.is_empty() {
+    "  None is recorded yet.\n"
+  } else {
+    owners.map(credit => line(credit)).join("")
+  }
+
+  stem = words("{work.artist} {work.title}").join("-")
+  Printout {
+    file_stem: "{stem.first_bytes(max_stem_bytes)}-{number}",
+    text: heading(work, number, today) + lines,
+  }
+}
+
+fn heading(work: Work, number: Int, today: Day) -> Text {
   var text = "{work.artist}\n{work.title}"
   if not work.year.is_empty() { text += ", {work.year}" }
   if not work.medium.is_empty() { text += "\n{work.medium}" }
   text += "\nNumber {number} from an edition of {work.edition_size}\n\n"
-  text += "Ownership history, as of {days.date_text(today)}\n"
-  if owners.is_empty() { text += "  None is recorded yet.\n" }
-  for credit in owners {
-    until = if credit.span.last is some(last) and last <= today {
-      days.date_text(last)
-    } else {
-      "present"
-    }
+  text + "Ownership history, as of {days.date_text(today)}\n"
+}
 
-    owner = credit.name else "Private collection"
-    text += "  {days.date_text(credit.span.first)} to {until.pad_end(10)}  {owner}\n"
-  }
+fn line(credit: Credit) -> Text {
+  until = if credit.span.last is some(last) { days.date_text(last) } else { "present" }
+  owner = credit.name else "Private collection"
+  "  {days.date_text(credit.span.first)} to {until.pad_end(10)}  {owner}\n"
+}
 
-  stem = words("{work.artist} {work.title}").join("-")
-  Printout { file_stem: "{stem.first_bytes(max_stem_bytes)}-{number}", text }
+// Returns the parts of a history that a private name could be inside, as `spaced_words`.
+fn phrases(work: Work, owners: [Credit]) -> List<Text> {
+  (owners.filter_map(credit => credit.name) + [work.title, work.year, work.medium]).map(
+    phrase => spaced_words(phrase)
+  )
+}
+
+fn is_named(party: Party, printed: [Text]) -> Bool {
+  name = spaced_words(party.name)
+  not name.is_blank() and printed.any(phrase => phrase.contains(name))
 }
 
 // Returns the words of a text, without case, accents or punctuation.

@@ -74,3 +74,25 @@ test "a private party called Private Collection doesn't stop other histories" {
   register = sample.gallery_with([("parties.csv", "unknown,Private Collection,yes,no")])
   expect print(register, "Low Tide 1/5") == print(sample.gallery(), "Low Tide 1/5")
 }
+
+test "nor is it printed if the year or the medium names one" {
+  caption = each("for Margit Voss,", ",Print by margit voss")
+  register = sample.gallery_with([
+    ("works.csv", "new,Ann,New,{caption},1,0"),
+    ("copies.csv", "new,1,2020-01-01,halden,halden"),
+  ])
+  expect print(register, "New 1/1") fails WouldName { name: "Margit Voss" }
+}
+
+test "an owner of less than a day is listed, and so is one who bought the copy back" {
+  register = sample.gallery_with([
+    ("sales.csv", "tide,4,2025-01-01,okafor,corvid\ntide,4,2025-01-01,corvid,voss"),
+    ("sales.csv", "tide,4,2027-01-07,voss,okafor\ntide,4,2027-01-08,okafor,aare"),
+  ])
+  expect print(register, "Low Tide 4/5").text.lines()[6..] == [
+    "  2022-01-10 to 2025-01-01  Inés Okafor",
+    "  2025-01-01 to 2025-01-01  Corvid Foundation",
+    "  2025-01-01 to 2027-01-07  Private collection",
+    "  2027-01-07 to present     Inés Okafor",
+  ]
+}

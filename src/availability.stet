@@ -19,15 +19,18 @@ pub fn Proposal.whole_period(self, rest_days: DayCount) -> Span {
   Span { first: @opens - @travel_days, last: @closes + @travel_days + rest_days }
 }
 
-// Returns the commitment that best explains why the copy can't be offered, or none if it can.
-pub fn obstacle(piece: Piece, rest_days: DayCount, proposal: Proposal, today: Day) -> Commitment? {
-  spec leaves = proposal.opens - proposal.travel_days
-  spec back = proposal.closes + proposal.travel_days
-
-  // A copy is offered exactly when it's uncommitted on every day of travel, showing and rest.
-  claim (result is none) == every day: Day {
+// The copy is uncommitted on every day of travel, showing and rest.
+pub spec fn is_free(piece: Piece, rest_days: Int, proposal: Proposal, today: Day) -> Bool {
+  leaves = proposal.opens - proposal.travel_days
+  back = proposal.closes + proposal.travel_days
+  every day: Day {
     if leaves <= day <= back + rest_days { not is_committed(piece, rest_days, today, day) }
   }
+}
+
+// Returns the commitment that best explains why the copy can't be offered, or none if it can.
+pub fn obstacle(piece: Piece, rest_days: DayCount, proposal: Proposal, today: Day) -> Commitment? {
+  claim (result is none) == is_free(piece, rest_days, proposal, today)
 
   needed = proposal.whole_period(rest_days)
   commitments.of_piece(piece, rest_days, today)

@@ -1,7 +1,7 @@
 // What each page of the browser lists. This module words the rows, and the view draws them.
 import ./catalog { ExhibitionId, PartyId }
 import ./days { Day }
-import ./filter { Filter }
+import ./filter { Filter, Match }
 import ./history
 import ./piece { Piece }
 import ./register { PieceId, Register }
@@ -45,6 +45,8 @@ pub fn Page.title(self, register: Register) -> Text {
 }
 
 pub fn Page.listing(self, register: Register, filter: Filter, today: Day) -> Listing {
+  claim if self is :search { lists_offers(result.rows, register, filter, today) }
+
   match self {
     :search => search(register, filter, today)
     :piece(id) => history.listing(register, register.piece(id), today)
@@ -55,7 +57,33 @@ pub fn Page.listing(self, register: Register, filter: Filter, today: Day) -> Lis
   }
 }
 
+// The rows are the artist's free copies, each once. If the others are shown too, they're faded.
+pub spec fn lists_offers(rows: [Row], register: Register, filter: Filter, today: Day) -> Bool {
+  is_each_wanted = every row in rows {
+    row.link is some(:piece(id))
+      and filter.covers(register, id)
+      and row.is_faded != filter.finds_free(register, id, today)
+      and (filter.shows_unavailable or not row.is_faded)
+  }
+
+  is_none_missing = every at in 0..register.pieces.size {
+    id = PieceId(at)
+    if filter.covers(register, id)
+        and (filter.shows_unavailable or filter.finds_free(register, id, today)) {
+      any row in rows { row.link == :piece(id) }
+    }
+  }
+
+  is_none_repeated = every j in 0..rows.size {
+    every i in 0..j { rows[i].link != rows[j].link }
+  }
+
+  is_each_wanted and is_none_missing and is_none_repeated
+}
+
 fn search(register: Register, filter: Filter, today: Day) -> Listing {
+  claim lists_offers(result.rows, register, filter, today)
+
   shows_status = filter.proposal is not none and filter.shows_unavailable
   first_column = if filter.artist is none { 0 } else { 1 }  // A chosen artist is in the heading.
   var columns =
@@ -65,15 +93,9 @@ fn search(register: Register, filter: Filter, today: Day) -> Listing {
   }
 
   candidates = filter.candidates(register, today)
-  var rows = List<Row>()
-  for found in candidates {
-    if found.obstacle is not none and not shows_status { continue }
-    piece = register.piece(found.id)
-    var cells = caption_cells(register, piece)[first_column..]
-      + [owner_text(register, piece, today), whereabouts_text(register, piece, today)]
-    if shows_status { cells.push(found.obstacle?.reason.label else "Free") }
-    rows.push(Row { cells, link: :piece(found.id), is_faded: found.obstacle is not none })
-  }
+  rows = candidates
+    .filter(found => found.obstacle is none or shows_status)
+    .map(found => search_row(register, found, first_column, shows_status, today))
 
   total = candidates.size.with_noun("copy", "copies")
   free = candidates.count(found => found.obstacle is none)
@@ -82,6 +104,26 @@ fn search(register: Register, filter: Filter, today: Day) -> Listing {
     columns,
     rows,
   }
+}
+
+fn search_row(
+  register: Register,
+  found: Match,
+  first_column: Size,
+  shows_status: Bool,
+  today: Day,
+) -> Row {
+  claim result.link == :piece(found.id) and result.is_faded == (found.obstacle is not none)
+
+  // A row is captioned as the copy that it opens, and says "Free" only of a free one.
+  claim caption_cells(register, register.piece(found.id))[first_column..].is_prefix_of(result.cells)
+  claim if shows_status { (result.cells.last() == "Free") == (found.obstacle is none) }
+
+  piece = register.piece(found.id)
+  var cells = caption_cells(register, piece)[first_column..]
+    + [owner_text(register, piece, today), whereabouts_text(register, piece, today)]
+  if shows_status { cells.push(found.obstacle?.reason.label else "Free") }
+  Row { cells, link: :piece(found.id), is_faded: found.obstacle is not none }
 }
 
 pub fn caption_cells(register: Register, piece: Piece) -> List<Text> {

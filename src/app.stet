@@ -23,10 +23,17 @@ pub type App {
   pub readonly register: Frozen<Register>,
   pub readonly today: Day,
   pub readonly filter: Filter = Filter {},
-  pub current: Visit,
+  pub readonly current: Visit,
   pub readonly trail: List<Visit> = [],  // the pages that led here, oldest first
   pub dialog: Dialog? = none,
   last_form: Form = Form {},
+}
+  // The list of offers is never out of date, whether it's on the screen or waiting behind it.
+  claim is_up_to_date(@current, @register.value, @filter, @today)
+  claim every visit in @trail { is_up_to_date(visit, @register.value, @filter, @today) }
+
+spec fn is_up_to_date(visit: Visit, register: Register, filter: Filter, today: Day) -> Bool {
+  visit.page is not :search or pages.lists_offers(visit.listing.rows, register, filter, today)
 }
 
 pub fn App.new(take register: Register, today: Day) -> App {
@@ -35,6 +42,10 @@ pub fn App.new(take register: Register, today: Day) -> App {
 }
 
 pub fn App.selected_link(self) -> Page? { (try @current.listing.rows.get(@current.selected)).link }
+
+pub fn App.select(edit self, row: Size) { @current.selected = row }
+
+pub fn App.zoom_to(edit self, zoom: Size) { @current.zoom = zoom }
 
 pub fn App.open(edit self, page: Page) {
   next = @visit(page)
@@ -55,12 +66,18 @@ fn App.visit(self, page: Page) -> Visit {
 
 pub fn App.ask_for_artist(edit self) { @dialog = :artist(ArtistPicker {}) }
 
-pub fn App.choose_artist(edit self, take artist: Text?) { @search(Filter { ..@filter, artist }) }
+pub fn App.choose_artist(edit self, take artist: Text?) {
+  claim @filter == Filter { ..old @filter, artist }
+
+  @search(Filter { ..@filter, artist })
+}
 
 pub fn App.ask_for_dates(edit self) { @dialog = :dates(DatesForm { form: @last_form }) }
 
 // A form with a mistake stays open, to be corrected.
 pub fn App.submit_dates(edit self, take form: Form) {
+  claim if form.proposal() returns dates { @filter == Filter { ..old @filter, proposal: dates } }
+
   proposal = form.proposal() catch mistake {
     @dialog = :dates(DatesForm { form, mistake })
     return
@@ -107,7 +124,9 @@ pub fn App.print(edit self, printout: Printout, folder: Path) {
 }
 
 fn App.search(edit self, take filter: Filter) {
+  listing = Frozen.of(Page.search.listing(@register, filter, @today))
   @filter = filter
-  @current = @visit(:search)
+  @current = Visit { page: :search, listing }
+  @trail.clear()
   @dialog = none
 }

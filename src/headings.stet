@@ -101,7 +101,8 @@ fn verdict(app: App, piece: Piece) {
 fn timelines(edit app: App, piece: Piece) {
   lanes = history.lanes(app.register, piece, app.filter.proposal, app.today)
   marked = app.current.listing.rows[app.current.selected].day else app.today
-  window = chart.overview(lanes, app.today).zoomed(app.current.zoom, marked)
+  zoom = app.current.zoom
+  window = chart.overview(lanes, app.today).zoomed(zoom, marked)
   ui.canvas(height: :fixed(chart.height(lanes)), (edit frame) => {
     chart.draw(edit frame, lanes, window, app.today, marked)
   })
@@ -113,6 +114,6 @@ fn timelines(edit app: App, piece: Piece) {
   )
   fact("", chart.legend, ui.theme().muted)
 
-  if window.can_halve() and ui.is_pressed(:char('+'), help: "zoom in") { app.current.zoom += 1 }
-  if app.current.zoom > 0 and ui.is_pressed(:char('-'), help: "zoom out") { app.current.zoom -= 1 }
+  if window.can_halve() and ui.is_pressed(:char('+'), help: "zoom in") { app.zoom_to(zoom + 1) }
+  if zoom > 0 and ui.is_pressed(:char('-'), help: "zoom out") { app.zoom_to(zoom - 1) }
 }

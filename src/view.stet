@@ -55,15 +55,11 @@ fn rows(edit app: App) {
 
   // A table remembers its columns' widths, so it gets a new name when those change.
   name = "{app.trail.size} {listing.columns}"
-  app.current.selected = ui.table_list(
-    name,
-    columns,
-    listing.rows.size,
-    app.current.selected,
-    (at, column) => {
-      row = listing.rows[at]
-      gap = if listing.columns[column].is_short { " " } else { "" }
-      ui.label(row.cells[column] + gap, style: Style { dim: row.is_faded })
-    },
-  )
+  selected = ui.table_list(name, columns, listing.rows.size, app.current.selected, (at, column) => {
+    row = listing.rows[at]
+    gap = if listing.columns[column].is_short { " " } else { "" }
+    ui.label(row.cells[column] + gap, style: Style { dim: row.is_faded })
+  })
+
+  app.select(selected)
 }

@@ -5,7 +5,8 @@ import unicode
 import ./catalog { Exhibition, ExhibitionId, Party, PartyId, Work, WorkId }
 import ./piece { Booking, BookingKind, Gap, Journey, Piece, Sale, Shipment }
 import ./register { Register }
-import ./sheet { Row }
+import ./routes { Leg }
+import ./sheet { Problem, Row }
 import ./days
 
 // Each file refers only to those above it.
@@ -26,17 +27,8 @@ pub fn from_files<E>(read_file: fn(Str) -> Text fails E) -> Register {
   var loader = Loader {}
   for file in File.all {
     name = "{file.name}.csv"
-    var rows = sheet.rows(name, read_file(name), file.columns.words().list())
-
-    // Dates sort as text. Sales of the same day stay in the file's order.
-    if file is :sales { rows.sort_by(row => row.cell("date")) }
-    if file is :shipments {
-      rows.sort_by(
-        row => (row.cell("departs"), row.cell("arrives").is_empty(), row.cell("arrives"))
-      )
-    }
-
-    sheet.handle_all(rows, row => loader.add(file, row))
+    rows = sheet.rows(name, read_file(name), file.columns.words().list())
+    loader.add(file, rows)
   }
 
   loader.finish()
@@ -51,16 +43,19 @@ type Loader {
   artist_spellings: Map<Text, Text> = Map(),
 }
 
-fn Loader.add(edit self, file: File, row: Row) {
+fn Loader.add(edit self, file: File, take rows: List<Row>) {
+  // Dates sort as text. Sales of the same day stay in the file's order.
+  if file is :sales { rows.sort_by(row => row.cell("date")) }
+
   match file {
-    :parties => @add_party(row)
-    :works => @add_work(row)
-    :exhibitions => @add_exhibition(row)
-    :copies => @add_piece(row)
-    :sales => @add_sale(row)
-    :shipments => @add_shipment(row)
-    :loans => @add_booking(row, :loan)
-    :promises => @add_booking(row, :promise)
+    :parties => sheet.handle_all(rows, row => @add_party(row))
+    :works => sheet.handle_all(rows, row => @add_work(row))
+    :exhibitions => sheet.handle_all(rows, row => @add_exhibition(row))
+    :copies => sheet.handle_all(rows, row => @add_piece(row))
+    :sales => sheet.handle_all(rows, row => @add_sale(row))
+    :shipments => @add_shipments(rows)
+    :loans => sheet.handle_all(rows, row => @add_booking(row, :loan))
+    :promises => sheet.handle_all(rows, row => @add_booking(row, :promise))
   }
 }
 
@@ -138,8 +133,30 @@ fn Loader.add_sale(edit self, row: Row) {
   @register.pieces[at].sell(sale) catch gap { fail row.problem(@explain(gap)) }
 }
 
-fn Loader.add_shipment(edit self, row: Row) {
-  at = @piece_position(row)
+fn Loader.add_shipments(edit self, rows: [Row]) {
+  var problems = List<Problem>(), legs_by_piece = Map<Size, List<Leg>>()
+  for at, row in rows {
+    (piece, shipment) = (@piece_position(row), @shipment(row)) catch problem {
+      problems.push(problem)
+      continue
+    }
+
+    legs_by_piece.get_or_insert(piece, []).push(Leg { shipment, row: at })
+  }
+
+  for piece, legs in legs_by_piece {
+    origin = @register.pieces[piece].custody.latest().value.keeper()
+    for leg in routes.in_order(origin, legs) {
+      @register.pieces[piece].ship(leg.shipment) catch gap {
+        problems.push(rows[leg.row].problem(@explain(gap)))
+      }
+    }
+  }
+
+  sheet.refuse_if_any(problems)
+}
+
+fn Loader.shipment(self, row: Row) -> Shipment {
   journey = Journey {
     shipper: @party(row, "shipper"),
     from: @party(row, "from"),
@@ -147,8 +164,7 @@ fn Loader.add_shipment(edit self, row: Row) {
   }
 
   span = row.span("departs", "arrives")
-  shipment = Shipment { journey, departs: span.first, arrives: span.last }
-  @register.pieces[at].ship(shipment) catch gap { fail row.problem(@explain(gap)) }
+  Shipment { journey, departs: span.first, arrives: span.last }
 }
 
 fn Loader.add_booking(edit self, row: Row, kind: BookingKind) {

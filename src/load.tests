@@ -22,6 +22,17 @@ test "sales and shipments can be listed in any order, and ids in any case" {
     == ["Halden Gallery", "Meridian Freight", "Dockside Storage", "Swift Art Transit"]
 }
 
+test "so can several shipments of a copy within one day" {
+  register = sample.gallery_with([
+    ("shipments.csv", "tide,4,swift,halden,voss,2025-03-01,2025-03-01"),
+    ("shipments.csv", "tide,4,swift,vault,halden,2025-03-01,2025-03-01"),
+    ("shipments.csv", "tide,4,swift,halden,vault,2025-03-01,2025-03-01"),
+  ])
+  piece = register.piece(sample.find(register, "Low Tide 4/5"))
+  expect piece.custody.changes.size == 7
+  expect register.party(piece.custody.latest().value.keeper()).name == "Margit Voss"
+}
+
 test "a booking keeps its terms" {
   register = sample.gallery()
   own_show = register.piece(sample.find(register, "Stairwell, Osaka 1/2")).bookings[0]

@@ -47,6 +47,12 @@ pub fn handle_all(all_rows: [Row], handle: fn(Row) fails Problem) {
     handle(row) catch problem { problems.push(problem) }
   }
 
+  refuse_if_any(problems)
+}
+
+pub fn refuse_if_any(problems: [Problem]) {
+  claim fails == (problems.size > 0)
+
   if not problems.is_empty() {
     fail Refused { problems: problems.sorted_by(problem => problem.line) }
   }

@@ -1,3 +1,5 @@
+import random
+import ./days { Day, Span }
 import ./fixtures { day }
 import ./sample
 
@@ -56,6 +58,7 @@ test "a row that contradicts the others is refused" {
       "margit voss is listed both as private and as not private",
     ),
     ("parties.csv", "new,New Buyer,,no", "private has to be yes or no"),
+    ("parties.csv", "new,,no,no", "name can't be blank"),
     ("works.csv", "new,Ann,Title,,,3,", "rest_days has to be a number of days"),
     ("copies.csv", "tide,6,2025-01-01,halden,halden", "an edition of 5 has no number 6"),
     ("copies.csv", "tide,5,2025-01-01,halden,halden", "this copy is listed twice"),
@@ -77,6 +80,26 @@ test "a row that contradicts the others is refused" {
       "ferry,2,swift,adeyemi,aare,2027-05-01,",
       "this copy hasn't arrived from its last shipment by then",
     ),
+    (
+      "shipments.csv",
+      "tide,4,swift,halden,x,2025-01-01,",
+      "to is x, which isn't an id in parties.csv",
+    ),
+    (
+      "shipments.csv",
+      "tide,4,swift,halden,aare,2025-01-02,2025-01-01",
+      "the arrives date is before the departs date",
+    ),
+    (
+      "shipments.csv",
+      "tide,4,swift,halden,aare,2001-01-01,",
+      "this copy's records begin later, on 2022-01-10",
+    ),
+    (
+      "loans.csv",
+      "tide,4,aare,,2027-09-02,2027-09-01,7",
+      "the ends date is before the starts date",
+    ),
     ("loans.csv", "tide,4,aare,,1/9/27,,7", "starts has to be a date, such as 2027-09-15"),
     (
       "promises.csv",
@@ -91,4 +114,82 @@ test "a row that contradicts the others is refused" {
   }
 
   panic("{line} was accepted")
+}
+
+// The sample's first four parties, of which the first is the gallery.
+const party_ids: List<Text> = ["halden", "okafor", "voss", "adeyemi"]
+
+type Small = Int where 0 <= it <= 3
+
+type Event =
+  | sale(buyer: Small)
+  | shipment(shipper: Small, to: Small, length: Small)
+  | booking(kind: BookingKind, party: Small, length: Small?, travel_days: Small)
+
+type Events = List<(Bool, Event)> where it.size <= 12
+
+// Two copies, and the lines of the files that should tell the same story.
+data Story { pieces: List<Piece>, lines: List<(Text, Text)> }
+
+// Each event happens to one of the copies, on a day of its own.
+fn Story.tell(edit self, is_first: Bool, event: Event, today: Day) {
+  edit piece = @pieces[if is_first { 0 } else { 1 }]
+  key = "new,{piece.number}"
+  date = days.date_text(today)
+  match event {
+    :sale(buyer) => {
+      seller = piece.ownership.latest().value
+      piece.sell(Sale { day: today, seller, buyer: PartyId(buyer) })
+      @lines.push(("sales.csv", "{key},{date},{party_ids[Int(seller)]},{party_ids[buyer]}"))
+    }
+    :shipment(shipper, to, length) => {
+      from = piece.custody.latest().value.keeper()
+      journey = Journey { shipper: PartyId(shipper), from, to: PartyId(to) }
+      piece.ship(Shipment { journey, departs: today, arrives: today + length })
+      route = "{party_ids[shipper]},{party_ids[Int(from)]},{party_ids[to]}"
+      @lines.push(("shipments.csv", "{key},{route},{date},{days.date_text(today + length)}"))
+    }
+    :booking(kind, party, length, travel_days) => {
+      span = Span { first: today, last: length.map(count => today + count) }
+      piece.book(Booking {
+        kind,
+        party: PartyId(party),
+        exhibition: none,
+        span,
+        travel_days,
+        is_in_house: party == 0,
+      })
+
+      ends = span.last.map(last => days.date_text(last)) else ""
+      @lines.push(("{kind.name}s.csv", "{key},{party_ids[party]},,{date},{ends},{travel_days}"))
+    }
+  }
+}
+
+test "every row reaches its own copy just as it was written, in any order" (
+  events: Events,
+  seed: u64,
+) {
+  since = day("2025-12-20")
+  var story = Story {
+    pieces: [1, 2].map(number => Piece.new(WorkId(5), number, since, PartyId(1), PartyId(number))),
+    lines: [
+      ("works.csv", "new,Zed,New,,,2,45"),
+      ("copies.csv", "new,1,2025-12-20,okafor,okafor"),
+      ("copies.csv", "new,2,2025-12-20,okafor,voss"),
+    ],
+  }
+
+  for at, (is_first, event) in events { story.tell(is_first, event, since + 3 * at) }
+  var rng = random.new(seed)
+  rng.shuffle(edit story.lines)
+
+  register = sample.gallery_with(story.lines.map(line => (line.0[..], line.1[..])))
+  expect register.pieces.size == 17 and register.work(WorkId(5)).rest_days == 45
+  for told in story.pieces {
+    loaded = register.piece(sample.find(register, "New {told.number}/2"))
+    expect loaded.ownership.changes == told.ownership.changes
+    expect loaded.custody.changes == told.custody.changes
+    expect loaded.bookings.sorted_by(booking => booking.span.first) == told.bookings
+  }
 }

@@ -1,6 +1,7 @@
 // A Session runs the view with no terminal.
 import system { FakeDisk }
 import extra/tui { Frame }
+import ./availability { Proposal }
 import ./fixtures { day }
 import ./sample
 import ./register { Register }
@@ -53,6 +54,36 @@ test "dates narrow the list to the free copies, and u shows why the others aren'
   expect shows("{keys}u", "Salt Works 2/3 Inés Okafor Halden Gallery Resting")
   expect shows("{keys}u", "Salt Works 3/3 Inés Okafor Halden Gallery Free")
   expect shows("{keys}c", "Artist All 15 copies")
+}
+
+// Each of Okafor's copies that's free, as its row begins.
+fn free_copies(app: App, proposal: Proposal) -> List<Text> {
+  app.register.pieces
+    .filter(piece => app.register.work(piece.work).artist == "Inés Okafor")
+    .filter(piece => app.register.obstacle(piece, proposal, app.today) is none)
+    .map(piece => app.register.label(piece))
+}
+
+test "for any dates, the screen lists and counts just the free copies, and each opens as free" (
+  start: u8,
+  length: u8,
+  travel_days: u8,
+) {
+  opens = day("2026-01-01") + 4 * Int(start)
+  proposal = Proposal { opens, closes: opens + length, travel_days }
+  typed = "d{days.date_text(opens)}\r{days.date_text(proposal.closes)}\r\x05\x7f{travel_days}\r"
+  var app = sample_app()
+  free = free_copies(app, proposal)
+  screen = frame_after(edit app, "{typed}{okafor}").text()
+  expect app.filter.proposal == proposal and screen.contains(" {free.size} of 11 copies free")
+
+  rows = screen.lines().filter(line => line.contains("/")).map(line => line.words().list())
+  expect rows.map(words => words[..3].join(" ")) == free
+  for label in free {
+    page = frame_after(edit app, "\r").text()
+    expect page.contains("› {label}") and page.contains(" Free ") and not page.contains("Not free")
+    _ = frame_after(edit app, "s{down}")
+  }
 }
 
 test "a copy that's still with its borrower isn't offered, however late it got there" {

@@ -42,10 +42,31 @@ The folder has eight CSV files in UTF-8, as in [sample/](sample). They're read a
 If a row is malformed or contradicts another, the program names its file and line, and exits with 1. [NOTES.md](NOTES.md) has the finer rules.
 
 ## What's proved
-- A sale changes only who owns a copy, and only from its day on. A shipment changes only where it is. Only the owner can sell, and a copy can only leave the place where it is.
-- A copy is judged free exactly when no loan, promise or shipment commits it on any day from its departure to the end of its rest. A free copy has time for the journeys between the proposal and every loan or promise, and for its whole rest as well if that one is a showing.
-- A loan never counts as back sooner than agreed. It counts as back on time if it isn't due yet and no later sale or shipment is on record, and as not back at all while the borrower keeps it overdue. The exact day after a late return, a renewal or a purchase by the borrower is only tested.
-- The filter judges every one of the artist's copies.
-- Whatever the private owners are called, a printed history lists the same owners, and its file is given just that history's text.
+The proofs begin with the records as they were loaded, and end at the rows that are handed to the screen and the text that's handed to a file. They cover the calls that return, and don't rule out a crash.
 
-Every print is also checked, as it's made, for a private name inside the title, year, medium or another owner's name. That check is only tested, and so are reading the CSV files, the lists, the timelines and the keys. One test browses 100,000 copies, which load in about a second.
+**Sales and shipments**
+- A sale changes only who owns a copy, and only from its day on. It's accepted exactly when the seller is the latest owner, and it isn't dated before they got it.
+- A shipment changes only where a copy is. It's accepted exactly when it leaves the place where the copy is, no sooner than the copy got there, and doesn't arrive before it departs. The copy is with the shipper on the way and then where it was sent, and its earlier whereabouts stay as they were.
+
+**Offers**
+- A copy is judged free exactly when no loan, promise or shipment commits it on any day from its departure to the end of its work's rest. A free copy has time for the journeys between the proposal and every loan or promise, and for its whole rest as well if that one is a showing.
+- The day that a copy is back is exactly that of the rules in NOTES.md, which `is_back_by` in src/returns.stet states apart from the code. It's never sooner than agreed, and it's as agreed if the loan isn't due yet and no later sale or shipment is on record.
+- When a borrower sends a copy back late, it gets its whole rest after it really arrives. If the borrower has bought it, the rest may begin at the sale.
+- A copy that a borrower keeps overdue isn't offered for any later date, however late it arrived or its records begin. That leaves out a borrower who has bought it, has another loan or promise of it running today, or is the gallery. For a copy that was sent only after the end, it also leaves out a borrower who had it during the loan and returned it, or who has a later loan or promise.
+- The search page's rows are just the chosen artist's free copies, all of them and each once, whichever keys led there. With `u` the others are added, and only those are faded and not marked "Free".
+
+**Printed histories**
+- A history has a line for every owner up to today, in order, from the day they got the copy to the day the next one did. An owner's name is left out exactly when they asked for privacy.
+- Whatever the private owners are called, the same owners are listed, and the file is given just that history's text. The program changes no other file.
+
+## What's checked on every print
+A print is refused exactly when a private party's whole name is found in the title, the year, the medium or a named owner's name. Finding a name there is only tested.
+
+## What's only tested
+- Reading the CSV files, putting their rows in order and refusing bad ones. Generated records are written out in shuffled rows, and have to load unchanged.
+- Reading the dates that you type, the keys, and drawing the rows. For generated dates, the screen has to show just the free copies.
+- The count of free copies, the reason given for one that isn't free, the other pages and the timelines.
+- How a history's heading, dates and lines are worded, that it's the chosen copy's, and that printing never replaces a file.
+- A few one-line lookups that the claims share with the code, such as `Span.has` and `Timeline.presumed_on`.
+
+One test browses 100,000 copies, which load in about a second.

@@ -51,13 +51,13 @@ The proofs begin with the records as they were loaded, and end at the rows that 
 **Offers**
 - A copy is judged free exactly when no loan, promise or shipment commits it on any day from its departure to the end of its work's rest. A free copy has time for the journeys between the proposal and every loan or promise, and for its whole rest as well if that one is a showing.
 - The day that a copy is back is exactly that of the rules in NOTES.md, which `is_back_by` in src/returns.stet states apart from the code. It's never sooner than agreed, and it's as agreed if the loan isn't due yet and no later sale or shipment is on record.
-- When a borrower sends a copy back late, it gets its whole rest after it really arrives. If the borrower has bought it, the rest may begin at the sale.
-- A copy that a borrower keeps overdue isn't offered for any later date, however late it arrived or its records begin. That leaves out a borrower who has bought it, has another loan or promise of it running today, or is the gallery. For a copy that was sent only after the end, it also leaves out a borrower who had it during the loan and returned it, or who has a later loan or promise.
+- When a borrower sends a copy back late from a showing, it gets its whole rest after it really arrives. That leaves out a borrower who owns it or is the gallery.
+- A copy that a borrower keeps overdue isn't offered for any later date, however late it arrived or its records begin. That leaves out a borrower who owns it on any day from the loan's last, has another loan or promise of it running today, or is the gallery. For a copy that was sent only after the end, it also leaves out a borrower who had it during the loan and returned it, or who has a later loan or promise.
 - The search page's rows are just the chosen artist's free copies, all of them and each once, whichever keys led there. With `u` the others are added, and only those are faded and not marked "Free".
 
 **Printed histories**
 - A history has a line for every owner up to today, in order, from the day they got the copy to the day the next one did. An owner's name is left out exactly when they asked for privacy.
-- Whatever the private owners are called, the same owners are listed, and the file is given just that history's text. The program changes no other file.
+- Whatever the private owners are called, the same owners are listed, and the file is given just that history's text. The program only ever makes folders and new files, and never changes or replaces one.
 
 ## What's checked on every print
 A print is refused exactly when a private party's whole name is found in the title, the year, the medium or a named owner's name. Finding a name there is only tested.
@@ -66,7 +66,7 @@ A print is refused exactly when a private party's whole name is found in the tit
 - Reading the CSV files, putting their rows in order and refusing bad ones. Generated records are written out in shuffled rows, and have to load unchanged.
 - Reading the dates that you type, the keys, and drawing the rows. For generated dates, the screen has to show just the free copies.
 - The count of free copies, the reason given for one that isn't free, the other pages and the timelines.
-- How a history's heading, dates and lines are worded, that it's the chosen copy's, and that printing never replaces a file.
+- How a history's heading, dates and lines are worded, what its file is called, and that it's the chosen copy's.
 - A few one-line lookups that the claims share with the code, such as `Span.has` and `Timeline.presumed_on`.
 
 One test browses 100,000 copies, which load in about a second.

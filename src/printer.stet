@@ -6,6 +6,7 @@ import ./provenance { Printout }
 // or be the history of another work with the same title.
 pub fn save(folder: Path, printout: Printout) -> Path {
   claim before io.save_new(_, contents, _) { contents == printout.text.bytes }
+  claim never uses files except [io.make_folders, io.save_new]
 
   io.make_folders(folder)
   var path: Path = "{folder}/{printout.file_stem}.txt", version = 1

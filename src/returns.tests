@@ -134,3 +134,9 @@ test "a copy that leaves the borrower on the day its records begin rests after i
   piece.ship(shipment(museum, gallery, span("2026-12-01", "2026-12-08")))
   expect back_on(piece) == "2026-12-08"
 }
+
+test "a copy that a borrower keeps on hold still needs the loan's days to travel back" {
+  var piece = lent_for_march()
+  piece.book(Booking { ..loan(span("2026-04-01", "2026-06-30")), kind: :promise, travel_days: 0 })
+  expect back_on(piece, today: "2026-05-01") == "2026-07-05"
+}

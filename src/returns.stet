@@ -109,6 +109,13 @@ pub fn return_day(piece: Piece, booking: Booking, today: Day) -> Day? {
     an_overdue_copy_is_never_back(piece, booking, today)
   }
 
+  // However it's been extended, a copy that's still out has the whole journey back ahead of it.
+  claim if is_still_out(piece, booking) and result is some(back) {
+    today + booking.travel_days <= back
+  } by {
+    a_copy_that_is_still_out_is_never_done(piece, booking)
+  }
+
   // One that the borrower sent back is back as agreed, or when it really arrives if that's later.
   claim every arrives: Day {
     if comes_back_on(piece, booking, arrives) and was_lent_before(piece, booking, arrives) {
@@ -130,8 +137,14 @@ spec fn is_settled_by(piece: Piece, day: Day) -> Bool {
     and piece.ownership.latest().day <= day
 }
 
-// The booking has ended, and the records end with its borrower, who has no right to keep the copy.
+// The booking has ended, and its borrower has no right to keep the copy.
 pub spec fn is_overdue(piece: Piece, booking: Booking, today: Day) -> Bool {
+  last = booking.span.last else return false
+  last < today and is_still_out(piece, booking) and not is_renewed(piece, booking.party, today)
+}
+
+// The records end with a borrower who got the copy for this booking, and hasn't bought it.
+pub spec fn is_still_out(piece: Piece, booking: Booking) -> Bool {
   last = booking.span.last else return false
   party = booking.party
 
@@ -151,11 +164,9 @@ pub spec fn is_overdue(piece: Piece, booking: Booking, today: Day) -> Bool {
     other.party != party or other.span.first <= last
   }
 
-  last < today
-    and piece.custody.latest().value == :held_by(party)
+  piece.custody.latest().value == :held_by(party)
     and (has_never_left or (is_only_stay and is_last_booking))
     and not booking.is_in_house
-    and not is_renewed(piece, party, today)
     and every day: Day {
       if day >= last { not is_owned_by(piece, party, day) }
     }

@@ -4,9 +4,16 @@ part of returns
 pub proof fn an_overdue_copy_is_never_back(piece: Piece, booking: Booking, today: Day) {
   require is_overdue(piece, booking, today)
 
+  claim every day: Day { not is_back_by(piece, booking, today, day) }
+
+  a_copy_that_is_still_out_is_never_done(piece, booking)
+}
+
+proof fn a_copy_that_is_still_out_is_never_done(piece: Piece, booking: Booking) {
+  require is_still_out(piece, booking)
+
   claim booking.span.last is some(last)
     and every day: Day { not is_done_on(piece, booking, last, day) }
-  claim every day: Day { not is_back_by(piece, booking, today, day) }
 
   a_stay_has_a_first_day(piece, booking, max(booking.span.first, piece.custody.latest().day))
 }

@@ -23,7 +23,7 @@
 - Only a shipment moves a copy. A loan commits it, but doesn't move it.
 - A loan or a promise commits a copy for all of its dates and travel days, even if the copy comes back early. Each venue of a tour needs its own row.
 - If a copy comes back late, its rest begins after it arrives. It hasn't arrived if it travels on that same day, or only moves from the borrower to the borrower.
-- A copy that a borrower still has after the end, with no shipment out on record, is "not returned", and isn't offered for any later date. That doesn't apply if the borrower has bought it, has another loan or promise of it running today, or is the gallery itself. The rest then begins after the sale, even one that's still to come, or after the journey back from the last of those loans and promises.
+- A copy that a borrower still has after the end, with no shipment out on record, is "not returned", and isn't offered for any later date. That doesn't apply if the borrower has bought it, has another loan or promise of it running today, or is the gallery itself. The rest then begins after the sale, even one that's still to come, or after the journey back from the last of those loans and promises, which takes at least the first loan's travel days.
 - Until a loan has ended, a copy that's due to reach the borrower after its last day is expected back one journey after it gets there.
 - A promise that names no exhibition, such as a hold for a buyer, is followed by no rest.
 - Loans and promises may overlap. One that names an exhibition has to share at least a day with it.

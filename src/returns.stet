@@ -62,7 +62,8 @@ spec fn is_due_by(piece: Piece, booking: Booking, last: Day, today: Day, day: In
 
   is_renewed(piece, booking.party, today) and every other in piece.bookings {
     if other.party == booking.party and other.span.has(today) {
-      other.span.last is some(end) and max(end, stay.day) + other.travel_days <= day
+      other.span.last is some(end)
+        and max(end, stay.day) + max(booking.travel_days, other.travel_days) <= day
     }
   }
 }
@@ -266,6 +267,8 @@ fn expected_day(piece: Piece, booking: Booking, last: Day, today: Day) -> Day? {
   renewals = piece.bookings.filter(other => other.party == booking.party and other.span.has(today))
   if renewals.any(renewal => renewal.span.last is none) { return none }
   renewals
-    .map(renewal => max(renewal.span.last else stay.day, stay.day) + renewal.travel_days)
+    .filter_map(renewal => {
+      max(try renewal.span.last, stay.day) + max(renewal.travel_days, booking.travel_days)
+    })
     .max()
 }

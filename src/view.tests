@@ -99,6 +99,21 @@ test "a copy that's still with its borrower isn't offered, however late it got t
   expect frame_after(edit app, "u").text().count("Not returned") == 2
 }
 
+test "a copy that's kept at the exhibition's venue isn't offered, whoever signed for it" {
+  organizer = each("corvid", "halden", "voss")  // a foundation, the gallery or the owner
+  register = sample.gallery_with([
+    ("works.csv", "tour,Ann,Tourist,,,2,30"),
+    ("copies.csv", "tour,1,2020-01-01,voss,northgate\ntour,2,2020-01-01,voss,northgate"),
+    ("loans.csv", "tour,1,{organizer},coast,2024-02-10,2024-06-30,4"),
+    ("loans.csv", "tour,2,{organizer},coast,2024-02-10,2024-06-30,4"),
+    ("shipments.csv", "tour,2,swift,northgate,voss,2027-08-10,2027-08-12"),
+  ])
+  var app = App.new(register, day("2027-01-07"))
+  screen = frame_after(edit app, "aann\r{next_fall}u").text()
+  expect screen.contains("0 of 2 copies free")
+  expect screen.count("Not returned") == 1 and screen.count("Resting") == 1
+}
+
 test "a mistake in the dates can be corrected, and changes nothing until then" {
   backward = "d2027-09\r2027-08\r\r"
   expect shows(backward, "It can't close before it opens.")

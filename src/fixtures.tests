@@ -33,6 +33,6 @@ pub fn loan(when: Span) -> Booking {
     exhibition: none,
     span: when,
     travel_days: 5,
-    is_in_house: false,
+    borrowers: [museum],
   }
 }

@@ -170,17 +170,18 @@ fn Loader.shipment(self, row: Row) -> Shipment {
 fn Loader.add_booking(edit self, row: Row, kind: BookingKind) {
   at = @piece_position(row)
   party = @party(row, "party")
+  exhibition = @exhibition(row)
   booking = Booking {
     kind,
     party,
-    exhibition: @exhibition(row),
+    exhibition,
     span: row.span("starts", "ends"),
     travel_days: row.day_count("travel_days"),
-    is_in_house: @register.party(party).is_gallery,
+    borrowers: @register.borrowers(party, exhibition),
   }
 
   // A copy may hang for just part of an exhibition, but a mistyped year would leave it on offer.
-  if booking.exhibition is some(id) and not @register.exhibition(id).span.overlaps(booking.span) {
+  if exhibition is some(id) and not @register.exhibition(id).span.overlaps(booking.span) {
     fail row.problem(
       "these dates miss the exhibition, which is {@register.exhibition(id).span.text()}"
     )

@@ -39,8 +39,9 @@ test "a booking keeps its terms" {
   register = sample.gallery()
   own_show = register.piece(sample.find(register, "Stairwell, Osaka 1/2")).bookings[0]
   promise = register.piece(sample.find(register, "Stairwell, Osaka 2/2")).bookings[0]
-  expect own_show.kind is :loan and own_show.is_in_house
-  expect promise.kind is :promise and not promise.is_in_house and promise.travel_days == 14
+  expect own_show.kind is :loan and own_show.borrowers.is_empty()
+  expect promise.kind is :promise and promise.travel_days == 14
+  expect promise.borrowers == [promise.party]
   expect promise.span.first == day("2027-10-08") and promise.span.last == day("2028-01-23")
 }
 
@@ -157,7 +158,7 @@ fn Story.tell(edit self, is_first: Bool, event: Event, today: Day) {
         exhibition: none,
         span,
         travel_days,
-        is_in_house: party == 0,
+        borrowers: if party == 0 { [] } else { [PartyId(party)] },
       })
 
       ends = span.last.map(last => days.date_text(last)) else ""

@@ -20,8 +20,8 @@ pub data Booking {
   party: PartyId,
   exhibition: ExhibitionId?,
   span: Span,
-  travel_days: DayCount,  // each way
-  is_in_house: Bool,      // the party is the gallery, which has nobody to send the copy back to
+  travel_days: DayCount,     // each way
+  borrowers: List<PartyId>,  // whichever of these gets the copy has to give it up afterward
 } where not span.is_empty()
 
 // Why a sale or a shipment doesn't follow from the history before it.

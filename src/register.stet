@@ -19,6 +19,22 @@ pub fn Register.work(self, id: WorkId) -> read Work { @works[Int(id)] }
 pub fn Register.exhibition(self, id: ExhibitionId) -> read Exhibition { @exhibitions[Int(id)] }
 pub fn Register.piece(self, id: PieceId) -> read Piece { @pieces[Int(id)] }
 
+pub fn Register.borrowers(self, party: PartyId, exhibition: ExhibitionId?) -> List<PartyId> {
+  // They're a booking's party and its venue, but not the gallery, which has nobody to return it to.
+  claim every id in result {
+    not @party(id).is_gallery
+      and (id == party or (exhibition is some(show) and id == @exhibition(show).venue))
+  }
+
+  claim @party(party).is_gallery or result.has(party)
+  claim if exhibition is some(show) {
+    venue = @exhibition(show).venue
+    @party(venue).is_gallery or result.has(venue)
+  }
+
+  [party].filter(id => not @party(id).is_gallery)
+}
+
 pub fn Register.obstacle(self, piece: Piece, proposal: Proposal, today: Day) -> Commitment? {
   availability.obstacle(piece, @work(piece.work).rest_days, proposal, today)
 }

@@ -7,69 +7,68 @@ import ./piece { Booking, Piece }
 
 // The spec functions say, a day at a time, when a copy is back. They call none of the code that
 // works it out.
-pub spec fn is_with(piece: Piece, party: PartyId, day: Day) -> Bool {
-  piece.custody.presumed_on(day) == :held_by(party)
+spec fn is_with_borrower(piece: Piece, booking: Booking, day: Day) -> Bool {
+  piece.custody.presumed_on(day) is :held_by(holder) and booking.borrowers.has(holder)
 }
 
-pub spec fn is_elsewhere(piece: Piece, party: PartyId, day: Day) -> Bool {
-  piece.custody.presumed_on(day) is :held_by(holder) and holder != party
+spec fn is_elsewhere(piece: Piece, booking: Booking, day: Day) -> Bool {
+  piece.custody.presumed_on(day) is :held_by(holder) and not booking.borrowers.has(holder)
 }
 
-pub spec fn is_on_the_road(piece: Piece, day: Day) -> Bool {
-  piece.custody.presumed_on(day) is :in_transit(_)
+spec fn is_with_owner(piece: Piece, day: Day) -> Bool {
+  piece.custody.presumed_on(day) == :held_by(piece.ownership.presumed_on(day))
 }
 
-pub spec fn is_owned_by(piece: Piece, party: PartyId, day: Day) -> Bool {
-  piece.ownership.presumed_on(day) == party
+// The copy isn't on a journey, and whoever has it needn't give it up.
+spec fn is_released(piece: Piece, booking: Booking, day: Day) -> Bool {
+  is_elsewhere(piece, booking, day) or is_with_owner(piece, day)
 }
 
-spec fn is_first_day_with(piece: Piece, party: PartyId, from: Day, day: Day) -> Bool {
-  from <= day and is_with(piece, party, day) and every earlier: Day {
-    if from <= earlier < day { not is_with(piece, party, earlier) }
+spec fn is_first_day_out(piece: Piece, booking: Booking, day: Day) -> Bool {
+  booking.span.first <= day and is_with_borrower(piece, booking, day) and every earlier: Day {
+    if booking.span.first <= earlier < day { not is_with_borrower(piece, booking, earlier) }
   }
 }
 
-// The borrower got the copy for this booking on `day`, and will have to give it up.
+// A borrower got the copy for this booking on `day`, and will have to give it up.
 spec fn is_received_on(piece: Piece, booking: Booking, last: Day, day: Day) -> Bool {
-  party = booking.party
+  :held_by(holder) = piece.custody.presumed_on(day) else return false
   is_sent_after = any earlier: Day {
-    last <= earlier < day and is_elsewhere(piece, party, earlier)
+    last <= earlier < day and is_elsewhere(piece, booking, earlier)
   }
 
   is_nearer_to_next = any next in piece.bookings {
-    next.party == party and last < next.span.first and next.span.first - day < day - last
+    next.borrowers.has(holder) and last < next.span.first and next.span.first - day < day - last
   }
 
-  is_first_day_with(piece, party, booking.span.first, day)
-    and not booking.is_in_house
-    and not is_owned_by(piece, party, max(last, day))
+  is_first_day_out(piece, booking, day)
+    and not is_with_owner(piece, day)
     and not (is_sent_after and is_nearer_to_next)
 }
 
 // The booking is over, and a borrower who got the copy has now given it up or owns it.
 spec fn is_done_on(piece: Piece, booking: Booking, last: Day, day: Day) -> Bool {
-  is_released = is_elsewhere(piece, booking.party, day) or is_owned_by(piece, booking.party, day)
-  last <= day and every received: Day {
-    if is_received_on(piece, booking, last, received) { received <= day and is_released }
+  last <= day and is_released(piece, booking, day) and every received: Day {
+    if is_received_on(piece, booking, last, received) { received <= day }
   }
 }
 
-// The records end with the borrower, who isn't late yet, and has time to get it back by `day`.
+// The records end with a borrower who isn't late yet, and has time to get it back by `day`.
 spec fn is_due_by(piece: Piece, booking: Booking, last: Day, today: Day, day: Int) -> Bool {
   stay = piece.custody.latest()
-  if stay.value is :in_transit(_) { return false }
+  :held_by(holder) = stay.value else return false
   if today <= last { return max(last, stay.day) + booking.travel_days <= day }
 
-  is_renewed(piece, booking.party, today) and every other in piece.bookings {
-    if other.party == booking.party and other.span.has(today) {
+  is_renewed(piece, holder, today) and every other in piece.bookings {
+    if other.borrowers.has(holder) and other.span.has(today) {
       other.span.last is some(end)
         and max(end, stay.day) + max(booking.travel_days, other.travel_days) <= day
     }
   }
 }
 
-pub spec fn is_renewed(piece: Piece, party: PartyId, today: Day) -> Bool {
-  any other in piece.bookings { other.party == party and other.span.has(today) }
+spec fn is_renewed(piece: Piece, holder: PartyId, today: Day) -> Bool {
+  any other in piece.bookings { other.borrowers.has(holder) and other.span.has(today) }
 }
 
 pub spec fn is_back_by(piece: Piece, booking: Booking, today: Day, day: Int) -> Bool {
@@ -79,14 +78,7 @@ pub spec fn is_back_by(piece: Piece, booking: Booking, today: Day, day: Int) -> 
     return is_due_by(piece, booking, last, today, day)
   }
 
-  any done: Day {
-    is_done_on(piece, booking, last, done) and has_landed(piece, done, day)
-  }
-}
-
-// Any journey that was under way on `from` has ended by `until`.
-spec fn has_landed(piece: Piece, from: Day, until: Int) -> Bool {
-  any day: Day { from <= day <= until and not is_on_the_road(piece, day) }
+  any done: Day { done <= day and is_done_on(piece, booking, last, done) }
 }
 
 // Returns the day on which the copy is back from a booking, or none if nobody can say yet.
@@ -103,6 +95,8 @@ pub fn return_day(piece: Piece, booking: Booking, today: Day) -> Day? {
   // It's back as agreed if it isn't due yet, and no later sale or shipment is on record.
   claim if booking.span.last is some(last) and today <= last and is_settled_by(piece, last) {
     result == last + booking.travel_days
+  } by {
+    if booking.span.last is some(last) { a_settled_copy_stays_as_it_is(piece, booking, last) }
   }
 
   // Nobody counts on a copy that a borrower has kept, without buying it or extending the loan.
@@ -125,11 +119,9 @@ pub fn return_day(piece: Piece, booking: Booking, today: Day) -> Day? {
   }
 
   last = try booking.span.last
-  agreed = last + booking.travel_days
-  done = done_day(piece, booking, last)
-    else return max(agreed, try expected_day(piece, booking, last, today))
-  landed = try landing_day(piece, done)
-  max(agreed, landed)
+  due = max(last, received_day(piece, booking, last) else last)
+  back = release_day(piece, booking, due) else expected_day(piece, booking, last, today)
+  max(last + booking.travel_days, try back)
 }
 
 spec fn is_settled_by(piece: Piece, day: Day) -> Bool {
@@ -141,76 +133,54 @@ spec fn is_settled_by(piece: Piece, day: Day) -> Bool {
 // The booking has ended, and its borrower has no right to keep the copy.
 pub spec fn is_overdue(piece: Piece, booking: Booking, today: Day) -> Bool {
   last = booking.span.last else return false
-  last < today and is_still_out(piece, booking) and not is_renewed(piece, booking.party, today)
+  :held_by(holder) = piece.custody.latest().value else return false
+  last < today and is_still_out(piece, booking) and not is_renewed(piece, holder, today)
 }
 
 // The records end with a borrower who got the copy for this booking, and hasn't bought it.
-pub spec fn is_still_out(piece: Piece, booking: Booking) -> Bool {
+spec fn is_still_out(piece: Piece, booking: Booking) -> Bool {
   last = booking.span.last else return false
-  party = booking.party
+  :held_by(holder) = piece.custody.latest().value else return false
 
   // This holds however late it arrived, and however late its records begin.
   has_never_left = every day: Day {
-    if day >= last { not is_elsewhere(piece, party, day) }
+    if day >= last { not is_elsewhere(piece, booking, day) }
   }
 
   // It may even have been sent after the end, if there's no later booking that it could be for.
   is_only_stay = every day: Day {
-    if day >= booking.span.first and is_with(piece, party, day) {
+    if day >= booking.span.first and is_with_borrower(piece, booking, day) {
       day >= piece.custody.latest().day
     }
   }
 
   is_last_booking = every other in piece.bookings {
-    other.party != party or other.span.first <= last
+    not other.borrowers.has(holder) or other.span.first <= last
   }
 
-  piece.custody.latest().value == :held_by(party)
+  booking.borrowers.has(holder)
     and (has_never_left or (is_only_stay and is_last_booking))
-    and not booking.is_in_house
     and every day: Day {
-      if day >= last { not is_owned_by(piece, party, day) }
+      if day >= last { not is_with_owner(piece, day) }
     }
 }
 
-// From the booking's last day until it reached someone else on `arrives`, the copy was on the road
-// or with a borrower who didn't own it.
+// From the booking's last day until it reached its owner or an outsider on `arrives`, the copy was
+// on the road or with a borrower who didn't own it.
 pub spec fn comes_back_on(piece: Piece, booking: Booking, arrives: Day) -> Bool {
   last = booking.span.last else return false
-  party = booking.party
-  last <= arrives
-    and is_elsewhere(piece, party, arrives)
-    and not booking.is_in_house
-    and every day: Day {
-      if last <= day < arrives {
-        not is_elsewhere(piece, party, day) and not is_owned_by(piece, party, day)
-      }
-    }
+  last <= arrives and is_released(piece, booking, arrives) and every day: Day {
+    if last <= day < arrives { not is_released(piece, booking, day) }
+  }
 }
 
 spec fn was_lent_before(piece: Piece, booking: Booking, arrives: Day) -> Bool {
   any day: Day {
-    booking.span.first <= day < arrives and is_with(piece, booking.party, day)
+    booking.span.first <= day < arrives and is_with_borrower(piece, booking, day)
   }
 }
 
-// Returns the day, from the booking's `last` on, by which the borrower has given the copy up or
-// bought it, or none if that isn't on record.
-fn done_day(piece: Piece, booking: Booking, last: Day) -> Day? {
-  claim if result is some(done) { is_done_on(piece, booking, last, done) }
-  claim every day: Day {
-    if is_done_on(piece, booking, last, day) { result is some(done) and done <= day }
-  }
-
-  received = received_day(piece, booking, last) else return last
-  due = max(last, received)
-  given_up = day_elsewhere(piece, booking.party, due)
-  bought =
-    piece.ownership.first_day_where(due, owner => owner == booking.party) else return given_up
-  min(bought, given_up else bought)
-}
-
-// Returns the day from which the borrower had the copy for this booking, or none if it never did.
+// Returns the day from which a borrower had the copy for this booking, or none if none ever did.
 // That's after the `last` day if the copy came late.
 fn received_day(piece: Piece, booking: Booking, last: Day) -> Day? {
   claim if result is some(day) { is_received_on(piece, booking, last, day) }
@@ -218,40 +188,70 @@ fn received_day(piece: Piece, booking: Booking, last: Day) -> Day? {
     if is_received_on(piece, booking, last, day) { result == day }
   }
 
-  if booking.is_in_house { return none }
   received = try piece.custody.first_day_where(
     booking.span.first,
-    custody => custody == :held_by(booking.party),
+    custody => custody is :held_by(holder) and booking.borrowers.has(holder),
   )
-  if piece.ownership.presumed_on(max(last, received)) == booking.party { return none }
+  borrower = piece.custody.presumed_on(received).keeper()
+  if piece.ownership.presumed_on(received) == borrower { return none }
 
-  // A copy that's sent after the end may be meant for the same party's next booking.
-  is_sent_after = day_elsewhere(piece, booking.party, last) is some(day) and day < received
+  // A copy that's sent after the end may be meant for the same borrower's next booking.
+  is_sent_after = day_elsewhere(piece, booking, last) is some(day) and day < received
   is_for_next = is_sent_after and piece.bookings.any(next => {
-    next.party == booking.party and last < next.span.first < received + (received - last)
+    next.borrowers.has(borrower) and last < next.span.first < received + (received - last)
   })
 
   if is_for_next { none } else { received }
 }
 
-// Returns the first day, from `from` on, that the copy is with someone other than `borrower`.
-fn day_elsewhere(piece: Piece, borrower: PartyId, from: Day) -> Day? {
-  claim if result is some(first) { from <= first and is_elsewhere(piece, borrower, first) }
+// Returns the first day, from `from` on, that the borrowers have given the copy up, or that the one
+// who has it owns it.
+fn release_day(piece: Piece, booking: Booking, from: Day) -> Day? {
+  claim if result is some(first) { from <= first and is_released(piece, booking, first) }
   claim every day: Day {
-    if from <= day and is_elsewhere(piece, borrower, day) { result is some(first) and first <= day }
+    if from <= day and is_released(piece, booking, day) { result is some(first) and first <= day }
   }
 
-  piece.custody.first_day_where(from, custody => custody is :held_by(holder) and holder != borrower)
+  given_up = day_elsewhere(piece, booking, from)
+  bought = booking.borrowers.filter_map(borrower => day_with_owner(piece, borrower, from)).min()
+    else return given_up
+  min(bought, given_up else bought)
 }
 
-// Returns the first day, from `from` on, that the copy isn't on a journey.
-fn landing_day(piece: Piece, from: Day) -> Day? {
-  claim if result is some(first) { from <= first and not is_on_the_road(piece, first) }
+// Returns the first day, from `from` on, that the copy is with someone who isn't a borrower.
+fn day_elsewhere(piece: Piece, booking: Booking, from: Day) -> Day? {
+  claim if result is some(first) { from <= first and is_elsewhere(piece, booking, first) }
   claim every day: Day {
-    if from <= day and not is_on_the_road(piece, day) { result is some(first) and first <= day }
+    if from <= day and is_elsewhere(piece, booking, day) { result is some(first) and first <= day }
   }
 
-  piece.custody.first_day_where(from, custody => custody is :held_by(_))
+  piece.custody.first_day_where(
+    from,
+    custody => custody is :held_by(holder) and not booking.borrowers.has(holder),
+  )
+}
+
+spec fn owns_and_has(piece: Piece, party: PartyId, day: Day) -> Bool {
+  piece.ownership.presumed_on(day) == party and is_with_owner(piece, day)
+}
+
+// Returns the first day, from `from` on, that `party` both owns the copy and has it.
+fn day_with_owner(piece: Piece, party: PartyId, from: Day) -> Day? {
+  claim if result is some(first) { from <= first and owns_and_has(piece, party, first) }
+  claim every day: Day {
+    if from <= day and owns_and_has(piece, party, day) { result is some(first) and first <= day }
+  }
+
+  var earliest = from
+  loop {
+    invariant from <= earliest and every day: Day {
+      if from <= day < earliest { not owns_and_has(piece, party, day) }
+    }
+
+    owned = try piece.ownership.first_day_where(earliest, owner => owner == party)
+    earliest = try piece.custody.first_day_where(owned, custody => custody == :held_by(party))
+    if earliest == owned { return earliest }
+  }
 }
 
 // Returns when a copy that the borrower isn't done with should be back, or none if it's overdue.
@@ -261,14 +261,14 @@ fn expected_day(piece: Piece, booking: Booking, last: Day, today: Day) -> Day? {
   }
 
   stay = piece.custody.latest()
-  if stay.value is :in_transit(_) { return none }
+  :held_by(holder) = stay.value else return none
   if today <= last { return max(last, stay.day) + booking.travel_days }
 
-  renewals = piece.bookings.filter(other => other.party == booking.party and other.span.has(today))
+  renewals = piece.bookings.filter(other => other.borrowers.has(holder) and other.span.has(today))
   if renewals.any(renewal => renewal.span.last is none) { return none }
-  renewals
-    .filter_map(renewal => {
-      max(try renewal.span.last, stay.day) + max(renewal.travel_days, booking.travel_days)
-    })
-    .max()
+  returns = renewals.filter_map(renewal => {
+    max(try renewal.span.last, stay.day) + max(renewal.travel_days, booking.travel_days)
+  })
+
+  returns.max()
 }

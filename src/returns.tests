@@ -50,7 +50,7 @@ test "a loan that was renewed isn't overdue until the renewal is" {
 }
 
 test "the gallery's own show needs no shipment back" {
-  own_show = Booking { ..march_loan(), party: gallery, travel_days: 0, is_in_house: true }
+  own_show = Booking { ..march_loan(), party: gallery, travel_days: 0, borrowers: [] }
   expect return_day(stock_piece(), own_show, day("2027-01-07")) == day("2026-03-31")
 }
 
@@ -139,4 +139,37 @@ test "a copy that a borrower keeps on hold still needs the loan's days to travel
   var piece = lent_for_march()
   piece.book(Booking { ..loan(span("2026-04-01", "2026-06-30")), kind: :promise, travel_days: 0 })
   expect back_on(piece, today: "2026-05-01") == "2026-07-05"
+}
+
+// The collector organizes a show at the museum, which has the copy when the loan ends.
+fn lent_through_organizer() -> Piece {
+  var piece = stock_piece()
+  piece.book(Booking { ..march_loan(), party: collector, borrowers: [collector, museum] })
+  piece.ship(shipment(gallery, museum, span("2026-02-25", "2026-02-27")))
+  piece
+}
+
+fn first_return(piece: Piece) -> Day? { return_day(piece, piece.bookings[0], day("2027-01-07")) }
+
+test "a move from one of a loan's borrowers to the other isn't a return" {
+  var piece = lent_through_organizer()
+  piece.ship(shipment(museum, collector, span("2026-05-01", "2026-05-02")))
+  expect first_return(piece) is none
+  piece.ship(shipment(collector, gallery, span("2026-06-01", "2026-06-03")))
+  expect first_return(piece) == day("2026-06-03")
+}
+
+test "a copy that one borrower buys while the other has it is back when it reaches the buyer" {
+  var piece = lent_through_organizer()
+  piece.sell(sale(each("2025-01-01", "2026-04-20"), gallery, collector))
+  expect first_return(piece) is none
+  piece.ship(shipment(museum, collector, span("2026-05-01", "2026-05-02")))
+  expect first_return(piece) == day("2026-05-02")
+}
+
+test "only the borrower who has the copy can renew its loan" {
+  party = each(museum, collector)
+  var piece = lent_through_organizer()
+  piece.book(Booking { ..loan(span("2026-04-01", "2027-06-30")), party, borrowers: [party] })
+  expect first_return(piece) == if party == museum { day("2027-07-05") } else { none }
 }

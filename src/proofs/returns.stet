@@ -31,10 +31,8 @@ pub proof fn a_copy_is_not_back_before_it_arrives(
   }
 
   prove every day: Day {
-    if booking.span.first <= day and is_with(piece, booking.party, day) {
-      any first: Day {
-        first <= day and is_first_day_with(piece, booking.party, booking.span.first, first)
-      }
+    if booking.span.first <= day and is_with_borrower(piece, booking, day) {
+      any first: Day { first <= day and is_first_day_out(piece, booking, first) }
     }
   } by {
     a_stay_has_a_first_day(piece, booking, day)
@@ -42,20 +40,41 @@ pub proof fn a_copy_is_not_back_before_it_arrives(
 }
 
 proof fn a_stay_has_a_first_day(piece: Piece, booking: Booking, day: Day) {
-  require booking.span.first <= day and is_with(piece, booking.party, day)
-  claim any first: Day {
-    first <= day and is_first_day_with(piece, booking.party, booking.span.first, first)
-  }
+  require booking.span.first <= day and is_with_borrower(piece, booking, day)
+  claim any first: Day { first <= day and is_first_day_out(piece, booking, first) }
 
   decreases day - booking.span.first
 
   prove every earlier: Day {
-    if booking.span.first <= earlier < day and is_with(piece, booking.party, earlier) {
-      any first: Day {
-        first <= day and is_first_day_with(piece, booking.party, booking.span.first, first)
-      }
+    if booking.span.first <= earlier < day and is_with_borrower(piece, booking, earlier) {
+      any first: Day { first <= day and is_first_day_out(piece, booking, first) }
     }
   } by {
     a_stay_has_a_first_day(piece, booking, earlier)
+  }
+}
+
+proof fn a_settled_copy_stays_as_it_is(piece: Piece, booking: Booking, last: Day) {
+  require booking.span.last == last and is_settled_by(piece, last)
+
+  claim every day: Day {
+    if last < day {
+      not is_received_on(piece, booking, last, day)
+        and is_released(piece, booking, day) == is_released(piece, booking, last)
+    }
+  }
+
+  prove every day: Day {
+    if last <= day {
+      piece.custody.presumed_on(day) == piece.custody.latest().value
+        and piece.ownership.presumed_on(day) == piece.ownership.latest().value
+    }
+  }
+
+  prove booking.span.first <= last
+  prove every day: Day {
+    if last < day {
+      is_with_borrower(piece, booking, day) == is_with_borrower(piece, booking, last)
+    }
   }
 }

@@ -4,8 +4,8 @@
 - **Is a copy that a collector owns offered?** Taken as yes, since galleries arrange such loans. The list names the owner to ask. An owner's refusal can be recorded as a promise with no end.
 - **Do days in a crate count as rest from light?** Taken as no, which offers fewer copies: the rest begins after the journey back.
 - **Does a copy that's with its owner see light?** The records can't say, so only loans and promises to exhibitions are followed by a rest.
-- **Which loan does a copy belong to, if it reaches a borrower after the loan has ended?** Taken as that loan, which offers fewer copies, so it has to come back and rest. There are two exceptions: the borrower owns it when it gets there, or it was sent after the end and arrives nearer to the start of that party's next loan or promise. A loan that came back isn't reopened by a later shipment.
-- **What if a copy stays with someone other than the loan's party,** such as the exhibition's venue? Taken as back, since nothing says that it shouldn't be there. So a loan has to name the party that the copy is shipped to.
+- **Which loan does a copy belong to, if it reaches a borrower after the loan has ended?** Taken as that loan, which offers fewer copies, so it has to come back and rest. There are two exceptions: the borrower owns it when it gets there, or it was sent after the end and arrives nearer to the start of that borrower's next loan or promise. A loan that came back isn't reopened by a later shipment.
+- **Is a copy offered while it's with someone who neither owns it nor has it on loan?** Taken as yes, since the records can't tell a store from a museum. That includes a copy that went early to its next borrower, or went to an old one again after it came back. The list says where it is. Otherwise parties.csv would have to mark the stores.
 - **What if a title, or another owner's name, contains a private owner's name,** as in "Portrait of Margit Voss"? The history isn't printed, and the screen says why. Blanking a known title would give the owner away. This goes for any private party, and only their whole name is looked for, so "Voss Family Trust" has to be marked private itself. The artist is always named as the artist, even one who is also a private owner.
 - **Does "prints" mean paper?** Taken as a text file that's ready for a printer or an e-mail. The program runs no printer.
 
@@ -22,8 +22,9 @@
 - For a loan or a promise from before a copy's records begin, its first owner and holder are taken to have had it then too.
 - Only a shipment moves a copy. A loan commits it, but doesn't move it.
 - A loan or a promise commits a copy for all of its dates and travel days, even if the copy comes back early. Each venue of a tour needs its own row.
-- If a copy comes back late, its rest begins after it arrives. It hasn't arrived if it travels on that same day, or only moves from the borrower to the borrower.
-- A copy that a borrower still has after the end, with no shipment out on record, is "not returned", and isn't offered for any later date. That doesn't apply if the borrower has bought it, has another loan or promise of it running today, or is the gallery itself. The rest then begins after the sale, even one that's still to come, or after the journey back from the last of those loans and promises, which takes at least the first loan's travel days.
+- If a copy comes back late, its rest begins after it arrives. It hasn't arrived if it travels on that same day, or only moves between the loan's borrowers.
+- The borrowers of a loan or a promise are its party and its exhibition's venue, but never the gallery itself.
+- A copy that a borrower still has after the end, with no shipment out on record, is "not returned", and isn't offered for any later date. That doesn't apply if that borrower has bought it, or has another loan or promise of it running today. The rest then begins after the sale, even one that's still to come, or after the journey back from the last of those loans and promises, which takes at least the first loan's travel days.
 - Until a loan has ended, a copy that's due to reach the borrower after its last day is expected back one journey after it gets there.
 - A promise that names no exhibition, such as a hold for a buyer, is followed by no rest.
 - Loans and promises may overlap. One that names an exhibition has to share at least a day with it.

@@ -32,7 +32,9 @@ pub fn Register.borrowers(self, party: PartyId, exhibition: ExhibitionId?) -> Li
     @party(venue).is_gallery or result.has(venue)
   }
 
-  [party].filter(id => not @party(id).is_gallery)
+  var found: List<PartyId> = [party]
+  if exhibition is some(show) { found.push_unique(@exhibition(show).venue) }
+  found.filter(id => not @party(id).is_gallery)
 }
 
 pub fn Register.obstacle(self, piece: Piece, proposal: Proposal, today: Day) -> Commitment? {

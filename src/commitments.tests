@@ -1,5 +1,5 @@
 import ./catalog { ExhibitionId }
-import ./fixtures { day, loan, onward, span, stock_piece }
+import ./fixtures { day, gallery, loan, museum, onward, shipment, span, stock_piece }
 
 fn march_loan() -> Booking { loan(span("2026-03-01", "2026-03-31")) }
 
@@ -26,4 +26,16 @@ test "a promise is followed by a rest only if it's for an exhibition" {
 
 test "a loan with no end never comes back" {
   expect stages_of(loan(onward("2026-03-01"))).last() == "loan 2026-03-01 onward"
+}
+
+test "a copy that stays on with its borrower isn't said to be traveling all that time" {
+  var piece = stock_piece()
+  piece.ship(shipment(gallery, museum, span("2026-02-25", "2026-02-27")))
+  piece.ship(shipment(museum, gallery, span("2026-11-01", "2026-11-05")))
+  stages = of_booking(piece, march_loan(), 30, day("2026-06-01"))
+  expect stages[2..].map(stage => "{stage.reason.label} {stage.span.text()}") == [
+    "Not yet back 2026-04-01 to 2026-10-31",
+    "Traveling 2026-11-01 to 2026-11-05",
+    "Resting 2026-11-06 to 2026-12-05",
+  ]
 }

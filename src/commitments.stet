@@ -39,6 +39,10 @@ pub spec fn covers(commitments: [Commitment], day: Day) -> Bool {
   any commitment in commitments { commitment.span.has(day) }
 }
 
+spec fn lasts(span: Span, count: Int) -> Bool {
+  span.last is some(last) and last - span.first + 1 == count
+}
+
 // A span may be empty, as the travel is for a loan that needs none.
 pub fn of_piece(piece: Piece, rest_days: DayCount, today: Day) -> List<Commitment> {
   claim every day: Day {
@@ -69,6 +73,15 @@ pub fn of_booking(
 ) -> List<Commitment> {
   claim every day: Day {
     covers(result, day) == ties_up(piece, booking, rest_days, today, day)
+  }
+
+  // Each journey and each rest is shown as just as long as the records say.
+  claim every stage in result {
+    if stage.reason is :travel { lasts(stage.span, booking.travel_days) }
+  }
+
+  claim every stage in result {
+    if stage.reason is :rest { lasts(stage.span, rest_days) }
   }
 
   party = booking.party

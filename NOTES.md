@@ -23,6 +23,7 @@
 - Only a shipment moves a copy. A loan commits it, but doesn't move it.
 - A loan or a promise commits a copy for all of its dates and travel days, even if the copy comes back early. Each venue of a tour needs its own row.
 - If a copy comes back late, its rest begins after it arrives. It hasn't arrived if it travels on that same day, or only moves between the loan's borrowers.
+- If a copy is back later than agreed, the loan's travel days are shown last, and the days before them as "Not yet back".
 - The borrowers of a loan or a promise are its party and its exhibition's venue, but never the gallery itself.
 - A copy that a borrower still has after the end, with no shipment out on record, is "not returned", and isn't offered for any later date. That doesn't apply if that borrower has bought it, or has another loan or promise of it running today. The rest then begins after the sale, even one that's still to come, or after the journey back from the last of those loans and promises, which takes at least the first loan's travel days.
 - Until a loan has ended, a copy that's due to reach the borrower after its last day is expected back one journey after it gets there.

@@ -55,6 +55,7 @@ The proofs begin with the records as they were loaded, and end at the rows that 
 - When a borrower sends a copy back late from a showing, it gets its whole rest after it first stops overnight with its owner or with someone who isn't a borrower. That leaves out a borrower who owns it.
 - A copy that a borrower keeps overdue isn't offered for any later date, however late it arrived or its records begin. That leaves out a borrower who has another loan or promise of it running today, and a copy that has been with its owner since the loan's last day. For a copy that was sent only after the end, it also leaves out one that has been with a borrower before, since the loan began, and a borrower who has a later loan or promise.
 - If another loan or promise does let that borrower keep it, it's still given the whole journey back, counted from no earlier than today.
+- The days that are put down to a loan's or a promise's travel, each way, and to its rest are just as many as the records give.
 - The search page's rows are just the chosen artist's free copies, all of them and each once, whichever keys led there. With `u` the others are added, and only those are faded and not marked "Free".
 
 **Printed histories**

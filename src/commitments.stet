@@ -10,6 +10,7 @@ pub table Reason | label: Str {
   promise        | "Promised"
   unreturned     | "Not returned"
   shipment       | "In transit"
+  overstay       | "Not yet back"
   travel         | "Traveling"
   rest           | "Resting"
 }
@@ -105,7 +106,13 @@ pub fn of_booking(
     return stages
   }
 
-  stages.push(Commitment { span: Span { first: last + 1, last: back }, reason: :travel, party })
+  homeward = Span { first: back - booking.travel_days + 1, last: back }
+  overstay = Span { first: last + 1, last: homeward.first - 1 }
+  if not overstay.is_empty() {
+    stages.push(Commitment { span: overstay, reason: :overstay, party })
+  }
+
+  stages.push(Commitment { span: homeward, reason: :travel, party })
   if sees_light(booking) {
     stages.push(Commitment {
       span: Span { first: back + 1, last: back + rest_days },

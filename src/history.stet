@@ -102,9 +102,9 @@ pub fn lanes(register: Register, piece: Piece, proposal: Proposal?, today: Day) 
 }
 
 table stroke_for(reason: Reason) -> Stroke {
-  :loan                => :shown
-  :promise             => :promised
-  :unreturned          => :unreturned
-  :shipment or :travel => :travel
-  :rest                => :rest
+  :loan                    => :shown
+  :promise                 => :promised
+  :unreturned or :overstay => :unreturned
+  :shipment or :travel     => :travel
+  :rest                    => :rest
 }

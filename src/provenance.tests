@@ -56,6 +56,24 @@ test "nor if another owner's name does" {
   expect print(register, "Salt Works 1/3") fails WouldName { name: "Margit Voss" }
 }
 
+test "nor if it's written another way there" {
+  (name, heir) = each(
+    ("Hart, Zoe", "Estate of Zoe Hart"),
+    ("Dr. Zoe A. Hart", "Estate of Zoe Hart"),
+    ("Zoe Hart", "Zoe and Jan Hart"),
+    ("Zoe Ha\u{200b}rt", "Zoe Hart Trust"),
+    ("Zoe Hart", "Ｚｏｅ Ｈａｒｔ財団"),
+    ("Ann O'Neil", "Ann ONeil Trust"),
+    ("ハラダ", "ﾊﾗﾀﾞ財団"),
+    ("สมชาย ใจดี", "กองทุนสมชาย ใจดี"),
+  )
+  register = sample.gallery_with([
+    ("parties.csv", "late,\"{name}\",yes,no\nheir,{heir},no,no"),
+    ("sales.csv", "salt,1,2025-01-01,voss,late\nsalt,1,2026-01-01,late,heir"),
+  ])
+  expect print(register, "Salt Works 1/3") fails WouldName { .. }
+}
+
 test "a name that's only part of a word doesn't stop a history" {
   register = sample.gallery_with([("parties.csv", "lo,Lo,yes,no")])
   expect print(register, "Low Tide 1/5").text.contains("Low Tide")

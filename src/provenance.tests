@@ -114,3 +114,67 @@ test "an owner of less than a day is listed, and so is one who bought the copy b
     "  2027-01-07 to present     Inés Okafor",
   ]
 }
+
+// `around` is other text in the same script, which may run into the name.
+table Person | given: Str | family: Str | around: Str {
+  english    | "Zoë"      | "Hart"      | " of "
+  german     | "Jürgen"   | "Voß"       | "-von-"
+  greek      | "Νίκος"    | "Παππάς"    | " και "
+  japanese   | "芽衣"     | "ハラダ"    | "の肖像"
+  korean     | "민수"     | "남궁"      | "재단"
+  thai       | "สมชาย"    | "ใจดี"       | "กองทุน"
+}
+
+type Style = plain | inverted | initial | titled | couple | unspaced
+type Encoding = plain | capitals | decomposed | invisible
+
+fn Person.written(self, style: Style, encoding: Encoding) -> Text {
+  name = match style {
+    :plain => "{@given} {@family}"
+    :inverted => "{@family}, {@given}"
+    :initial => "{@given} K. {@family}"
+    :titled => "Dr. {@given} {@family}"
+    :couple => "{@given} and Jan {@family}"
+    :unspaced => "{@given}{@family}"
+  }
+
+  match encoding {
+    :plain => name
+    :capitals => unicode.upper(name)
+    :decomposed => unicode.nfd(name)
+    :invisible => unicode.graphemes(name).list().join("\u{200b}")
+  }
+}
+
+type Place = title | year | medium | owner
+
+// Prints a copy that has passed from a private owner to a public one, with `text` in one place.
+fn print_with(private_name: Str, text: Str, place: Place) -> Printout {
+  var register = sample.gallery()
+  piece = copy register.piece(sample.find(register, "Low Tide 1/5"))
+  owners = piece.ownership.changes.map(change => Int(change.value))
+  register.parties[owners[1]].name = private_name
+  match place {
+    :title => register.works[Int(piece.work)].title = text
+    :year => register.works[Int(piece.work)].year = text
+    :medium => register.works[Int(piece.work)].medium = text
+    :owner => register.parties[owners[2]].name = text
+  }
+
+  printout(register, piece, day("2027-01-07"))
+}
+
+test "a whole name stops a history however it's written, and half of one doesn't" (
+  person: Person,
+  recorded_as: Encoding,
+  style: Style,
+  encoding: Encoding,
+  place: Place,
+) {
+  mention = person.around + person.written(style, encoding) + person.around
+  for entry in [Style.plain, :inverted, :initial, :titled, style] {
+    name = person.written(entry, recorded_as)
+    expect print_with(name, mention, place) fails WouldName { .. }
+    expect print_with(name, "Dr. Max K. {person.family}", place) succeeds
+  }
+}

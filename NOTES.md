@@ -6,7 +6,7 @@
 - **Does a copy that's with its owner see light?** The records can't say, so only loans and promises to exhibitions are followed by a rest.
 - **Which loan does a copy belong to, if it reaches a borrower after the loan has ended?** Taken as that loan, which offers fewer copies, so it has to come back and rest. There are two exceptions: the borrower owns it when it gets there, or it was sent after the end and arrives nearer to the start of that borrower's next loan or promise. A loan that came back isn't reopened by a later shipment.
 - **Is a copy offered while it's with someone who neither owns it nor has it on loan?** Taken as yes, since the records can't tell a store from a museum. That includes a copy that went early to its next borrower, or went to an old one again after it came back. The list says where it is. Otherwise parties.csv would have to mark the stores.
-- **What if a title, or another owner's name, contains a private owner's name,** as in "Portrait of Margit Voss"? The history isn't printed, and the screen says why. Blanking a known title would give the owner away. This goes for any private party, and only their whole name is looked for, so "Voss Family Trust" has to be marked private itself. The artist is always named as the artist, even one who is also a private owner.
+- **What if a title, or another owner's name, contains a private owner's name,** as in "Portrait of Margit Voss"? The history isn't printed, and the screen says why. Blanking a known title would give the owner away. This goes for any private party. Their name counts as there if all of its parts are, in any order, apart from initials and titles such as Dr. So a private Rose White also stops "White Rose". Part of a name or another spelling isn't found, so "Voss Family Trust" has to be marked private itself. The artist is always named as the artist, even one who is also a private owner.
 - **Does "prints" mean paper?** Taken as a text file that's ready for a printer or an e-mail. The program runs no printer.
 
 ## Rules that must always hold

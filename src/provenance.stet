@@ -1,9 +1,8 @@
 // Words a copy's ownership history for people outside the gallery. It leaves out custody and
 // exhibitions, since either could say who a private owner is.
-import text_search
-import unicode
 import ./catalog { Party, Work }
 import ./days { Day, Span }
+import ./names { Name, Phrase }
 import ./piece { Piece }
 import ./register { Register }
 
@@ -111,7 +110,7 @@ fn lay_out(work: Work, number: Int, owners: [Credit], today: Day) -> Printout {
     owners.map(credit => line(credit)).join("")
   }
 
-  stem = words("{work.artist} {work.title}").join("-")
+  stem = names.words("{work.artist} {work.title}").join("-")
   Printout {
     file_stem: "{stem.first_bytes(max_stem_bytes)}-{number}",
     text: heading(work, number, today) + lines,
@@ -132,34 +131,13 @@ fn line(credit: Credit) -> Text {
   "  {days.date_text(credit.span.first)} to {until.pad_end(10)}  {owner}\n"
 }
 
-// Returns the parts of a history that a private name could be inside, as `spaced_words`.
-fn phrases(work: Work, owners: [Credit]) -> List<Text> {
-  (owners.filter_map(credit => credit.name) + [work.title, work.year, work.medium]).map(
-    phrase => spaced_words(phrase)
-  )
+// Returns the parts of a history that a private name could be inside.
+fn phrases(work: Work, owners: [Credit]) -> List<Phrase> {
+  texts = owners.filter_map(credit => credit.name) + [work.title, work.year, work.medium]
+  texts.map(text => Phrase(text))
 }
 
-fn is_named(party: Party, printed: [Text]) -> Bool {
-  name = spaced_words(party.name)
-  not name.is_blank() and printed.any(phrase => phrase.contains(name))
-}
-
-// Returns the words of a text, without case, accents or punctuation.
-fn words(text: Str) -> List<Text> {
-  folded = text_search.fold(text)
-  unicode
-    .split_where(folded, char => not unicode.is_letter(char) and not unicode.is_digit(char))
-    .filter(word => not word.is_empty())
-    .map(word => "{word}")
-}
-
-// Puts a space on each side of every word, so that Li isn't found in "Light". Chinese and Japanese
-// are written without spaces, so each wide character counts as a word.
-fn spaced_words(text: Str) -> Text {
-  var apart = ""
-  for char in text.chars {
-    apart += if unicode.char_width(char) == 2 { " {char} " } else { "{char}" }
-  }
-
-  " {words(apart).join(" ")} "
+fn is_named(party: Party, printed: [Phrase]) -> Bool {
+  name = Name(party.name)
+  printed.any(phrase => phrase.names(name))
 }

@@ -1,3 +1,4 @@
+import unicode
 import ./fixtures { day }
 import ./sample
 

@@ -88,6 +88,8 @@ pub fn App.submit_dates(edit self, take form: Form) {
 }
 
 pub fn App.toggle_unavailable(edit self) {
+  claim @filter.artist == old @filter.artist and @filter.proposal == old @filter.proposal
+
   @search(Filter { ..@filter, shows_unavailable: not @filter.shows_unavailable })
 }
 
@@ -103,6 +105,11 @@ pub fn App.chosen_piece(self) -> PieceId? {
 }
 
 pub fn App.preview(edit self, id: PieceId) {
+  // What's up for printing is that copy's history, as of today.
+  claim if @dialog is some(:preview(shown)) {
+    provenance.printout(@register, @register.piece(id), @today) returns history and shown == history
+  }
+
   printout = provenance.printout(@register, @register.piece(id), @today) catch named {
     @dialog = :notice(
       "Not printed",

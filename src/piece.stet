@@ -41,6 +41,7 @@ pub type Piece {
 }
 
 pub fn Piece.new(work: WorkId, number: Int, since: Day, owner: PartyId, holder: PartyId) -> Piece {
+  claim result.work == work and result.number == number and result.bookings.is_empty()
   claim result.ownership.changes == [Change { day: since, value: owner }]
   claim result.custody.changes == [Change { day: since, value: Custody.held_by(holder) }]
 

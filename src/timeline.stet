@@ -40,7 +40,12 @@ pub fn Timeline.on(self, day: Day) -> T? {
 }
 
 // Like `on`, but takes the days before the timeline to have been as it begins.
-pub fn Timeline.presumed_on(self, day: Day) -> T { @on(day) else @changes[0].value }
+pub fn Timeline.presumed_on(self, day: Day) -> T {
+  claim if @on(day) is some(value) { identical(result, value) }
+  claim if day < @first_day() { identical(result, @changes[0].value) }
+
+  @on(day) else @changes[0].value
+}
 
 // Returns the first day, from `from` on, whose presumed value `matches`.
 pub fn Timeline.first_day_where(self, from: Day, matches: fn(T) -> Bool) -> Day? {

@@ -159,6 +159,7 @@ test "a copy's page says whether it's free, and if not, why" {
   resting = "{next_fall}u{down.repeat(9)}\r"
   expect shows(resting, "Not free 2027-08-25 to 2028-06-04")
   expect shows(resting, "Resting 2027-07-12 to 2028-01-07 (Fotohaus Aare)")
+  expect shows("{next_fall}u{down.repeat(5)}\r", "Not returned 2026-09-28 onward (Corvid")
 }
 
 test "going back returns to the same row" {

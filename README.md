@@ -52,24 +52,24 @@ The proofs begin with the records as they were loaded, and end at the rows that 
 - A copy is judged free exactly when no loan, promise or shipment commits it on any day from its departure to the end of its work's rest. A free copy has time for the journeys between the proposal and every loan or promise, and for its whole rest as well if that one is a showing.
 - The day that a copy is back is exactly that of the rules in NOTES.md, which `is_back_by` in src/returns.stet states apart from the code. It's never sooner than agreed, and it's as agreed if the loan isn't due yet and no later sale or shipment is on record.
 - A loan's or a promise's borrowers are exactly its party and its exhibition's venue, apart from the gallery itself.
-- When a borrower sends a copy back late from a showing, it gets its whole rest after it first stops overnight with its owner or with someone who isn't a borrower. That leaves out a borrower who owns it.
+- When a borrower sends a copy back late from a showing, it gets its whole rest after it first stops overnight with its owner or with someone who isn't a borrower. That leaves out a borrower who owns it, and a copy that was sent only after the end.
 - A copy that a borrower keeps overdue isn't offered for any later date, however late it arrived or its records begin. That leaves out a borrower who has another loan or promise of it running today, and a copy that has been with its owner since the loan's last day. For a copy that was sent only after the end, it also leaves out one that has been with a borrower before, since the loan began, and a borrower who has a later loan or promise.
 - If another loan or promise does let that borrower keep it, it's still given the whole journey back, counted from no earlier than today.
 - The days that are put down to a loan's or a promise's travel, each way, and to its rest are just as many as the records give.
 - The search page's rows are just the chosen artist's free copies, all of them and each once, whichever keys led there. With `u` the others are added, and only those are faded and not marked "Free".
 
 **Printed histories**
-- A history has a line for every owner up to today, in order, from the day they got the copy to the day the next one did. An owner's name is left out exactly when they asked for privacy.
+- A history has a line for every owner up to today, in order, from the day they got the copy to the day the next one did. The first owner's line starts when the copy's records do. An owner's name is left out exactly when they asked for privacy.
 - Whatever the private owners are called, the same owners are listed, and the file is given just that history's text. The program only ever makes folders and new files, and never changes or replaces one.
 
 ## What's checked on every print
-A print is refused exactly when a private party's whole name is found in the title, the year, the medium or a named owner's name. Finding a name there is only tested.
+A print is refused exactly when a private party's whole name is found in the title, the year, the medium or a named owner's name. Finding a name, and that those are the places searched, is only tested.
 
 ## What's only tested
 - Reading the CSV files, putting their rows in order and refusing bad ones. Generated records are written out in shuffled rows, and have to load unchanged.
 - Reading the dates that you type, the keys, and drawing the rows. For generated dates, the screen has to show just the free copies.
 - The count of free copies, the reason given for one that isn't free, the other pages and the timelines.
 - How a history's heading, dates and lines are worded, what its file is called, and that it's the chosen copy's.
-- A few one-line lookups that the claims share with the code, such as `Span.has` and `Timeline.presumed_on`.
+- A few one-line lookups that the claims share with the code, such as `Span.has` and `Register.work`.
 
 One test browses 100,000 copies, which load in about a second.

@@ -99,6 +99,7 @@ pub proof fn a_late_copy_rests_after_it_arrives(
 
   claim arrives + rest_days < proposal.opens - proposal.travel_days
 
+  // The rest begins when the copy is back.
   returns.a_copy_is_not_back_before_it_arrives(piece, booking, today, arrives)
 
   // Otherwise the booking would tie the copy up on the later of the two departures.

@@ -244,6 +244,7 @@ fn day_with_owner(piece: Piece, party: PartyId, from: Day) -> Day? {
 
   var earliest = from
   loop {
+    // Each timeline in turn skips ahead, and neither skips a day on which both match.
     invariant from <= earliest and every day: Day {
       if from <= day < earliest { not owns_and_has(piece, party, day) }
     }

@@ -29,14 +29,6 @@ pub proof fn a_copy_is_not_back_before_it_arrives(
   claim every day: Day {
     if is_back_by(piece, booking, today, day) { arrives <= day }
   }
-
-  prove every day: Day {
-    if booking.span.first <= day and is_with_borrower(piece, booking, day) {
-      any first: Day { first <= day and is_first_day_out(piece, booking, first) }
-    }
-  } by {
-    a_stay_has_a_first_day(piece, booking, day)
-  }
 }
 
 proof fn a_stay_has_a_first_day(piece: Piece, booking: Booking, day: Day) {
@@ -64,14 +56,6 @@ proof fn a_settled_copy_stays_as_it_is(piece: Piece, booking: Booking, last: Day
     }
   }
 
-  prove every day: Day {
-    if last <= day {
-      piece.custody.presumed_on(day) == piece.custody.latest().value
-        and piece.ownership.presumed_on(day) == piece.ownership.latest().value
-    }
-  }
-
-  prove booking.span.first <= last
   prove every day: Day {
     if last < day {
       is_with_borrower(piece, booking, day) == is_with_borrower(piece, booking, last)

@@ -51,7 +51,7 @@ The proofs begin with the records as they were loaded, and end at the rows that 
 **Offers**
 - A copy is judged free exactly when no loan, promise or shipment commits it on any day from its departure to the end of its work's rest. A free copy has time for the journeys between the proposal and every loan or promise, and for its whole rest as well if that one is a showing.
 - The day that a copy is back is exactly that of the rules in NOTES.md, which `is_back_by` in src/returns.stet states apart from the code. It's never sooner than agreed, and it's as agreed if the loan isn't due yet and no later sale or shipment is on record.
-- A loan's or a promise's borrowers are exactly its party and its exhibition's venue, apart from the gallery itself.
+- A loan's or a promise's borrowers are exactly its party and its exhibition's venue, apart from the gallery itself. That each row is loaded with those borrowers is only tested.
 - When a borrower sends a copy back late from a showing, it gets its whole rest after it first stops overnight with its owner or with someone who isn't a borrower. That leaves out a borrower who owns it, and a copy that was sent only after the end.
 - A copy that a borrower keeps overdue isn't offered for any later date, however late it arrived or its records begin. That leaves out a borrower who has another loan or promise of it running today, and a copy that has been with its owner since the loan's last day. For a copy that was sent only after the end, it also leaves out one that has been with a borrower before, since the loan began, and a borrower who has a later loan or promise.
 - If another loan or promise does let that borrower keep it, it's still given the whole journey back, counted from no earlier than today.

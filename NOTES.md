@@ -1,14 +1,8 @@
 # Notes
 
 ## Open questions about the spec
-- **Is a copy that a collector owns offered?** Taken as yes, since galleries arrange such loans. The list names the owner to ask. An owner's refusal can be recorded as a promise with no end.
-- **Do days in a crate count as rest from light?** Taken as no, which offers fewer copies: the rest begins after the journey back. That journey ends at the first overnight stop, even a depot, and a later shipment doesn't lengthen the rest.
-- **Does a copy that's with its owner see light?** The records can't say, so only loans and promises to exhibitions are followed by a rest.
-- **Which loan does a copy belong to, if it reaches a borrower after the loan has ended?** Taken as that loan, which offers fewer copies, so it has to come back and rest. There are two exceptions: the borrower owns it when it gets there, or it was sent after the end and arrives nearer to the start of that borrower's next loan or promise. A loan that came back isn't reopened by a later shipment.
-- **Is a copy offered while it's with someone who neither owns it nor has it on loan?** Taken as yes, since the records can't tell a store from a museum. That includes a copy that went early to its next borrower, or went to an old one again after it came back. The list says where it is. Otherwise parties.csv would have to mark the stores.
 - **What if a title, or another owner's name, contains a private owner's name,** as in "Portrait of Margit Voss"? The history isn't printed, and the screen says why. Blanking a known title would give the owner away. This goes for any private party. Their name counts as there if all of its parts are, in any order, apart from initials and titles such as Dr. So a private Rose White also stops "White Rose". Part of a name or another spelling isn't found, so "Voss Family Trust" has to be marked private itself. The artist is always named as the artist, even one who is also a private owner.
 - **Did a copy exist before its records begin?** Taken as yes, so it's offered for earlier dates too. Its printed history starts on the records' first day, even if the first owner had it sooner.
-- **Does "prints" mean paper?** Taken as a text file that's ready for a printer or an e-mail. The program runs no printer.
 
 ## Rules that must always hold
 1. A sale changes who owns a copy, and never where it is. A shipment changes where it is, and never who owns it.
@@ -20,13 +14,18 @@
 
 ## Other rules
 - Both ends of a period count, and so do a shipment's days of departure and arrival.
+- A copy that a collector owns is offered, and the list names the owner to ask. An owner's refusal can be recorded as a promise with no end.
+- A copy is offered while it's with someone who neither owns it nor has it on loan. That includes a copy that went early to its next borrower, or went to an old one again after it came back.
 - For a loan or a promise from before a copy's records begin, its first owner and holder are taken to have had it then too.
 - Only a shipment moves a copy. A loan commits it, but doesn't move it.
 - A loan or a promise commits a copy for all of its dates and travel days, even if the copy comes back early. Each venue of a tour needs its own row.
+- Only loans and promises to exhibitions are followed by a rest. Time with an owner isn't.
+- Days in a crate aren't rest, which begins after the journey back. That journey ends at the first overnight stop away from the borrowers, even a depot, and a later shipment doesn't lengthen the rest.
 - If a copy comes back late, its rest begins after it arrives. It hasn't arrived if it travels on that same day, or only moves between the loan's borrowers.
 - If a copy is back later than agreed, the loan's travel days are shown last, and the days before them as "Not yet back".
 - The borrowers of a loan or a promise are its party and its exhibition's venue, but never the gallery itself.
 - A copy that a borrower still has after the end, with no shipment out on record, is "not returned", and isn't offered for any later date. That doesn't apply if that borrower has bought it, or has another loan or promise of it running today. The rest then begins after the sale, even one that's still to come, or after the journey back from the last of those loans and promises, which takes at least the first loan's travel days.
+- A copy that reaches a borrower after the loan has ended belongs to that loan, so it has to come back and rest. There are two exceptions: the borrower owns it when it gets there, or it was sent after the end and arrives nearer to the start of that borrower's next loan or promise. A loan that came back isn't reopened by a later shipment.
 - Until a loan has ended, a copy that's due to reach the borrower after its last day is expected back one journey after it gets there.
 - A promise that names no exhibition, such as a hold for a buyer, is followed by no rest.
 - Loans and promises may overlap. One that names an exhibition has to share at least a day with it.
@@ -34,4 +33,5 @@
 - Two parties with the same name have to agree about privacy.
 - A month typed as the opening means its first day, and as the closing its last. Dates for which a copy would already have had to leave get a warning, and are still searched.
 - The screen names private owners, since it's the registrar's. A printed history calls each "Private collection", and leaves out custody, exhibitions and sales dated after today.
+- Printing saves a text file that's ready for a printer or an e-mail. The program runs no printer.
 - Printing never replaces a file. A second print of a copy ends in `-v2`.

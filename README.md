@@ -41,6 +41,11 @@ The folder has eight CSV files in UTF-8, as in [sample/](sample). They're read a
 
 If a row is malformed or contradicts another, the program names its file and line, and exits with 1. [NOTES.md](NOTES.md) has the finer rules.
 
+## Limits
+- A copy is offered while it's with someone who has no loan of it, since the records can't tell a store from a museum. The list says where it is.
+- An old loan with no shipments can claim a much later one. If the copy is sent to that borrower years afterward, it's held back as if for the old loan, until you record the new loan or promise.
+- Any overnight stop away from the borrowers ends the journey back, even at a depot. The rest is counted from there.
+
 ## What's proved
 The proofs begin with the records as they were loaded, and end at the rows that are handed to the screen and the text that's handed to a file. They cover the calls that return, and don't rule out a crash.
 

@@ -19,8 +19,8 @@ fn render(edit session: ui.Session, edit app: App) -> Frame {
   session.render((edit provider) => with ui.View = edit provider { show(edit app, "histories") })
 }
 
-fn frame_after(edit app: App, keys: Str) -> Frame {
-  var session = ui.Session.new((100, 30))
+fn frame_after(edit app: App, keys: Str, size: (Int, Int) = (100, 30)) -> Frame {
+  var session = ui.Session.new(size)
   session.send_keys(keys, uses_alt: false)
   render(edit session, edit app)
 }
@@ -234,6 +234,69 @@ test "a history that would name a private owner says so, and isn't saved" {
   var app = App.new(register, day("2027-01-07"))
   expect frame_after(edit app, "p").text().contains("Corvid has asked for privacy")
   _ = frame_after(edit app, "\r")
+  expect app.dialog is none and Fs.files.is_empty()
+}
+
+// Opens a copy's page, in a sample whose texts have been changed.
+fn app_at(label: Str, changes: [(Str, Str)]) -> App {
+  var app = App.new(sample.gallery_renaming(changes), day("2027-01-07"))
+  app.open(:piece(sample.find(app.register, label)))
+  app
+}
+
+fn small_screen_after(edit app: App, keys: Str) -> Text {
+  frame_after(edit app, keys, (80, 24)).text()
+}
+
+test "a history with part of a private owner's name gets a warning, and only y saves it" {
+  var app = app_at("Low Tide 1/5", [
+    ("Margit Voss", "Zoe and Adam Hart"),
+    ("Corvid Foundation", "Estate of Zoe Hart"),
+  ])
+  warning = small_screen_after(edit app, "p\r")
+  expect Fs.files.is_empty()
+  expect warning.contains("Private owner  Zoe and Adam Hart ")
+  expect warning.contains("Parts found    Zoe, Hart ") and not warning.contains("more private")
+  expect warning.contains("y print as it stands  Enter saves nothing  Esc cancel")
+  _ = small_screen_after(edit app, "{escape}y")
+  expect app.dialog is none and Fs.files.is_empty()
+
+  expect small_screen_after(edit app, "py").contains("The history is in")
+  expect Fs.files["histories/ines-okafor-low-tide-1.txt"] == """
+    Inés Okafor
+    Low Tide, 2019
+    Gelatin silver print
+    Number 1 from an edition of 5
+
+    Ownership history, as of 2027-01-07
+      2020-03-02 to 2020-11-20  Inés Okafor
+      2020-11-20 to 2024-04-15  Private collection
+      2024-04-15 to present     Estate of Zoe Hart
+
+    """
+  expect small_screen_after(edit app, "\rp\r") == warning and Fs.files.size == 1
+}
+
+test "a title gets a warning only for the copies that the private owner has owned" {
+  var hers = app_at("Mrs. Voss at Home 1/3", [("Salt Works", "Mrs. Voss at Home")])
+  warning = small_screen_after(edit hers, "p\r")
+  expect Fs.files.is_empty() and warning.contains("Parts found    Voss ")
+
+  var other = app_at("Mrs. Voss at Home 3/3", [("Salt Works", "Mrs. Voss at Home")])
+  expect not small_screen_after(edit other, "py").contains("Warning") and Fs.files.is_empty()
+  expect small_screen_after(edit other, "\r").contains("The history is in") and Fs.files.size == 1
+}
+
+test "a word such as Foundation gets no warning" {
+  var app = app_at("Low Tide 1/5", [("Margit Voss", "The Voss Foundation")])
+  preview = small_screen_after(edit app, "p")
+  expect preview.contains("Corvid Foundation") and not preview.contains("Warning")
+}
+
+test "y doesn't save a history that's refused" {
+  var app = app_at("Low Tide 1/5", [("Corvid Foundation", "Estate of Margit Voss")])
+  expect small_screen_after(edit app, "py").contains("Margit Voss has asked for privacy")
+  _ = small_screen_after(edit app, "\ry")
   expect app.dialog is none and Fs.files.is_empty()
 }
 

@@ -1,8 +1,12 @@
 // A Session runs the view with no terminal.
+import random
 import system { FakeDisk }
 import extra/tui { Frame }
 import ./availability { Proposal }
+import ./catalog { Party, PartyId, Work, WorkId }
 import ./fixtures { day }
+import ./piece { Piece, Sale }
+import ./provenance
 import ./sample
 import ./register { Register }
 
@@ -298,6 +302,122 @@ test "y doesn't save a history that's refused" {
   expect small_screen_after(edit app, "py").contains("Margit Voss has asked for privacy")
   _ = small_screen_after(edit app, "\ry")
   expect app.dialog is none and Fs.files.is_empty()
+}
+
+// A word as a private party's name has it, and as other text does.
+table Word | private: Str | public: Str    | is_telling: Bool {
+  zoe      | "Zoë"        | "ZOE"          | true
+  hart     | "Hart"       | "hart's"       | true
+  li       | "Li"         | "Lí"           | true
+  light    | "Light"      | "light"        | true
+  harada   | "ハラダ"     | "ハラダの肖像" | true
+  initial  | "K."         | "K"            | false
+  title    | "Mrs."       | "Mrs"          | false
+  common   | "TRUST"      | "Trust"        | false
+}
+
+// Without its number, a name may be found whole, and stop the history.
+data DrawnParty { words: List<Word>, is_numbered: Bool, is_private: Bool }
+
+data DrawnCopy {
+  parties: List<DrawnParty>,
+  owners: List<Int>,  // on days 0 to 3
+  today: Int,
+  artist: Word,
+  caption: List<Word>,
+}
+
+fn any_word(edit rng: random.Rng) -> Word { Word.all[rng.below(Word.all.size)] }
+
+// A generated DrawnCopy would lean toward one public owner, so this draws evenly.
+fn DrawnCopy.new(seed: Int) -> DrawnCopy {
+  var rng = random.new(seed)
+  DrawnCopy {
+    parties: List.filled_by(4, _ => DrawnParty {
+      words: List.filled_by(2, _ => any_word(edit rng)),
+      is_numbered: rng.below(4) > 0,
+      is_private: rng.below(2) > 0,
+    }),
+    owners: List.filled_by(4, _ => rng.below(4)),
+    today: rng.below(4),
+    artist: any_word(edit rng),
+    caption: List.filled_by(3, _ => any_word(edit rng)),
+  }
+}
+
+fn DrawnCopy.register(self) -> Register {
+  parties = List.filled_by(4, at => {
+    party = @parties[at]
+    words = party.words.map(word => if party.is_private { word.private } else { word.public })
+    name = words.join(" ") + if party.is_numbered { " 10{at}" } else { "" }
+    Party { name, is_private: party.is_private, is_gallery: false }
+  })
+
+  work = Work {
+    artist: @artist.public,
+    title: @caption[0].public,
+    year: @caption[1].public,
+    medium: @caption[2].public,
+    edition_size: 1,
+    rest_days: 0,
+  }
+
+  owners = @owners.map(at => PartyId(at))
+  var piece = Piece.new(WorkId(0), 1, 0, owners[0], holder: PartyId(0))
+  for at in 1..4 {
+    piece.sell(Sale { day: at, seller: owners[at - 1], buyer: owners[at] })
+  }
+
+  Register { parties, works: [work], pieces: [piece] }
+}
+
+// Returns each private owner whom the history could give away, in order, and the words that would.
+fn DrawnCopy.given_away(self) -> List<(Int, List<Word>)> {
+  owners = Set.of(@owners[..@today + 1]).keys()
+  var printed = Set.of(@caption), found = List<(Int, List<Word>)>()
+  for at in owners {
+    if not @parties[at].is_private { printed.extend(@parties[at].words) }
+  }
+
+  for at in owners {
+    words = Set.of(@parties[at].words).keys().filter(word => word.is_telling and printed.has(word))
+    if @parties[at].is_private and not words.is_empty() { found.push((at, words)) }
+  }
+
+  found
+}
+
+table Answer | keys: Str {
+  enter      | "\r"
+  yes        | "y"
+  no         | "n"
+  pasted     | "\x1b[200~y\r\x1b[201~"
+  cancel     | "\x1b"
+}
+
+test "whoever owned a copy, only y saves it at a warning, and only Enter with none" (seed: Int) {
+  drawn = DrawnCopy(seed)
+  var app = App.new(drawn.register(), drawn.today), is_refused = false
+  _ = provenance.printout(app.register, app.register.pieces[0], app.today) catch _ {
+    is_refused = true
+  }
+
+  given_away = drawn.given_away()
+  consent: Answer = if given_away.is_empty() { :enter } else { :yes }
+  for answer in Answer.all {
+    preview = small_screen_after(edit app, "{escape}p")
+    if not is_refused and given_away.first() is some((owner, words)) {
+      expect preview.contains("Private owner  {app.register.parties[owner].name}  ")
+      expect preview.contains("Parts found    {words.map(word => word.private).join(", ")}  ")
+      expect preview.contains(" {given_away.size - 1} more private") == (given_away.size > 1)
+    } else {
+      expect not preview.contains("Warning")
+    }
+
+    saved = Fs.files.size
+    _ = small_screen_after(edit app, answer.keys)
+    expect Fs.files.size - saved == if answer == consent and not is_refused { 1 } else { 0 }
+  }
 }
 
 test "a gallery with no records can be browsed" {

@@ -1,7 +1,6 @@
 # Notes
 
 ## Open questions about the spec
-- **What if a title, or another owner's name, contains a private owner's name,** as in "Portrait of Margit Voss"? The history isn't printed, and the screen says why. Blanking a known title would give the owner away. This goes for any private party. Their name counts as there if all of its parts are, in any order, apart from initials and titles such as Dr. So a private Rose White also stops "White Rose". Part of a name or another spelling isn't found, so "Voss Family Trust" has to be marked private itself. The artist is always named as the artist, even one who is also a private owner.
 - **Did a copy exist before its records begin?** Taken as yes, so it's offered for earlier dates too. Its printed history starts on the records' first day, even if the first owner had it sooner.
 
 ## Rules that must always hold
@@ -9,7 +8,7 @@
 2. I'm never offered a copy that's lent, promised or traveling on any day that I need it, counting the journeys there and back and its rest afterward.
 3. A copy gets its whole rest from light between two showings, whichever of them is mine.
 4. A copy that's free for the whole period is never kept from me.
-5. An owner who asked for privacy is never named in a printed history.
+5. An owner who asked for privacy is never named in a printed history. A history that calls for a warning is never saved unless I pressed `y` at that warning, and a refused one is never saved at all.
 6. A history has no gaps: only its owner can sell a copy, and it can only leave the place where it is. Records that say otherwise are refused, and never skipped.
 
 ## Other rules
@@ -33,5 +32,8 @@
 - Two parties with the same name have to agree about privacy.
 - A month typed as the opening means its first day, and as the closing its last. Dates for which a copy would already have had to leave get a warning, and are still searched.
 - The screen names private owners, since it's the registrar's. A printed history calls each "Private collection", and leaves out custody, exhibitions and sales dated after today.
+- A history is refused if its title, year, medium or a named owner's name has the whole name of any private party. A name is there if all of its parts are, in any order, apart from initials and titles such as Dr. So a private Rose White also stops "White Rose". The artist is always named as the artist, even one who is also a private owner.
+- A warning is only about the private owners that the history lists, so not a buyer after today. It names the earliest and counts the others, each once. A name or a list of parts is cut off after eight lines.
+- The parts of a name are matched as whole words, whatever the case and accents. No warning is given for initials, titles or these words, in any case: and, the, of, collection, estate, family, foundation, trust, gallery, museum. With an accent, as in the name Thế, it's another word.
 - Printing saves a text file that's ready for a printer or an e-mail. The program runs no printer.
 - Printing never replaces a file. A second print of a copy ends in `-v2`.

@@ -21,10 +21,12 @@ Which of Inés Okafor's photographs could be borrowed next fall? Press `a`, and 
 | `o`, `e` | There, list all owners or all exhibitions |
 | ↑ ↓, Enter | Select a row, and open its copy, owner, borrower, shipper or exhibition |
 | `+`, `-` | Zoom a copy's timelines around the selected row |
-| `p` | Preview the copy's ownership history. Enter then saves it as a text file |
+| `p` | Preview the copy's ownership history. Enter then saves it as a text file, or `y` if there's a warning |
 | Esc, `s`, `q` | Go back, go back to the search, or quit |
 
 Histories go to `histories/`, or to the folder given by `--out`. Without `--today`, the date is the computer's.
+
+A history calls each private owner "Private collection". If part of that owner's name is in the title, the year, the medium or a named owner's name, as Voss is in "Mrs. Voss at Home", the preview warns you. Enter then saves nothing: `y` saves the history as it stands, and Esc cancels. A history with a private party's whole name in it can't be saved at all.
 
 ## The records
 The folder has eight CSV files in UTF-8, as in [sample/](sample). They're read at the start, and never changed. Dates are written as 2027-09-15. Works, parties and exhibitions are referred to by their ids, and a copy by its `work` and `number`.
@@ -42,6 +44,7 @@ The folder has eight CSV files in UTF-8, as in [sample/](sample). They're read a
 If a row is malformed or contradicts another, the program names its file and line, and exits with 1. [NOTES.md](NOTES.md) has the finer rules.
 
 ## Limits
+- Other spellings of a private name aren't found, such as Mueller for Müller or "Harts" for Hart. They get neither a warning nor a refusal.
 - A copy is offered while it's with someone who has no loan of it, since the records can't tell a store from a museum. The list says where it is.
 - An old loan with no shipments can claim a much later one. If the copy is sent to that borrower years afterward, it's held back as if for the old loan, until you record the new loan or promise.
 - Any overnight stop away from the borrowers ends the journey back, even at a depot. The rest is counted from there.
@@ -66,14 +69,16 @@ The proofs begin with the records as they were loaded, and end at the rows that 
 **Printed histories**
 - A history has a line for every owner up to today, in order, from the day they got the copy to the day the next one did. The first owner's line starts when the copy's records do. An owner's name is left out exactly when they asked for privacy.
 - Whatever the private owners are called, the same owners are listed, and the file is given just that history's text. The program only ever makes folders and new files, and never changes or replaces one.
+- A history is saved only from its own preview: after `y` if it has a warning, and after Enter if it has none. Nothing of the warning is in its text.
 
 ## What's checked on every print
-A print is refused exactly when a private party's whole name is found in the title, the year, the medium or a named owner's name. Finding a name, and that those are the places searched, is only tested.
+A print is refused exactly when a private party's whole name is found in the title, the year, the medium or a named owner's name. A refused history has no preview, and so can't be saved. Any other gets a warning exactly when part of the name of one of its own private owners, up to today, is found there. Finding a name or its parts, and that those are the places searched, is only tested.
 
 ## What's only tested
 - Reading the CSV files, putting their rows in order and refusing bad ones. Generated records are written out in shuffled rows, and have to load unchanged.
 - Reading the dates that you type, the keys, and drawing the rows. For generated dates, the screen has to show just the free copies.
 - The count of free copies, the reason given for one that isn't free, the other pages and the timelines.
+- What a warning says, which owner it names, and that it's in view at 80 by 24.
 - How a history's heading, dates and lines are worded, what its file is called, and that it's the chosen copy's.
 - A few one-line lookups that the claims share with the code, such as `Span.has` and `Register.work`.
 

@@ -1,8 +1,9 @@
 // The boxes that open over a page.
 import extra/term_ui as ui
+import extra/tui { Style }
 import ./app { App }
 import ./filter
-import ./provenance { Printout }
+import ./provenance { Clue, Printout }
 
 pub fn show(edit app: App, print_folder: Path) {
   match app.dialog else return {
@@ -64,9 +65,38 @@ fn field(title: Str, edit value: Text, placeholder: Str) -> Bool {
 
 fn preview(edit app: App, printout: Printout, print_folder: Path) {
   ui.dialog("preview", "Print", width: :fill, height: :fill, () => {
+    warning(printout.clues)
     ui.scroll("sheet", () => ui.text(printout.text))
-    if ui.is_pressed(:enter) { app.print(printout, print_folder) }
-    footer(edit app, "Enter print to a file")
+    if printout.clues.is_empty() {
+      if ui.is_pressed(:enter) { app.print(printout, print_folder) }
+      footer(edit app, "Enter print to a file")
+    } else {
+      if ui.is_pressed(:char('y')) { app.print(printout, print_folder) }
+      footer(edit app, "y print as it stands  Enter saves nothing")
+    }
+  })
+}
+
+fn warning(clues: [Clue]) {
+  earliest = clues.first() else return
+  ui.column(style: Style { color: :yellow }, () => {
+    ui.text("Warning: this history has part of a private owner's name in it.", Style { bold: true })
+    warning_row("Private owner", earliest.owner)
+    warning_row("Parts found", earliest.parts.join(", "))
+    if clues.size > 1 {
+      others = (clues.size - 1).with_noun("more private owner", "more private owners")
+      ui.text("The same goes for {others}.")
+    }
+  })
+
+  ui.separator()
+}
+
+// However long a name is, two of these leave room for the rest of the warning at 80 by 24.
+fn warning_row(title: Str, value: Str) {
+  ui.row(height: :at_most(8), () => {
+    ui.label(title, width: :fixed(15))
+    ui.text(value, width: :fill)
   })
 }
 

@@ -10,6 +10,7 @@ import time
 import zone
 import extra/term_ui as ui
 import ./app { App }
+import ./dialogs
 import ./load
 import ./printer
 import ./register { Register }
@@ -18,6 +19,16 @@ import ./view
 
 // The records are only read, and nothing is written but printed histories.
 claim never uses files except [files.read, printer.save]
+
+// A history is saved only from its own preview: by `y` at its warning, or by Enter if it has none.
+claim before printer.save(_, saved) inside dialogs.preview {
+  ui.text(content: saved.text) called
+    and if saved.clues.is_empty() {
+      ui.is_pressed(key: :enter) returned true
+    } else {
+      dialogs.warning(clues: saved.clues) called and ui.is_pressed(key: :char('y')) returned true
+    }
+}
 
 // Follows each copy of a gallery's artworks, and finds those that are free for an exhibition.
 data Options {

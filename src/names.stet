@@ -4,6 +4,11 @@ import unicode
 
 const titles: List<Text> = ["dr", "prof", "mr", "mrs", "ms", "sir", "dame", "jr", "sr"]
 
+// Too many names have these words for one of them to point to anybody.
+const common_words: List<Text> = [
+  "and", "the", "of", "collection", "estate", "family", "foundation", "trust", "gallery", "museum",
+]
+
 pub type Phrase { words: List<Text> }
 
 pub fn Phrase.new(text: Str) -> Phrase {
@@ -42,11 +47,31 @@ fn Phrase.spells(self, wanted: Str) -> Bool {
 pub type Name { whole: Text, parts: List<Text> }
 
 pub fn Name.new(text: Str) -> Name {
-  parts = unicode
-    .split_where(text, char => char.is_space() or unicode.is_punctuation_or_symbol(char))
-    .map(part => letters(part))
-    .filter(part => not part.is_empty() and not is_initial(part) and not titles.has(part))
-  Name { whole: letters(text), parts }
+  Name { whole: letters(text), parts: parts_of(text).map(part => part.letters) }
+}
+
+// Returns the parts of a name that are in any of the phrases, as they're written in the name. It
+// leaves out common words and repeats.
+pub fn telling_parts(name: Str, phrases: [Phrase]) -> List<Text> {
+  var found = Map<Text, Text>()
+  for part in parts_of(name) {
+    if not is_common(part.written) and phrases.any(phrase => phrase.spells(part.letters)) {
+      _ = found.get_or_insert(part.letters, part.written)
+    }
+  }
+
+  found.values()
+}
+
+type Part { written: Str, letters: Text }
+
+fn parts_of(name: Str) -> List<Part> {
+  unicode
+    .split_where(name, char => char.is_space() or unicode.is_punctuation_or_symbol(char))
+    .map(written => Part { written, letters: letters(written) })
+    .filter(part => {
+      not part.letters.is_empty() and not is_initial(part.letters) and not titles.has(part.letters)
+    })
 }
 
 // Returns the words of a text, without case, accents or punctuation.
@@ -59,6 +84,9 @@ pub fn words(text: Str) -> List<Text> {
 }
 
 fn letters(text: Str) -> Text { Phrase(text).words.join("") }
+
+// Accents count here, since Thế is somebody's name.
+fn is_common(word: Str) -> Bool { common_words.has(unicode.lower(unicode.nfkc(word))) }
 
 fn is_initial(part: Str) -> Bool { part.char_count() == 1 and not part.chars.any(is_unspaced) }
 

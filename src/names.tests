@@ -13,3 +13,18 @@ test "a name that only shares a word or some letters with a phrase isn't in it" 
 test "a name of one part is found as it stands" {
   expect Phrase("For DR LIGHT, 1998").names(Name("Dr. Light"))
 }
+
+test "a part that's found is given once, as the name has it" {
+  printed = [Phrase("Dr. A. HART's Garden"), Phrase("For Zoe"), Phrase("Adamant")]
+  expect telling_parts("Dr. Zoë A. Hart & Adam HART", printed) == ["Zoë", "Hart"]
+}
+
+test "the common words tell nothing, in any case" {
+  common = "and The OF Collection estate Family FOUNDATION Ｔｒｕｓｔ Gallery Museum"
+  expect telling_parts(common, [Phrase(common)]).is_empty()
+  expect telling_parts("Nguyễn Thế", [Phrase("Thế at Home")]) == ["Thế"]
+}
+
+test "another spelling of a part isn't found" {
+  expect telling_parts("Müller Hart", [Phrase("Mueller und Harts Erben")]).is_empty()
+}

@@ -1,6 +1,6 @@
 // Words a copy's ownership history for people outside the gallery. It leaves out custody and
 // exhibitions, since either could say who a private owner is.
-import ./catalog { Party, Work }
+import ./catalog { Party, PartyId, Work }
 import ./days { Day, Span }
 import ./names { Name, Phrase }
 import ./piece { Piece }
@@ -9,7 +9,14 @@ import ./register { Register }
 const max_stem_bytes = 120  // File systems limit a name's length.
 
 // Only this module can make one, and the printer takes nothing else.
-pub type Printout { pub readonly file_stem: Text, pub readonly text: Text }
+pub type Printout {
+  pub readonly file_stem: Text,
+  pub readonly text: Text,
+  pub readonly clues: List<Clue>,  // Any of these calls for a warning. They're never printed.
+}
+
+// One of a history's private owners, and the parts of their name that are elsewhere in it.
+pub data Clue { owner: Text, parts: List<Text> }
 
 // The name of a private party is part of some other text that would be printed, such as the title.
 pub data WouldName { name: Text }
@@ -24,6 +31,7 @@ pub fn printout(register: Register, piece: Piece, today: Day) -> Printout {
       piece.number,
       credits(register.parties, piece, today),
       today,
+      result.clues,
     )
   }
 
@@ -36,6 +44,16 @@ pub fn printout(register: Register, piece: Piece, today: Day) -> Printout {
       )
   })
 
+  // It calls for a warning exactly when it has part of the name of one of its own private owners.
+  claim if succeeds {
+    searched = phrases(register.work(piece.work), credits(register.parties, piece, today))
+    result.clues.is_empty() == every change in piece.ownership.changes {
+      if change.day <= today and register.party(change.value).is_private {
+        names.telling_parts(register.party(change.value).name, searched).is_empty()
+      }
+    }
+  }
+
   work = register.work(piece.work)
   owners = credits(register.parties, piece, today)
   printed = phrases(work, owners)
@@ -43,7 +61,9 @@ pub fn printout(register: Register, piece: Piece, today: Day) -> Printout {
     if party.is_private and is_named(party, printed) { fail WouldName { name: party.name } }
   }
 
-  lay_out(work, piece.number, owners, today)
+  clues =
+    private_owners(register, piece, today).filter_map(id => clue_to(register.party(id), printed))
+  lay_out(work, piece.number, owners, today, clues)
 }
 
 // Whatever the private owners are called, the same history is printed.
@@ -98,7 +118,13 @@ fn public_name(party: Party) -> Text? {
   if party.is_private { none } else { party.name }
 }
 
-fn lay_out(work: Work, number: Int, owners: [Credit], today: Day) -> Printout {
+fn lay_out(
+  work: Work,
+  number: Int,
+  owners: [Credit],
+  today: Day,
+  take clues: List<Clue>,
+) -> Printout {
   // Below the heading, there's a line for each owner in turn, and nothing else.
   claim if not owners.is_empty() {
     result.text == heading(work, number, today) + owners.map(credit => line(credit)).join("")
@@ -114,6 +140,7 @@ fn lay_out(work: Work, number: Int, owners: [Credit], today: Day) -> Printout {
   Printout {
     file_stem: "{stem.first_bytes(max_stem_bytes)}-{number}",
     text: heading(work, number, today) + lines,
+    clues,
   }
 }
 
@@ -140,4 +167,27 @@ fn phrases(work: Work, owners: [Credit]) -> List<Phrase> {
 fn is_named(party: Party, printed: [Phrase]) -> Bool {
   name = Name(party.name)
   printed.any(phrase => phrase.names(name))
+}
+
+// The earliest comes first, and one who had the copy twice counts once.
+fn private_owners(register: Register, piece: Piece, today: Day) -> List<PartyId> {
+  claim every id: PartyId {
+    result.has(id) == any change in piece.ownership.changes {
+      change.value == id and change.day <= today and register.party(id).is_private
+    }
+  }
+
+  var found = List<PartyId>()
+  for change in piece.ownership.changes {
+    if change.day <= today and register.party(change.value).is_private {
+      found.push_unique(change.value)
+    }
+  }
+
+  found
+}
+
+fn clue_to(owner: Party, printed: [Phrase]) -> Clue? {
+  parts = names.telling_parts(owner.name, printed)
+  if parts.is_empty() { none } else { Clue { owner: owner.name, parts } }
 }

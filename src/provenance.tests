@@ -165,7 +165,7 @@ fn print_with(private_name: Str, text: Str, place: Place) -> Printout {
   printout(register, piece, day("2027-01-07"))
 }
 
-test "a whole name stops a history however it's written, and half of one doesn't" (
+test "a whole name stops a history however it's written, and half of one gets a warning" (
   person: Person,
   recorded_as: Encoding,
   style: Style,
@@ -176,6 +176,7 @@ test "a whole name stops a history however it's written, and half of one doesn't
   for entry in [Style.plain, :inverted, :initial, :titled, style] {
     name = person.written(entry, recorded_as)
     expect print_with(name, mention, place) fails WouldName { .. }
-    expect print_with(name, "Dr. Max K. {person.family}", place) succeeds
+    half = print_with(name, "Dr. Max K. {person.family}", place)
+    expect half.clues.size == if entry is :unspaced { 0 } else { 1 }  // That has just one part.
   }
 }

@@ -304,6 +304,27 @@ test "y doesn't save a history that's refused" {
   expect app.dialog is none and Fs.files.is_empty()
 }
 
+test "the whole warning stays in view at 80 by 24, however long the history and the name are" {
+  count = each(1, 40, 1000)
+  parts = List.filled_by(count, at => "Hart{at}").join(" ")
+  register = sample.gallery_with([
+    ("parties.csv", "late,Ann Heir,yes,no\nearly,Zoe {parts},yes,no\nheir,Heir Voss {parts},no,no"),
+    ("sales.csv", "tide,4,2025-01-01,okafor,early\ntide,4,2025-01-01,early,okafor\n".repeat(20)),
+    ("sales.csv", "tide,4,2026-01-01,okafor,late\ntide,4,2026-01-01,late,voss"),
+    ("sales.csv", "tide,4,2026-01-01,voss,heir"),
+  ])
+  var app = App.new(register, day("2027-01-07"))
+  app.open(:piece(sample.find(register, "Low Tide 4/5")))
+  top = small_screen_after(edit app, "p")
+  bottom = small_screen_after(edit app, down.repeat(60))
+  expect top.contains("Low Tide, 2019") and not bottom.contains("Low Tide, 2019")
+  for screen in [top, bottom] {
+    expect screen.contains("Private owner  Zoe Hart0") and screen.contains("Parts found    Hart0")
+    expect count == 1000 or screen.count("Hart{count - 1} ") >= 2
+    expect screen.contains("2 more private owners") and screen.contains("y print as it stands")
+  }
+}
+
 // A word as a private party's name has it, and as other text does.
 table Word | private: Str | public: Str    | is_telling: Bool {
   zoe      | "Zoë"        | "ZOE"          | true

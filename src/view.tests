@@ -118,6 +118,25 @@ test "a copy that's kept at the exhibition's venue isn't offered, whoever signed
   expect screen.count("Not returned") == 1 and screen.count("Resting") == 1
 }
 
+test "a copy isn't offered before its records begin, and its page says when they do" {
+  register = sample.gallery_with([("copies.csv", "birch,3,2029-01-01,halden,halden")])
+  var app = App.new(register, day("2027-01-07"))
+  offers = frame_after(edit app, "atomas\r{next_fall}").text()
+  expect offers.contains("2 of 3 copies free") and not offers.contains("3/3")
+
+  lines = frame_after(edit app, "u").text().lines().map(line => "{line.trim()}")
+  expect lines.any(line => line.ends_with("Those dates"))
+  expect lines.any(line => line.contains("3/3") and line.ends_with("No record yet"))
+  page = small_screen_after(edit app, "{down}{down}\r")
+  expect page.contains("Not free")
+    and page.contains("No record yet: its records begin on 2029-01-01")
+}
+
+test "a copy can leave on the first day of its records, and no sooner" {
+  expect shows("amei\rd2024-10-08\r2024-10-31\r\r", "2 of 2 copies free")
+  expect shows("amei\rd2024-10-07\r2024-10-31\r\r", "0 of 2 copies free")
+}
+
 test "a mistake in the dates can be corrected, and changes nothing until then" {
   backward = "d2027-09\r2027-08\r\r"
   expect shows(backward, "It can't close before it opens.")

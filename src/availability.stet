@@ -128,6 +128,20 @@ pub proof fn an_offered_copy_is_never_in_transit(
   prove not is_committed(piece, rest_days, today, day)
 }
 
+// From the day that an offered copy leaves, there's an owner to ask and a place to fetch it from.
+pub proof fn an_offered_copy_has_an_owner_and_whereabouts(
+  piece: Piece,
+  rest_days: DayCount,
+  proposal: Proposal,
+  today: Day,
+  day: Day,
+) {
+  require obstacle(piece, rest_days, proposal, today) is none
+  require proposal.opens - proposal.travel_days <= day
+
+  claim piece.ownership.on(day) is not none and piece.custody.on(day) is not none
+}
+
 // At least `gap` whole days lie between the span and the proposed showing, whichever comes first.
 spec fn is_apart(span: Span, proposal: Proposal, gap: Int) -> Bool {
   span.first - proposal.closes > gap or (span.last is some(last) and proposal.opens - last > gap)

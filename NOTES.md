@@ -1,13 +1,13 @@
 # Notes
 
 ## Open questions about the spec
-- **Did a copy exist before its records begin?** Taken as yes, so it's offered for earlier dates too. Its printed history starts on the records' first day, even if the first owner had it sooner.
+None.
 
 ## Rules that must always hold
 1. A sale changes who owns a copy, and never where it is. A shipment changes where it is, and never who owns it.
-2. I'm never offered a copy that's lent, promised or traveling on any day that I need it, counting the journeys there and back and its rest afterward.
+2. I'm never offered a copy that's lent, promised or traveling on any day that I need it, counting the journeys there and back and its rest afterward. Nor am I offered one that would have to leave before its records begin.
 3. A copy gets its whole rest from light between two showings, whichever of them is mine.
-4. A copy that's free for the whole period is never kept from me.
+4. A copy that's on record and uncommitted for the whole period is never kept from me.
 5. An owner who asked for privacy is never named in a printed history. A history that calls for a warning is never saved unless I pressed `y` at that warning, and a refused one is never saved at all.
 6. A history has no gaps: only its owner can sell a copy, and it can only leave the place where it is. Records that say otherwise are refused, and never skipped.
 
@@ -15,6 +15,7 @@
 - Both ends of a period count, and so do a shipment's days of departure and arrival.
 - A copy that a collector owns is offered, and the list names the owner to ask. An owner's refusal can be recorded as a promise with no end.
 - A copy is offered while it's with someone who neither owns it nor has it on loan. That includes a copy that went early to its next borrower, or went to an old one again after it came back.
+- A copy can leave on the first day of its records. If it would have to leave sooner, the reason is "No record yet", unless another reason applies too.
 - For a loan or a promise from before a copy's records begin, its first owner and holder are taken to have had it then too.
 - Only a shipment moves a copy. A loan commits it, but doesn't move it.
 - A loan or a promise commits a copy for all of its dates and travel days, even if the copy comes back early. Each venue of a tour needs its own row.
@@ -31,7 +32,7 @@
 - Rows may be in any order, except that a copy's sales on one day are taken in the file's order. Ids ignore case, and other columns are ignored, though no heading may be repeated. All eight files have to be there, even with no rows.
 - Two parties with the same name have to agree about privacy.
 - A month typed as the opening means its first day, and as the closing its last. Dates for which a copy would already have had to leave get a warning, and are still searched.
-- The screen names private owners, since it's the registrar's. A printed history calls each "Private collection", and leaves out custody, exhibitions and sales dated after today.
+- The screen names private owners, since it's the registrar's. A printed history calls each "Private collection", and leaves out custody, exhibitions and sales dated after today. It starts on the records' first day, even if the first owner had the copy sooner.
 - A history is refused if its title, year, medium or a named owner's name has the whole name of any private party. A name is there if all of its parts are, in any order, apart from initials and titles such as Dr. So a private Rose White also stops "White Rose". The artist is always named as the artist, even one who is also a private owner.
 - A warning is only about the private owners that the history lists, so not a buyer after today. It names the earliest and counts the others, each once. A name or a list of parts is cut off after eight lines.
 - The parts of a name are matched as whole words, whatever the case and accents. No warning is given for initials, titles or these words, in any case: and, the, of, collection, estate, family, foundation, trust, gallery, museum. With an accent, as in the name Thế, it's another word.

@@ -57,7 +57,8 @@ The proofs begin with the records as they were loaded, and end at the rows that 
 - A shipment changes only where a copy is. It's accepted exactly when it leaves the place where the copy is, no sooner than the copy got there, and doesn't arrive before it departs. The copy is with the shipper on the way and then where it was sent, and its earlier whereabouts stay as they were.
 
 **Offers**
-- A copy is judged free exactly when no loan, promise or shipment commits it on any day from its departure to the end of its work's rest. A free copy has time for the journeys between the proposal and every loan or promise, and for its whole rest as well if that one is a showing.
+- A copy is judged free exactly when its records have begun by the day that it would leave, and no loan, promise or shipment commits it on any day from its departure to the end of its work's rest. A free copy has time for the journeys between the proposal and every loan or promise, and for its whole rest as well if that one is a showing.
+- A free copy has an owner and whereabouts from the day that it leaves. The start of its records is found to be the obstacle only if nothing commits it.
 - The day that a copy is back is exactly that of the rules in NOTES.md, which `is_back_by` in src/returns.stet states apart from the code. It's never sooner than agreed, and it's as agreed if the loan isn't due yet and no later sale or shipment is on record.
 - A loan's or a promise's borrowers are exactly its party and its exhibition's venue, apart from the gallery itself. That each row is loaded with those borrowers is only tested.
 - When a borrower sends a copy back late from a showing, it gets its whole rest after it first stops overnight with its owner or with someone who isn't a borrower. That leaves out a borrower who owns it, and a copy that was sent only after the end.
@@ -77,7 +78,7 @@ A print is refused exactly when a private party's whole name is found in the tit
 ## What's only tested
 - Reading the CSV files, putting their rows in order and refusing bad ones. Generated records are written out in shuffled rows, and have to load unchanged.
 - Reading the dates that you type, the keys, and drawing the rows. For generated dates, the screen has to show just the free copies.
-- The count of free copies, the reason given for one that isn't free, the other pages and the timelines.
+- The count of free copies, which commitment is given as the reason for one that isn't free, how any reason is worded, the other pages and the timelines.
 - What a warning says, which owner it names, and that it's in view at 80 by 24.
 - How a history's heading, dates and lines are worded, what its file is called, and that it's the chosen copy's.
 - A few one-line lookups that the claims share with the code, such as `Span.has` and `Register.work`.

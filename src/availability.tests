@@ -1,12 +1,18 @@
+import ./catalog { WorkId }
 import ./commitments { Reason }
 import ./fixtures {
   collector, day, gallery, loan, museum, onward, sale, shipment, span, stock_piece,
 }
 
 // The copy leaves on August 25, is back on December 7, and has rested by the end of January 6.
-fn reason_for_fall(piece: Piece) -> Reason? {
+fn obstacle_for_fall(piece: Piece) -> Obstacle? {
   fall = Proposal { opens: day("2027-09-01"), closes: day("2027-11-30"), travel_days: 7 }
-  obstacle(piece, 30, fall, day("2027-01-07"))?.reason
+  obstacle(piece, 30, fall, day("2027-01-07"))
+}
+
+fn reason_for_fall(piece: Piece) -> Reason? {
+  :committed(commitment) = try obstacle_for_fall(piece) else panic("the copy isn't on record")
+  commitment.reason
 }
 
 fn reason_with(booking: Booking) -> Reason? {
@@ -61,4 +67,11 @@ test "a sale doesn't commit a copy" {
   var piece = stock_piece()
   piece.sell(sale("2027-10-10", gallery, collector))
   expect reason_for_fall(piece) is none
+}
+
+test "any commitment is a better reason than records that begin too late" {
+  var piece = Piece.new(WorkId(0), 1, day("2027-08-26"), gallery, gallery)
+  expect obstacle_for_fall(piece) == :before_records(day("2027-08-26"))
+  piece.book(loan(span("2027-05-01", "2027-07-21")))
+  expect reason_for_fall(piece) == :rest
 }

@@ -1,8 +1,7 @@
 // Narrows the register to one artist, and to the copies that are free for a proposal.
 import text_search
 import time
-import ./availability { Proposal }
-import ./commitments { Commitment }
+import ./availability { Obstacle, Proposal }
 import ./days { Day }
 import ./register { PieceId, Register }
 
@@ -12,7 +11,7 @@ pub data Filter {
   shows_unavailable: Bool = false,
 }
 
-pub data Match { id: PieceId, obstacle: Commitment? }
+pub data Match { id: PieceId, obstacle: Obstacle? }
 
 // The copy is in the register, and is by the artist if one is chosen.
 pub spec fn Filter.covers(self, register: Register, id: PieceId) -> Bool {

@@ -9,18 +9,18 @@ test "which of Okafor's photographs could be borrowed next fall" {
   }
 
   verdicts = fall.candidates(register, day("2027-01-07"))
-    .map(found => (register.label(register.piece(found.id)), found.obstacle?.reason))
+    .map(found => (register.label(register.piece(found.id)), found.obstacle?.label()))
   expect verdicts == [
     ("Low Tide 1/5", none),
     ("Low Tide 2/5", none),
-    ("Low Tide 3/5", :promise),
+    ("Low Tide 3/5", "Promised"),
     ("Low Tide 4/5", none),
-    ("Low Tide 5/5", :promise),
-    ("Night Ferry 1/3", :unreturned),
-    ("Night Ferry 2/3", :shipment),
+    ("Low Tide 5/5", "Promised"),
+    ("Night Ferry 1/3", "Not returned"),
+    ("Night Ferry 2/3", "In transit"),
     ("Night Ferry 3/3", none),
     ("Salt Works 1/3", none),
-    ("Salt Works 2/3", :rest),
+    ("Salt Works 2/3", "Resting"),
     ("Salt Works 3/3", none),
   ]
 }

@@ -92,10 +92,11 @@ fn verdict(app: App, piece: Piece) {
   obstacle = app.register.obstacle(piece, proposal, app.today)
     else return fact("Free", period, Style { color: :green })
   fact("Not free", period, Style { color: :red })
-  fact(
-    "",
-    "{obstacle.reason.label} {obstacle.span.text()} ({app.register.party(obstacle.party).name})",
-  )
+  fact("", match obstacle {
+    :committed(commitment) =>
+      "{obstacle.label()} {commitment.span.text()} ({app.register.party(commitment.party).name})"
+    :before_records(since) => "{obstacle.label()}: its records begin on {days.date_text(since)}"
+  })
 }
 
 fn timelines(edit app: App, piece: Piece) {

@@ -122,7 +122,7 @@ fn search_row(
   piece = register.piece(found.id)
   var cells = caption_cells(register, piece)[first_column..]
     + [owner_text(register, piece, today), whereabouts_text(register, piece, today)]
-  if shows_status { cells.push(found.obstacle?.reason.label else "Free") }
+  if shows_status { cells.push(found.obstacle?.label() else "Free") }
   Row { cells, link: :piece(found.id), is_faded: found.obstacle is not none }
 }
 

@@ -39,6 +39,7 @@ pub type Piece {
   pub readonly custody: Timeline<Custody>,
   pub readonly bookings: List<Booking> = [],
 }
+  claim @ownership.first_day() == @custody.first_day()  // That's when its records begin.
 
 pub fn Piece.new(work: WorkId, number: Int, since: Day, owner: PartyId, holder: PartyId) -> Piece {
   claim result.work == work and result.number == number and result.bookings.is_empty()

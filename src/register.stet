@@ -1,7 +1,6 @@
 // All that the gallery knows. It doesn't change once it's loaded.
-import ./availability { Proposal }
+import ./availability { Obstacle, Proposal }
 import ./catalog { Exhibition, ExhibitionId, Party, PartyId, Work, WorkId }
-import ./commitments { Commitment }
 import ./days { Day }
 import ./piece { Piece }
 
@@ -37,7 +36,7 @@ pub fn Register.borrowers(self, party: PartyId, exhibition: ExhibitionId?) -> Li
   found.filter(id => not @party(id).is_gallery)
 }
 
-pub fn Register.obstacle(self, piece: Piece, proposal: Proposal, today: Day) -> Commitment? {
+pub fn Register.obstacle(self, piece: Piece, proposal: Proposal, today: Day) -> Obstacle? {
   availability.obstacle(piece, @work(piece.work).rest_days, proposal, today)
 }
 

@@ -137,6 +137,14 @@ test "a copy can leave on the first day of its records, and no sooner" {
   expect shows("amei\rd2024-10-07\r2024-10-31\r\r", "0 of 2 copies free")
 }
 
+test "typing replaces what a field holds, Enter keeps it, and Backspace edits it" {
+  first = "{okafor}d2027-09\r2027-11\r14\r"
+  expect shows(first, "plus 14 days of travel") and shows(first, "6 of 11 copies free")
+  second = "{first}d2028-03\r2028-05\r\r"
+  expect shows(second, "Dates 2028-03-01 to 2028-05-31, plus 14 days")
+  expect shows("{second}d\x7f4\r\r\r", "Dates 2028-04-01 to 2028-05-31, plus 14 days")
+}
+
 test "a mistake in the dates can be corrected, and changes nothing until then" {
   backward = "d2027-09\r2027-08\r\r"
   expect shows(backward, "It can't close before it opens.")

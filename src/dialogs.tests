@@ -1,0 +1,102 @@
+import system { FakeDisk }
+import ./app { DatesForm }
+import ./filter { Form }
+import ./register { Register }
+
+with Fs, Disk, FileInfo, FileControl = FakeDisk.new()
+
+type DatesBox { app: App, session: ui.Session }
+
+// It opens with a mistake, so that Enter never closes it.
+fn DatesBox.new() -> DatesBox {
+  var app = App.new(Register {}, 0)
+  app.dialog = :dates(DatesForm { form: Form { opens: "soon", closes: "later" } })
+  DatesBox { app, session: ui.Session.new((80, 24)) }
+}
+
+fn DatesBox.press(edit self, keys: Str) {
+  @session.send_keys(keys, uses_alt: false)
+  _ = @session.render((edit provider) => with ui.View = edit provider {
+    show(edit @app, "histories")
+  })
+}
+
+fn DatesBox.texts(self) -> List<Text> {
+  some(:dates(dates)) = @app.dialog else panic("the box has closed")
+  [dates.form.opens, dates.form.closes, dates.form.travel_days]
+}
+
+// The clicks are to the right of the text.
+table Step    | keys: Str {
+  digit       | "4"
+  paste       | "\x1b[200~12\r\x1b[201~"
+  enter       | "\r"
+  tab         | "\t"
+  shift_tab   | "\x1b[Z"
+  click_first | "\x1b[<0;64;10M\x1b[<0;64;10m"
+  click_last  | "\x1b[<0;64;12M\x1b[<0;64;12m"
+  backspace   | "\x7f"
+  left        | "\x1b[D"
+  right       | "\x1b[C"
+  home        | "\x1b[H"
+  unused      | "\x1bOP"
+}
+
+// What the box should hold.
+type Model {
+  texts: List<Text> = ["soon", "later", "7"],
+  cursors: List<Int> = [4, 5, 1],
+  at: Int = 0,
+  is_just_reached: Bool = true,
+}
+
+fn Model.reach(edit self, at: Int) {
+  if at != @at { (@at, @is_just_reached) = (at, true) }
+}
+
+// Puts `text` in place of a part of the field, and the cursor after it.
+fn Model.splice(edit self, from: Int, to: Int, text: Str) {
+  @texts[@at] = "{@texts[@at][..from]}{text}{@texts[@at][to..]}"
+  @move_to(from + text.size)
+}
+
+fn Model.move_to(edit self, cursor: Int) {
+  @cursors[@at] = cursor.clamp(0, @texts[@at].size)
+  @is_just_reached = false
+}
+
+fn Model.follow(edit self, step: Step) {
+  cursor = @cursors[@at]
+  (from, to) = if @is_just_reached { (0, @texts[@at].size) } else { (cursor, cursor) }
+  match step {
+    :digit => @splice(from, to, "4")
+    :paste => @splice(from, to, "12")
+    :enter => @reach(min(@at + 1, 2))
+    :tab => @reach((@at + 1) % 3)
+    :shift_tab => @reach((@at + 2) % 3)
+    :click_first | :click_last => {
+      @reach(if step is :click_first { 0 } else { 2 })
+      @cursors[@at] = @texts[@at].size
+    }
+    :backspace => @splice(max(cursor - 1, 0), cursor, "")
+    :left => @move_to(cursor - 1)
+    :right => @move_to(cursor + 1)
+    :home => @move_to(0)
+    :unused => {}
+  }
+}
+
+test "however a field is reached, typing replaces its text until an editing key is pressed" (
+  steps: [Step; 10],
+) {
+  var box = DatesBox(), model = Model {}
+  for step in steps {
+    box.press(step.keys)
+    model.follow(step)
+    expect box.texts() == model.texts
+  }
+
+  var typed_ahead = DatesBox()
+  typed_ahead.press(steps.map(step => step.keys).join(""))
+  expect typed_ahead.texts() == model.texts
+}

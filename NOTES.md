@@ -32,6 +32,7 @@ None.
 - Rows may be in any order, except that a copy's sales on one day are taken in the file's order. Ids ignore case, and other columns are ignored, though no heading may be repeated. All eight files have to be there, even with no rows.
 - Two parties with the same name have to agree about privacy.
 - A month typed as the opening means its first day, and as the closing its last. Dates for which a copy would already have had to leave get a warning, and are still searched.
+- A field of the dates box is reached whenever the focus moves to it, even by a click. After a mistake the focus stays in the travel field, so typing goes on from where it was.
 - The screen names private owners, since it's the registrar's. A printed history calls each "Private collection", and leaves out custody, exhibitions and sales dated after today. It starts on the records' first day, even if the first owner had the copy sooner.
 - A history is refused if its title, year, medium or a named owner's name has the whole name of any private party. A name is there if all of its parts are, in any order, apart from initials and titles such as Dr. So a private Rose White also stops "White Rose". The artist is always named as the artist, even one who is also a private owner.
 - A warning is only about the private owners that the history lists, so not a buyer after today. It names the earliest and counts the others, each once. A name or a list of parts is cut off after eight lines.

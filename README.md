@@ -24,6 +24,8 @@ Which of Inés Okafor's photographs could be borrowed next fall? Press `a`, and 
 | `p` | Preview the copy's ownership history. Enter then saves it as a text file, or `y` if there's a warning |
 | Esc, `s`, `q` | Go back, go back to the search, or quit |
 
+In the dates box, the first thing that you type or paste in a field replaces its text. To edit the text instead, begin with Backspace, Left, Right or another editing key. Enter or Tab alone keeps it.
+
 Histories go to `histories/`, or to the folder given by `--out`. Without `--today`, the date is the computer's.
 
 A history calls each private owner "Private collection". If part of that owner's name is in the title, the year, the medium or a named owner's name, as Voss is in "Mrs. Voss at Home", the preview warns you. Enter then saves nothing: `y` saves the history as it stands, and Esc cancels. A history with a private party's whole name in it can't be saved at all.

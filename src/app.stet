@@ -13,7 +13,12 @@ pub type Dialog =
   | notice(title: Text, message: Text)
 
 pub data ArtistPicker { query: Text = "", selected: Size = 0 }
-pub data DatesForm { form: Form, mistake: Mistake? = none }
+
+pub data DatesForm {
+  form: Form,
+  mistake: Mistake? = none,
+  editing: Text? = none,  // the title of the field in which typing adds to the text
+}
 
 // A page, and the registrar's place in it.
 pub data Visit { page: Page, listing: Frozen<Listing>, selected: Size = 0, zoom: Size = 0 }
@@ -79,7 +84,7 @@ pub fn App.submit_dates(edit self, take form: Form) {
   claim if form.proposal() returns dates { @filter == Filter { ..old @filter, proposal: dates } }
 
   proposal = form.proposal() catch mistake {
-    @dialog = :dates(DatesForm { form, mistake })
+    if edit @dialog is some(:dates(dates)) { dates.mistake = mistake }
     return
   }
 

@@ -2,6 +2,7 @@
 import extra/term_ui as ui
 import extra/tui { Style }
 import ./app { App }
+import ./field
 import ./filter
 import ./provenance { Clue, Printout }
 
@@ -39,28 +40,19 @@ fn artist_picker(edit app: App) {
 
 fn dates_form(edit app: App) {
   if edit app.dialog is some(:dates(dates)) {
-    if field("Opens", edit dates.form.opens, "YYYY-MM-DD or YYYY-MM") { ui.focus("Closes") }
-    if field("Closes", edit dates.form.closes, "YYYY-MM-DD or YYYY-MM") {
+    hint = "YYYY-MM-DD or YYYY-MM"
+    if field.show("Opens", edit dates.form.opens, hint, edit dates.editing) { ui.focus("Closes") }
+    if field.show("Closes", edit dates.form.closes, hint, edit dates.editing) {
       ui.focus("Travel days, each way")
     }
 
-    is_submitted = field("Travel days, each way", edit dates.form.travel_days, "")
+    is_submitted =
+      field.show("Travel days, each way", edit dates.form.travel_days, "", edit dates.editing)
     ui.label(dates.mistake?.message else "", style: ui.theme().error)
     if is_submitted { app.submit_dates(dates.form) }
   }
 
   footer(edit app, "Enter next, then search  Tab move")
-}
-
-// Returns true when Enter is pressed in it.
-fn field(title: Str, edit value: Text, placeholder: Str) -> Bool {
-  var is_entered = false
-  ui.row(() => {
-    ui.label(title, width: :fixed(23))
-    is_entered = ui.text_input(title, edit value, placeholder: placeholder)
-  })
-
-  is_entered
 }
 
 fn preview(edit app: App, printout: Printout, print_folder: Path) {

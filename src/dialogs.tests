@@ -26,13 +26,14 @@ fn DatesBox.texts(self) -> List<Text> {
   [dates.form.opens, dates.form.closes, dates.form.travel_days]
 }
 
-// The clicks are to the right of the text.
 table Step    | keys: Str {
   digit       | "4"
   paste       | "\x1b[200~12\r\x1b[201~"
   enter       | "\r"
   tab         | "\t"
   shift_tab   | "\x1b[Z"
+  up          | "\x1b[A"
+  down        | "\x1b[B"
   click_first | "\x1b[<0;64;10M\x1b[<0;64;10m"
   click_last  | "\x1b[<0;64;12M\x1b[<0;64;12m"
   backspace   | "\x7f"
@@ -72,12 +73,10 @@ fn Model.follow(edit self, step: Step) {
     :digit => @splice(from, to, "4")
     :paste => @splice(from, to, "12")
     :enter => @reach(min(@at + 1, 2))
-    :tab => @reach((@at + 1) % 3)
-    :shift_tab => @reach((@at + 2) % 3)
-    :click_first | :click_last => {
-      @reach(if step is :click_first { 0 } else { 2 })
-      @cursors[@at] = @texts[@at].size
-    }
+    :tab | :down => @reach((@at + 1) % 3)
+    :shift_tab | :up => @reach((@at + 2) % 3)
+    :click_first => @reach(0)
+    :click_last => @reach(2)
     :backspace => @splice(max(cursor - 1, 0), cursor, "")
     :left => @move_to(cursor - 1)
     :right => @move_to(cursor + 1)

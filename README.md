@@ -79,7 +79,7 @@ A print is refused exactly when a private party's whole name is found in the tit
 
 ## What's only tested
 - Reading the CSV files, putting their rows in order and refusing bad ones. Generated records are written out in shuffled rows, and have to load unchanged.
-- Reading the dates that you type, the keys, and drawing the rows. For generated dates, the screen has to show just the free copies.
+- Typing and reading the dates, the keys other than those that save a history, and drawing the rows. For generated dates, the screen has to show just the free copies.
 - The count of free copies, which commitment is given as the reason for one that isn't free, how any reason is worded, the other pages and the timelines.
 - What a warning says, which owner it names, and that it's in view at 80 by 24.
 - How a history's heading, dates and lines are worded, what its file is called, and that it's the chosen copy's.

@@ -28,7 +28,7 @@ In the dates box, the first thing that you type or paste in a field replaces its
 
 Histories go to `histories/`, or to the folder given by `--out`. Without `--today`, the date is the computer's.
 
-A history calls each private owner "Private collection". If part of that owner's name is in the title, the year, the medium or a named owner's name, as Voss is in "Mrs. Voss at Home", the preview warns you. Enter then saves nothing: `y` saves the history as it stands, and Esc cancels. A history with a private party's whole name in it can't be saved at all.
+A history calls each private owner "Private collection". If part of that owner's name is in the title, the year, the medium or a named owner's name, as Voss is in "Mrs. Voss at Home", the preview warns you. Enter then saves nothing: `y` saves the history as it stands, and Esc cancels. A history with a private party's whole name in one of those places can't be saved at all.
 
 ## The records
 The folder has eight CSV files in UTF-8, as in [sample/](sample). They're read at the start, and never changed. Dates are written as 2027-09-15. Works, parties and exhibitions are referred to by their ids, and a copy by its `work` and `number`.

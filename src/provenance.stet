@@ -61,8 +61,12 @@ pub fn printout(register: Register, piece: Piece, today: Day) -> Printout {
     if party.is_private and is_named(party, printed) { fail WouldName { name: party.name } }
   }
 
-  clues =
-    private_owners(register, piece, today).filter_map(id => clue_to(register.party(id), printed))
+  unnamed = private_owners(register, piece, today)
+  prove every change in piece.ownership.changes {
+    if change.day <= today and register.party(change.value).is_private { unnamed.has(change.value) }
+  }
+
+  clues = unnamed.filter_map(id => clue_to(register.party(id), printed))
   lay_out(work, piece.number, owners, today, clues)
 }
 

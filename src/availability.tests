@@ -1,7 +1,8 @@
 import ./catalog { WorkId }
 import ./commitments { Reason }
 import ./fixtures {
-  collector, day, gallery, loan, museum, onward, sale, shipment, span, stock_piece,
+  coastlines, collector, day, gallery, loan, museum, onward, proposal, sale, shipment, span,
+  stock_piece,
 }
 
 // The copy leaves on August 25, is back on December 7, and has rested by the end of January 6.
@@ -74,4 +75,43 @@ test "any commitment is a better reason than records that begin too late" {
   expect obstacle_for_fall(piece) == :before_records(day("2027-08-26"))
   piece.book(loan(span("2027-05-01", "2027-07-21")))
   expect reason_for_fall(piece) == :rest
+}
+
+fn reserved_piece() -> Piece {
+  var piece = stock_piece()
+  piece.reserve(coastlines())
+  piece
+}
+
+test "a reservation leaves room for the travel and the rest of both showings" {
+  (opens, closes, label) = each(
+    ("2028-03-13", "2028-03-31", "Reserved"),
+    ("2028-03-14", "2028-03-31", "Free"),
+    ("2027-05-01", "2027-05-19", "Free"),
+    ("2027-05-01", "2027-05-20", "Reserved"),
+  )
+  found = obstacle(reserved_piece(), 90, proposal(opens, closes), day("2027-01-07"))
+  expect (found?.label() else "Free") == label
+}
+
+test "a reservation holds through its deadline, and no longer" {
+  fall = coastlines().proposal
+  expect obstacle(reserved_piece(), 90, fall, day("2027-02-06")) is not none
+  expect obstacle(reserved_piece(), 90, fall, day("2027-02-07")) is none
+}
+
+test "any other commitment is a better reason than a reservation, but late records aren't" {
+  var piece = Piece.new(WorkId(0), 1, day("2027-08-26"), gallery, gallery)
+  piece.reserve(coastlines())
+  expect reason_for_fall(piece) == :reserved
+  piece.book(loan(span("2027-05-01", "2027-07-21")))
+  expect reason_for_fall(piece) == :rest
+}
+
+test "a reservation doesn't let a borrower keep a copy that's overdue" {
+  var piece = reserved_piece()
+  piece.book(loan(span("2024-03-01", "2024-03-31")))
+  piece.ship(shipment(gallery, museum, span("2024-02-25", "2024-02-27")))
+  expect obstacle(piece, 30, proposal("2030-01-01", "2030-01-31"), day("2027-01-07"))?.label()
+    == "Not returned"
 }

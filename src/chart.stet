@@ -14,6 +14,7 @@ const muted = Style { dim: true }
 pub table Stroke | start: Str | fill: Str | color: tui.Color {
   owned          | "┣"        | "━"       | :cyan
   held           | "┣"        | "━"       | :green
+  reserved       | "▓"        | "▓"       | :cyan
   rest           | "░"        | "░"       | :blue
   travel         | "»"        | "»"       | :yellow
   unreturned     | "╍"        | "╍"       | :red
@@ -21,7 +22,7 @@ pub table Stroke | start: Str | fill: Str | color: tui.Color {
   shown          | "█"        | "█"       | :magenta
 }
 
-pub const legend = "» travel  █ loan  ▒ promise  ░ rest  ╍ not returned"
+pub const legend = "» travel  █ loan  ▒ promise  ▓ reserved  ░ rest  ╍ not returned"
 
 pub data Bar { span: Span, stroke: Stroke, label: Text = "" }
 pub data Lane { title: Text, bars: List<Bar> }

@@ -1,7 +1,7 @@
 // Works out the days on which a copy is spoken for, and why.
 import ./catalog { PartyId }
 import ./days { Day, DayCount, Span }
-import ./piece { Booking, Piece }
+import ./piece { Booking, Piece, Reservation }
 import ./returns
 
 // Where several apply, the first of these explains the most.
@@ -13,9 +13,13 @@ pub table Reason | label: Str {
   overstay       | "Not yet back"
   travel         | "Traveling"
   rest           | "Resting"
+  reserved       | "Reserved"
 }
 
-pub data Commitment { span: Span, reason: Reason, party: PartyId }
+// Who or what a copy is committed to.
+pub type Claimant = party(PartyId) | reservation(name: Text)
+
+pub data Commitment { span: Span, reason: Reason, claimant: Claimant }
 
 // A booking ties a copy up from when it has to leave until it's back and, if it was shown, rested.
 pub spec fn ties_up(piece: Piece, booking: Booking, rest_days: Int, today: Day, day: Int) -> Bool {
@@ -31,9 +35,17 @@ pub spec fn is_with_shipper(piece: Piece, day: Int) -> Bool {
   }
 }
 
+// Through its deadline, a reservation keeps a copy from leaving until the end of its rest.
+pub spec fn keeps(reservation: Reservation, rest_days: Int, today: Day, day: Int) -> Bool {
+  dates = reservation.proposal
+  today <= reservation.deadline
+    and dates.opens - dates.travel_days <= day <= dates.closes + dates.travel_days + rest_days
+}
+
 pub spec fn is_committed(piece: Piece, rest_days: Int, today: Day, day: Int) -> Bool {
   is_with_shipper(piece, day)
     or any booking in piece.bookings { ties_up(piece, booking, rest_days, today, day) }
+    or any reservation in piece.reservations { keeps(reservation, rest_days, today, day) }
 }
 
 pub spec fn covers(commitments: [Commitment], day: Day) -> Bool {
@@ -52,6 +64,21 @@ pub fn of_piece(piece: Piece, rest_days: DayCount, today: Day) -> List<Commitmen
 
   of_shipments(piece)
     + piece.bookings.flat_map(booking => of_booking(piece, booking, rest_days, today))
+    + piece.reservations.filter_map(reservation => of_reservation(reservation, rest_days, today))
+}
+
+pub fn of_reservation(reservation: Reservation, rest_days: DayCount, today: Day) -> Commitment? {
+  claim every day: Day {
+    (result is some(commitment) and commitment.span.has(day))
+      == keeps(reservation, rest_days, today, day)
+  }
+
+  if reservation.has_lapsed(today) { return none }
+  Commitment {
+    span: reservation.proposal.whole_period(rest_days),
+    reason: :reserved,
+    claimant: :reservation(reservation.name),
+  }
 }
 
 fn of_shipments(piece: Piece) -> List<Commitment> {
@@ -62,7 +89,7 @@ fn of_shipments(piece: Piece) -> List<Commitment> {
     .map(period => Commitment {
       span: period.span,
       reason: :shipment,
-      party: period.value.keeper(),
+      claimant: :party(period.value.keeper()),
     })
 }
 
@@ -85,14 +112,14 @@ pub fn of_booking(
     if stage.reason is :rest { lasts(stage.span, rest_days) }
   }
 
-  party = booking.party
+  claimant = Claimant.party(booking.party)
   outward = Span { first: booking.span.first - booking.travel_days, last: booking.span.first - 1 }
   var stages: List<Commitment> = [
-    Commitment { span: outward, reason: :travel, party },
+    Commitment { span: outward, reason: :travel, claimant },
     Commitment {
       span: booking.span,
       reason: if booking.kind is :loan { :loan } else { :promise },
-      party,
+      claimant,
     },
   ]
   last = booking.span.last else return stages
@@ -100,7 +127,7 @@ pub fn of_booking(
     stages.push(Commitment {
       span: Span { first: last + 1, last: none },
       reason: :unreturned,
-      party,
+      claimant,
     })
 
     return stages
@@ -109,15 +136,15 @@ pub fn of_booking(
   homeward = Span { first: back - booking.travel_days + 1, last: back }
   overstay = Span { first: last + 1, last: homeward.first - 1 }
   if not overstay.is_empty() {
-    stages.push(Commitment { span: overstay, reason: :overstay, party })
+    stages.push(Commitment { span: overstay, reason: :overstay, claimant })
   }
 
-  stages.push(Commitment { span: homeward, reason: :travel, party })
+  stages.push(Commitment { span: homeward, reason: :travel, claimant })
   if sees_light(booking) {
     stages.push(Commitment {
       span: Span { first: back + 1, last: back + rest_days },
       reason: :rest,
-      party,
+      claimant,
     })
   }
 

@@ -1,7 +1,8 @@
 // Helpers that several modules' tests share.
+import ./availability { Proposal }
 import ./catalog { PartyId, WorkId }
 import ./days { Day, Span }
-import ./piece { Booking, Journey, Piece, Sale, Shipment }
+import ./piece { Booking, Journey, Piece, Reservation, Sale, Shipment }
 
 pub const gallery = PartyId(0)
 pub const museum = PartyId(1)
@@ -34,5 +35,19 @@ pub fn loan(when: Span) -> Booking {
     span: when,
     travel_days: 5,
     borrowers: [museum],
+  }
+}
+
+pub fn proposal(opens: Str, closes: Str) -> Proposal {
+  Proposal { opens: day(opens), closes: day(closes), travel_days: 7 }
+}
+
+// A reservation for the fall.
+pub fn coastlines() -> Reservation {
+  Reservation {
+    number: 1,
+    name: "Coastlines",
+    proposal: proposal("2027-09-01", "2027-11-30"),
+    deadline: day("2027-02-06"),
   }
 }

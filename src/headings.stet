@@ -93,8 +93,14 @@ fn verdict(app: App, piece: Piece) {
     else return fact("Free", period, Style { color: :green })
   fact("Not free", period, Style { color: :red })
   fact("", match obstacle {
-    :committed(commitment) =>
-      "{obstacle.label()} {commitment.span.text()} ({app.register.party(commitment.party).name})"
+    :committed(commitment) => {
+      claimant = match commitment.claimant {
+        :party(id) => app.register.party(id).name
+        :reservation(name) => name
+      }
+
+      "{obstacle.label()} {commitment.span.text()} ({claimant})"
+    }
     :before_records(since) => "{obstacle.label()}: its records begin on {days.date_text(since)}"
   })
 }

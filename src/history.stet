@@ -107,4 +107,5 @@ table stroke_for(reason: Reason) -> Stroke {
   :unreturned or :overstay => :unreturned
   :shipment or :travel     => :travel
   :rest                    => :rest
+  :reserved                => :reserved
 }

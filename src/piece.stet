@@ -1,5 +1,6 @@
 // One numbered copy of a work, with who has owned it and, separately, who has had it. The code
 // calls a copy a piece, because `copy` is a keyword.
+import ./availability { Proposal }
 import ./catalog { ExhibitionId, PartyId, WorkId }
 import ./days { Day, DayCount, Span }
 import ./timeline { Change, Timeline }
@@ -24,6 +25,11 @@ pub data Booking {
   borrowers: List<PartyId>,  // whichever of these gets the copy has to give it up afterward
 } where not span.is_empty()
 
+// Copies that are kept for a curator while she decides. Each of them carries these terms.
+pub data Reservation { number: Int, name: Text, proposal: Proposal, deadline: Day }
+
+pub fn Reservation.has_lapsed(self, today: Day) -> Bool { today > @deadline }
+
 // Why a sale or a shipment doesn't follow from the history before it.
 pub type Gap =
   | before_records(Day)
@@ -38,11 +44,13 @@ pub type Piece {
   pub readonly ownership: Timeline<PartyId>,
   pub readonly custody: Timeline<Custody>,
   pub readonly bookings: List<Booking> = [],
+  pub readonly reservations: List<Reservation> = [],  // including those that have lapsed
 }
   claim @ownership.first_day() == @custody.first_day()  // That's when its records begin.
 
 pub fn Piece.new(work: WorkId, number: Int, since: Day, owner: PartyId, holder: PartyId) -> Piece {
   claim result.work == work and result.number == number and result.bookings.is_empty()
+  claim result.reservations.is_empty()
   claim result.ownership.changes == [Change { day: since, value: owner }]
   claim result.custody.changes == [Change { day: since, value: Custody.held_by(holder) }]
 
@@ -137,6 +145,13 @@ pub fn Piece.book(edit self, booking: Booking) {
   claim @bookings == old @bookings + [booking]
 
   @bookings.push(booking)
+}
+
+pub fn Piece.reserve(edit self, take reservation: Reservation) {
+  claim identical(self, Piece { ..old self, reservations: @reservations })
+  claim @reservations == old @reservations + [old reservation]
+
+  @reservations.push(reservation)
 }
 
 // Returns whoever has the copy in their hands.

@@ -43,6 +43,15 @@ The folder has eight CSV files in UTF-8, as in [sample/](sample). They're read a
 | shipments.csv | work, number, shipper, from, to, departs, arrives | `arrives` is blank until it's known |
 | loans.csv, promises.csv | work, number, party, exhibition, starts, ends, travel_days | `exhibition` and `ends` may be blank. `travel_days` is each way |
 
+A ninth file, reservations.csv, has a row for each copy that has been reserved. Without it there are no reservations.
+
+| Columns | |
+|-|-|
+| reservation, name | Its number, and its name |
+| opens, closes, travel_days, deadline | The exhibition's dates, the travel each way, and the last day that it holds, which is no later than the day of leaving. All rows of a reservation have the same name and the same values here |
+| work, number | The copy |
+| released | Blank, or the day that the copy was released. A released row only keeps its reservation's number from being used again, so leave it there |
+
 If a row is malformed or contradicts another, the program names its file and line, and exits with 1. [NOTES.md](NOTES.md) has the finer rules.
 
 ## Limits

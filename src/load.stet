@@ -2,23 +2,26 @@
 // that lacked one promise would offer a copy that isn't free.
 import text_search
 import unicode
+import ./availability { Proposal }
 import ./catalog { Exhibition, ExhibitionId, Party, PartyId, Work, WorkId }
-import ./piece { Booking, BookingKind, Gap, Journey, Piece, Sale, Shipment }
+import ./piece { Booking, BookingKind, Gap, Journey, Piece, Reservation, Sale, Shipment }
 import ./register { Register }
+import ./reservation_file
 import ./routes { Leg }
 import ./sheet { Problem, Row }
 import ./days
 
 // Each file refers only to those above it.
-table File    | columns: Str {
-  parties     | "id name private gallery"
-  works       | "id artist title year medium edition_size rest_days"
-  exhibitions | "id title venue opens closes"
-  copies      | "work number since owner holder"
-  sales       | "work number date seller buyer"
-  shipments   | "work number shipper from to departs arrives"
-  loans       | "work number party exhibition starts ends travel_days"
-  promises    | "work number party exhibition starts ends travel_days"
+table File     | columns: Str {
+  parties      | "id name private gallery"
+  works        | "id artist title year medium edition_size rest_days"
+  exhibitions  | "id title venue opens closes"
+  copies       | "work number since owner holder"
+  sales        | "work number date seller buyer"
+  shipments    | "work number shipper from to departs arrives"
+  loans        | "work number party exhibition starts ends travel_days"
+  promises     | "work number party exhibition starts ends travel_days"
+  reservations | reservation_file.columns
 }
 
 // `read_file` is given a name such as "sales.csv". This stops at the first file that has problems,
@@ -41,6 +44,7 @@ type Loader {
   piece_positions: Map<(WorkId, Int), Size> = Map(),
   privacy_by_name: Map<Text, Bool> = Map(),
   artist_spellings: Map<Text, Text> = Map(),
+  first_terms: Map<Int, Reservation> = Map(),
 }
 
 fn Loader.add(edit self, file: File, take rows: List<Row>) {
@@ -56,6 +60,7 @@ fn Loader.add(edit self, file: File, take rows: List<Row>) {
     :shipments => @add_shipments(rows)
     :loans => sheet.handle_all(rows, row => @add_booking(row, :loan))
     :promises => sheet.handle_all(rows, row => @add_booking(row, :promise))
+    :reservations => sheet.handle_all(rows, row => @add_reservation(row))
   }
 }
 
@@ -188,6 +193,41 @@ fn Loader.add_booking(edit self, row: Row, kind: BookingKind) {
   }
 
   @register.pieces[at].book(booking)
+}
+
+fn Loader.add_reservation(edit self, row: Row) {
+  number = row.positive("reservation")
+  @register.last_reservation = max(@register.last_reservation, number)
+
+  // A released row only keeps its number from being used again, so its copy needn't still exist.
+  if not row.cell("released").is_empty() {
+    _ = row.day("released")
+    return
+  }
+
+  at = @piece_position(row)
+  reservation = terms(row, number)
+  if @first_terms.get_or_insert(number, reservation) != reservation {
+    fail row.problem("reservation {number} has another name or other dates in an earlier row")
+  }
+
+  if @register.pieces[at].reservations.has(reservation) {
+    fail row.problem("this copy is in reservation {number} twice")
+  }
+
+  @register.pieces[at].reserve(reservation)
+}
+
+fn terms(row: Row, number: Int) -> Reservation {
+  (opens, closes) = (row.day("opens"), row.day("closes"))
+  if closes < opens { fail row.problem("the closes date is before the opens date") }
+  proposal = Proposal { opens, closes, travel_days: row.day_count("travel_days") }
+  deadline = row.day("deadline")
+  if deadline > proposal.trip().first {
+    fail row.problem("the deadline is after the day that the copy leaves")
+  }
+
+  Reservation { number, name: row.required("name"), proposal, deadline }
 }
 
 fn Loader.explain(self, gap: Gap) -> Text {

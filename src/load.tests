@@ -1,6 +1,6 @@
 import random
 import ./days { Day, Span }
-import ./fixtures { day }
+import ./fixtures { coastlines, day }
 import ./sample
 
 test "copies are in order of artist, title and number" {
@@ -107,6 +107,37 @@ test "a row that contradicts the others is refused" {
       "tide,4,aare,edges,2026-10-08,2027-01-23,7",
       "these dates miss the exhibition, which is 2027-10-08 to 2028-01-23",
     ),
+    (
+      "reservations.csv",
+      "0,A,2027-09-01,2027-11-30,7,2027-02-06,tide,1,",
+      "reservation has to be a whole number, from 1 up",
+    ),
+    ("reservations.csv", "1, ,2027-09-01,2027-11-30,7,2027-02-06,tide,1,", "name can't be blank"),
+    (
+      "reservations.csv",
+      "1,A,2027-09-01,2027-08-31,7,2027-02-06,tide,1,",
+      "the closes date is before the opens date",
+    ),
+    (
+      "reservations.csv",
+      "1,A,2027-09-01,,7,2027-02-06,tide,1,",
+      "closes has to be a date, such as 2027-09-15",
+    ),
+    (
+      "reservations.csv",
+      "1,A,2027-09-01,2027-11-30,7,2027-08-26,tide,1,",
+      "the deadline is after the day that the copy leaves",
+    ),
+    (
+      "reservations.csv",
+      "1,A,2027-09-01,2027-11-30,7,2027-02-06,birch,3,",
+      "this copy isn't in copies.csv",
+    ),
+    (
+      "reservations.csv",
+      "1,A,2027-09-01,2027-11-30,7,2027-02-06,tide,1,no",
+      "released has to be a date, such as 2027-09-15",
+    ),
   )
   problem = sheet.Problem { file, line: sample.file_text(file).count("\n") + 1, message }
   _ = sample.gallery_with([(file, line)]) catch refused {
@@ -115,6 +146,31 @@ test "a row that contradicts the others is refused" {
   }
 
   panic("{line} was accepted")
+}
+
+test "a reservation reaches each of its copies, and a released row only uses up its number" {
+  register = sample.gallery_with([
+    ("reservations.csv", "4,Gone,,,,,lost,9,2027-01-05"),
+    ("reservations.csv", sample.coastlines_rows()),
+  ])
+  reserved = register.pieces.filter(piece => not piece.reservations.is_empty())
+  expect reserved.map(piece => register.label(piece))
+    == ["Low Tide 1/5", "Low Tide 2/5", "Salt Works 3/3"]
+  expect reserved.all(piece => piece.reservations == [coastlines()])
+  expect register.last_reservation == 4
+}
+
+test "a reservation's rows have to agree, and to name each copy once" {
+  (name, key, message) = each(
+    ("Shores", "tide,4", "reservation 1 has another name or other dates in an earlier row"),
+    ("Coastlines", "TIDE,2", "this copy is in reservation 1 twice"),
+  )
+  rows = sample.coastlines_rows() + sample.reservation_rows(1, name, [key])
+  refused = sheet.Refused {
+    problems: [sheet.Problem { file: "reservations.csv", line: 5, message }],
+  }
+
+  expect sample.gallery_with([("reservations.csv", rows)]) fails refused
 }
 
 // The sample's first four parties, of which the first is the gallery.

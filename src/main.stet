@@ -14,6 +14,7 @@ import ./dialogs
 import ./load
 import ./printer
 import ./register { Register }
+import ./reservation_file { Saved }
 import ./sheet
 import ./view
 
@@ -64,8 +65,12 @@ fn run_on_screen(edit app: App, print_folder: Path) -> ui.Ending {
 fn local_date() -> time.Date { zone.local(system.time_zone()).to_local(Clock.now()).date }
 
 // Reports what's wrong, and returns none, if the records can't be used.
-fn load_register(folder: Path) -> Register? {
-  load.from_files(name => io.read_text("{folder}/{name}")) catch e {
+fn load_register(folder: Path, reservations_path: Path, edit saved: Saved) -> Register? {
+  load.from_files(name => {
+    if name != reservation_file.name { return io.read_text("{folder}/{name}") }
+    saved = reservation_file.read(reservations_path)
+    saved.text()
+  }) catch e {
     match e {
       io.Error(failure) => Log.line("whereabouts: {system.unquoted_line(failure.unquoted())}")
       sheet.Refused(refused) => for problem in refused.problems {
@@ -83,7 +88,10 @@ fn main() -> u8 {
     return io.report(1, "whereabouts: can't tell the date, so give --today: {e}")
   }
 
-  register = load_register(options.folder.path()) else return 1
+  records = options.folder.path()
+  reservations_path: Path = "{records}/reservations.csv"
+  var saved = Saved {}
+  register = load_register(records, reservations_path, edit saved) else return 1
   var app = App.new(register, today.day_number())
   print_folder: Path = if options.out is some(folder) { folder.path() } else { "histories" }
   ending = run_on_screen(edit app, print_folder) catch e {

@@ -59,3 +59,18 @@ test "bad rows are listed, and the browser doesn't open" {
     "whereabouts: sales.csv, line 11: date has to be a date, such as 2027-09-15",
   ]
 }
+
+test "bad reservations are refused like any other rows" {
+  run_as_written()
+  rows = sample.reservation_rows(1, "Coastlines", ["tide,1", "tide,9"])
+  Fs.files["records/reservations.csv"] = concat([Saved {}.text(), rows])
+  expect main() == 1 and Stdout.out.is_empty()
+  expect Log.lines == ["whereabouts: reservations.csv, line 3: this copy isn't in copies.csv"]
+}
+
+test "reservations that can't be read aren't taken for none" {
+  run_as_written()
+  Fs.files["records/reservations.csv"] = concat([Saved {}.text()])
+  Fs.denied = ["records/reservations.csv"]
+  expect main() == 1 and Log.lines.any(line => line.contains("records/reservations.csv"))
+}

@@ -1,4 +1,4 @@
-// All that the gallery knows. It doesn't change once it's loaded.
+// All that the gallery knows. Only its reservations change once it's loaded.
 import ./availability { Obstacle, Proposal }
 import ./catalog { Exhibition, ExhibitionId, Party, PartyId, Work, WorkId }
 import ./days { Day }
@@ -10,7 +10,8 @@ pub data Register {
   parties: List<Party> = [],
   works: List<Work> = [],
   exhibitions: List<Exhibition> = [],
-  pieces: List<Piece> = [],  // by artist, title and number
+  pieces: List<Piece> = [],   // by artist, title and number
+  last_reservation: Int = 0,  // the highest number ever given, even if it's been released
 }
 
 pub fn Register.party(self, id: PartyId) -> read Party { @parties[Int(id)] }

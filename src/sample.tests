@@ -1,10 +1,12 @@
 // The sample gallery, for tests.
 import ./load
 import ./register { PieceId, Register }
+import ./reservation_file { Saved }
 
 pub const files: [(Str, [u8])] = embed "../sample/"
 
 pub fn file_text(name: Str) -> Text {
+  if name == reservation_file.name { return Saved {}.text() }
   (_, contents) = files.first_where(file => file.0 == name) else panic("the sample has no {name}")
   contents.utf8_lossy()
 }
@@ -30,4 +32,13 @@ pub fn gallery_renaming(changes: [(Str, Str)]) -> Register {
 pub fn find(register: Register, label: Str) -> PieceId {
   at = register.pieces.find_where(piece => register.label(piece) == label)
   PieceId(at else panic("there's no {label}"))
+}
+
+// The rows of a reservation for the fall, whose copies are written as "tide,1".
+pub fn reservation_rows(number: Int, name: Str, copies: [Str]) -> Text {
+  copies.map(key => "{number},{name},2027-09-01,2027-11-30,7,2027-02-06,{key},\n").join("")
+}
+
+pub fn coastlines_rows() -> Text {
+  reservation_rows(1, "Coastlines", ["tide,1", "tide,2", "salt,3"])
 }

@@ -2,6 +2,7 @@
 import extra/term_ui as ui
 import extra/tui { Style }
 import ./app { App }
+import ./availability { Proposal }
 import ./chart
 import ./days
 import ./filter { Filter }
@@ -29,6 +30,12 @@ pub fn show(edit app: App) {
     }
     :owners => headline("Owners, past and present", summary)
     :exhibitions => headline("Exhibitions, latest first", summary)
+    :reservation(reservation) => {
+      headline(reservation.name, summary)
+      dates(reservation.proposal)
+      fact("Deadline", days.date_text(reservation.deadline))
+    }
+    :reservations => headline("Reservations, newest first", summary)
   }
 }
 
@@ -46,8 +53,7 @@ fn search_heading(edit app: App) {
   })
 
   if app.filter.proposal is some(proposal) {
-    travel = proposal.travel_days.with_noun("day", "days")
-    fact("Dates", "{proposal.showing().text()}, plus {travel} of travel each way, and rest")
+    dates(proposal)
     if proposal.trip().first < app.today {
       fact("", "A copy would have had to leave on {days.date_text(proposal.trip().first)}.", Style {
         color: :yellow,
@@ -66,6 +72,11 @@ fn search_heading(edit app: App) {
   if app.filter != Filter {} and ui.is_pressed(:char('c'), help: "clear") { app.clear_filter() }
   if ui.is_pressed(:char('o'), help: "owners") { app.open(:owners) }
   if ui.is_pressed(:char('e'), help: "exhibitions") { app.open(:exhibitions) }
+}
+
+fn dates(proposal: Proposal) {
+  travel = proposal.travel_days.with_noun("day", "days")
+  fact("Dates", "{proposal.showing().text()}, plus {travel} of travel each way, and rest")
 }
 
 fn fact(title: Str, value: Str, style: Style = Style {}) {

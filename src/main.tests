@@ -1,14 +1,9 @@
 // These tests run the real main on a fake terminal. Time is simulated, so waiting takes no time.
 import sockets { FakeSignals }
-import system { FakeDisk, FakeEnv, FakeLog, FakeStdin, FakeStdout }
+import system { FakeEnv, FakeLog, FakeStdin, FakeStdout }
 import unix { FakeTerminal }
+import ./desk { disk_with_sample }
 import ./sample
-
-fn disk_with_sample() -> FakeDisk {
-  var disk = FakeDisk.new()
-  for (name, contents) in sample.files { disk.files["records/{name}"] = copy contents }
-  disk
-}
 
 with Env = FakeEnv { vars: Map(), arguments: ["records", "--today", "2027-01-07"] },
   Fs, Disk, FileInfo, FileControl = disk_with_sample(),

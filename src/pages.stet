@@ -3,9 +3,10 @@ import ./catalog { ExhibitionId, PartyId }
 import ./days { Day }
 import ./filter { Filter, Match }
 import ./history
-import ./piece { Piece }
+import ./piece { Piece, Reservation }
 import ./register { PieceId, Register }
 import ./related
+import ./reservation_pages
 
 pub type Page =
   | search
@@ -14,6 +15,8 @@ pub type Page =
   | exhibition(ExhibitionId)
   | owners
   | exhibitions
+  | reservation(Reservation)
+  | reservations
 
 // A short column is never cut off, and the others share the room that's left.
 pub data Column { title: Text, is_short: Bool = false }
@@ -41,6 +44,8 @@ pub fn Page.title(self, register: Register) -> Text {
     :exhibition(id) => register.exhibition(id).title
     :owners => "Owners"
     :exhibitions => "Exhibitions"
+    :reservation(reservation) => "Reservation {reservation.number}"
+    :reservations => "Reservations"
   }
 }
 
@@ -54,6 +59,8 @@ pub fn Page.listing(self, register: Register, filter: Filter, today: Day) -> Lis
     :exhibition(id) => related.exhibition_listing(register, id, today)
     :owners => related.owners_listing(register, today)
     :exhibitions => related.exhibitions_listing(register)
+    :reservation(reservation) => reservation_pages.listing(register, reservation, today)
+    :reservations => reservation_pages.all_listing(register, today)
   }
 }
 

@@ -154,6 +154,18 @@ pub fn Piece.reserve(edit self, take reservation: Reservation) {
   @reservations.push(reservation)
 }
 
+pub fn Piece.is_in(self, number: Int) -> Bool {
+  @reservations.any(reservation => reservation.number == number)
+}
+
+// Returns the copy as it would be if it weren't in that reservation.
+pub fn Piece.without(take self, number: Int) -> Piece {
+  claim identical(result, Piece { ..old self, reservations: result.reservations })
+  claim result.reservations == (old self).reservations.filter(other => other.number != number)
+
+  Piece { ..self, reservations: @reservations.filter(other => other.number != number) }
+}
+
 // Returns whoever has the copy in their hands.
 pub fn Custody.keeper(self) -> PartyId {
   match self {

@@ -15,10 +15,16 @@ pub fn show(edit app: App, print_folder: Path) {
     ui.separator()
     rows(edit app)
     ui.separator()
-    ui.key_help()
+  })
+
+  // With no margin on the right, the search page's help wraps between two keys at 80 columns.
+  ui.row(height: :fit, () => {
+    ui.label(" ")
+    ui.column(width: :fill, () => ui.key_help())
   })
 
   if app.selected_link() is some(page) and ui.is_pressed(:enter, help: "open") { app.open(page) }
+  if app.current.page is :search { search_keys(edit app) }
   if app.chosen_piece() is some(id) and ui.is_pressed(:char('p'), help: "print") { app.preview(id) }
   if not app.trail.is_empty() and ui.is_pressed(:escape, help: "back") { app.go_back() }
   if not app.trail.is_empty() and ui.is_pressed(:char('s'), help: "search") {
@@ -27,6 +33,10 @@ pub fn show(edit app: App, print_folder: Path) {
 
   if ui.is_pressed(:char('q'), help: "quit") { ui.quit() }
   dialogs.show(edit app, print_folder)
+}
+
+fn search_keys(edit app: App) {
+  if ui.is_pressed(:char('v'), help: "reservations") { app.open(:reservations) }
 }
 
 fn title_bar(app: App) {

@@ -132,14 +132,36 @@ fn draw_bars(edit plot: Frame, row: Int, bars: [Bar], window: Window) {
     for column in start..min(max(end, start + 1), plot.columns) { topmost[column] = at }
   }
 
-  var left = 0
+  var left = 0, unused = 0  // A label may begin at `unused`, which is clear of what's been drawn.
   for stretch in topmost.chunks_by(at => at) {
+    right = left + stretch.size
     if stretch[0] is some(at) {
-      plot.put(left, row, layers[at].text(stretch.size), Style { color: layers[at].stroke.color })
+      bar = layers[at]
+      after = topmost[right..].find_where(next => next is not none) else plot.columns - right
+      (indent, text) = if bar.stroke is :reserved {
+        bar.captioned(stretch.size, before: left - unused, after: after)
+      } else {
+        (0, bar.text(stretch.size))
+      }
+
+      plot.put(left - indent, row, text, Style { color: bar.stroke.color })
+      unused = left - indent + unicode.display_width(text) + 1
     }
 
-    left += stretch.size
+    left = right
   }
+}
+
+// A bar that's too short for its label gets it in the blank columns before or after it. Returns how
+// many columns early the text begins, and the text.
+fn Bar.captioned(self, columns: Int, before: Int, after: Int) -> (Int, Text) {
+  room = min(unicode.display_width(@label) + 1, max(before, after))
+  if room <= 2 or (columns > 4 and columns >= room) { return (0, @text(columns)) }
+
+  label = unicode.truncate(@label, room - 1)
+  bare = @stroke.fill.repeat(columns)
+  if before < room { return (0, "{bare} {label}") }
+  (unicode.display_width(label) + 1, "{label} {bare}")
 }
 
 fn Bar.text(self, columns: Int) -> Text {

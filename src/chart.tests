@@ -54,13 +54,28 @@ test "any days can be drawn at any width" (
   today: time.DayNumber,
   columns: u8,
   times: u8,
+  stroke: Stroke,
 ) {
   lanes = [
-    Lane {
-      title: "Owner",
-      bars: [Bar { span: Span { first, last }, stroke: :owned, label: "原田 芽衣" }],
-    },
+    Lane { title: "Owner", bars: [Bar { span: Span { first, last }, stroke, label: "原田 芽衣" }] },
   ]
   var frame = Frame.new((Int(columns), 4))
   draw(edit frame, lanes, overview(lanes, today).zoomed(times, first), today, first)
+}
+
+test "a reservation's name goes inside its bar if it fits, and otherwise wherever there's room" {
+  (bars, drawn): (List<(Int, Int)>, Str) = each(
+    ([(4, 15)], "    ▓Coastlines▓"),
+    ([(14, 15)], "   Coastlines ▓▓"),
+    ([(2, 3)], "  ▓▓ Coastlines"),
+    ([(0, 1), (16, 17)], "▓▓ Coastlines   ▓▓ Coastlines"),
+    ([(0, 1), (9, 10), (28, 29)], "▓▓ Coast…▓▓ Coastlines Coa… ▓▓"),
+  )
+  var plot = Frame.new((30, 1))
+  reserved = bars.map(((first, last)) => {
+    Bar { span: Span { first, last }, stroke: :reserved, label: "Coastlines" }
+  })
+
+  draw_bars(edit plot, 0, reserved, Window { first: 0, size: 30 })
+  expect plot.text().trim_end() == drawn
 }

@@ -18,6 +18,7 @@ pub fn listing(register: Register, piece: Piece, today: Day) -> Listing {
   rows = ownership_rows(register, piece)
     + custody_rows(register, piece)
     + booking_rows(register, piece, today)
+    + reservation_rows(register, piece, today)
   Listing {
     summary: "",
     columns,
@@ -69,6 +70,14 @@ fn booking_rows(register: Register, piece: Piece, today: Day) -> List<Row> {
   rows
 }
 
+fn reservation_rows(register: Register, piece: Piece, today: Day) -> List<Row> {
+  rest_days = register.work(piece.work).rest_days
+  piece.reservations.filter_map(reservation => {
+    kept = try commitments.of_reservation(reservation, rest_days, today)
+    entry(kept.span, kept.reason.label, reservation.name, :reservation(reservation))
+  })
+}
+
 pub fn lanes(register: Register, piece: Piece, proposal: Proposal?, today: Day) -> List<Lane> {
   rest_days = register.work(piece.work).rest_days
   owners = piece.ownership.periods().map(period => {
@@ -88,6 +97,14 @@ pub fn lanes(register: Register, piece: Piece, proposal: Proposal?, today: Day) 
     Lane { title: "Custody", bars: keepers },
     Lane { title: "Committed", bars: committed },
   ]
+
+  // Reservations also get a lane of their own, which has room for their names.
+  reserved = piece.reservations.filter_map(reservation => {
+    kept = try commitments.of_reservation(reservation, rest_days, today)
+    Bar { span: kept.span, stroke: :reserved, label: reservation.name }
+  })
+
+  if not reserved.is_empty() { found.push(Lane { title: "Reserved", bars: reserved }) }
   if proposal is some(dates) {
     // The shorter spans are drawn over the longer.
     bars: List<Bar> = [

@@ -64,3 +64,17 @@ test "the search page's help has every key in one piece at 80 columns" {
     expect screen.contains(help)
   }
 }
+
+test "a copy's page shows its reserved days and the reservation's name, until that lapses" {
+  write_reservations(sample.coastlines_rows())
+  (row, last) = each((0, "2028-03-06"), (10, "2028-06-04"))
+  keys = "{next_fall}u{down.repeat(row)}\r\x1b[F"  // End selects the last row.
+  var desk = Desk()
+  page = desk.press(keys)
+  expect page.contains("2027-08-25 {last} Reserved Coastlines")
+  expect page.contains("Reserved 2027-08-25 to {last} (Coastlines)")
+  expect page.contains("\nReserved Coastlines ▓")
+  expect page.lines().any(line => line.starts_with("Committed") and line.ends_with("▓"))
+  expect desk.press("\r").contains("Coastlines Open, 3 copies")
+  expect not after_restart(keys, "2027-02-07").contains("Coastlines")
+}

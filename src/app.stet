@@ -1,7 +1,7 @@
 // The state of the browser, and what the registrar can do to it. It knows nothing of the screen.
 import ./days { Day }
 import ./filter { Filter, Form, Mistake }
-import ./pages { Listing, Page }
+import ./pages { Listing, Page, Row }
 import ./printer
 import ./provenance { Printout }
 import ./register { PieceId, Register }
@@ -30,6 +30,7 @@ pub type App {
   pub readonly filter: Filter = Filter {},
   pub readonly current: Visit,
   pub readonly trail: List<Visit> = [],  // the pages that led here, oldest first
+  pub readonly marks: Set<PieceId> = Set(),
   pub dialog: Dialog? = none,
   last_form: Form = Form {},
 }
@@ -89,6 +90,7 @@ pub fn App.submit_dates(edit self, take form: Form) {
   }
 
   @last_form = form
+  @marks.clear()
   @search(Filter { ..@filter, proposal })
 }
 
@@ -100,7 +102,24 @@ pub fn App.toggle_unavailable(edit self) {
 
 pub fn App.clear_filter(edit self) {
   @last_form = Form {}
+  @marks.clear()
   @search(Filter {})
+}
+
+// Returns the copy that's selected on the search page, if it's free for the dates that were given.
+pub fn App.selected_offer(self) -> PieceId? {
+  if @current.page is not :search or @filter.proposal is none { return none }
+  row = try @current.listing.rows.get(@current.selected)
+  if row.link is some(:piece(id)) and not row.is_faded { id } else { none }
+}
+
+pub fn App.toggle_mark(edit self) {
+  id = @selected_offer() else return
+  if @marks.has(id) { _ = @marks.swap_remove(id) } else { @marks.add(id) }
+}
+
+pub fn App.is_marked(self, row: Row) -> Bool {
+  @current.page is :search and row.link is some(:piece(id)) and @marks.has(id)
 }
 
 // Returns the copy that's open, or else the one that's selected.

@@ -13,6 +13,10 @@ pub const escape = "\x1b"
 pub const down = "\x1b[B"
 pub const okafor = "aokaf\r"
 pub const next_fall = "d2027-09\r2027-11\r\r"
+
+// Marks Low Tide 1/5, Low Tide 2/5 and Salt Works 3/3.
+pub const mark_three = "{okafor}{next_fall} {down} {down.repeat(4)} "
+
 pub const reservations_path: Path = "records/reservations.csv"
 
 pub fn disk_with_sample() -> FakeDisk {

@@ -49,6 +49,10 @@ fn headline(title: Str, summary: Str) {
 fn search_heading(edit app: App) {
   ui.row(gap: 2, () => {
     fact("Artist", app.filter.artist else "All")
+    if not app.marks.is_empty() {
+      ui.label("{app.marks.size.with_commas()} marked", style: bold)
+    }
+
     ui.label(app.current.listing.summary, style: bold)
   })
 

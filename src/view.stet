@@ -36,6 +36,10 @@ pub fn show(edit app: App, print_folder: Path) {
 }
 
 fn search_keys(edit app: App) {
+  if app.selected_offer() is not none and ui.is_pressed(:char(' '), help: "mark") {
+    app.toggle_mark()
+  }
+
   if ui.is_pressed(:char('v'), help: "reservations") { app.open(:reservations) }
 }
 
@@ -68,7 +72,8 @@ fn rows(edit app: App) {
   selected = ui.table_list(name, columns, listing.rows.size, app.current.selected, (at, column) => {
     row = listing.rows[at]
     gap = if listing.columns[column].is_short { " " } else { "" }
-    ui.label(row.cells[column] + gap, style: Style { dim: row.is_faded })
+    mark = if column == 0 and app.is_marked(row) { "✓ " } else { "" }
+    ui.label(mark + row.cells[column] + gap, style: Style { dim: row.is_faded })
   })
 
   app.select(selected)

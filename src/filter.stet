@@ -97,7 +97,7 @@ pub fn Form.proposal(self) -> Proposal {
 }
 
 // Reads a day or a whole month.
-fn first_and_last(text: Str) -> (Day, Day)? {
+pub fn first_and_last(text: Str) -> (Day, Day)? {
   if days.parse_day(text) is some(day) { return (day, day) }
   month = try time.YearMonth.parse(text)
   (month.first_day().day_number(), month.last_day().day_number())

@@ -1,8 +1,10 @@
 // The rules of reservations, across all of their copies.
+import ./availability { Proposal }
 import ./days { Day }
 import ./filter { Match }
 import ./piece { Reservation }
 import ./register { PieceId, Register }
+import ./sheet
 
 pub table State | label: Str {
   lapsed        | "Lapsed"
@@ -45,4 +47,66 @@ fn judge(register: Register, id: PieceId, reservation: Reservation, today: Day) 
 pub fn Standing.state(self, today: Day) -> State {
   if @reservation.has_lapsed(today) { return :lapsed }
   if @copies.any(found => found.obstacle is not none) { :clash } else { :open }
+}
+
+pub table Refusal | message: Str {
+  too_late        | "The copies would have had to leave before today."
+  not_free        | "One of the copies isn't free for those dates."
+}
+
+pub fn refusal(register: Register, ids: [PieceId], proposal: Proposal, today: Day) -> Refusal? {
+  if proposal.trip().first < today { return :too_late }
+  if ids.any(id => register.obstacle(register.piece(id), proposal, today) is not none) {
+    :not_free
+  } else {
+    none
+  }
+}
+
+// What the registrar asks for.
+pub data Request { ids: List<PieceId>, proposal: Proposal, name: Text, deadline: Day }
+
+pub fn reserve(edit register: Register, request: Request, today: Day) -> Reservation {
+  if refusal(register, request.ids, request.proposal, today) is some(reason) { fail reason }
+
+  reservation = Reservation {
+    number: register.last_reservation + 1,
+    name: request.name,
+    proposal: request.proposal,
+    deadline: request.deadline,
+  }
+
+  chosen = Set.of(request.ids)
+  for at in 0..register.pieces.size {
+    if chosen.has(PieceId(at)) { register.pieces[at].reserve(reservation) }
+  }
+
+  register.last_reservation = reservation.number
+  reservation
+}
+
+// A request as it's being typed.
+pub data Form { ids: List<PieceId>, proposal: Proposal, name: Text = "", deadline: Text }
+
+const usual_days_to_decide = 30
+
+pub fn Form.new(take ids: List<PieceId>, proposal: Proposal, today: Day) -> Form {
+  deadline = min(today + usual_days_to_decide, proposal.trip().first)
+  Form { ids, proposal, deadline: days.date_text(deadline) }
+}
+
+pub table Mistake | message: Str {
+  blank_name      | "Give the reservation a name."
+  bad_deadline    | "Give the deadline as 2027-02-06, or as 2027-02."
+  early_deadline  | "The deadline can't be before today."
+  late_deadline   | "The deadline can't be after the day of leaving."
+}
+
+pub fn Form.request(self, today: Day) -> Request {
+  name = sheet.as_cell(@name)
+  if name.is_empty() { fail Mistake.blank_name }
+  (_, deadline) = filter.first_and_last(@deadline.trim()) else fail Mistake.bad_deadline
+  if deadline < today { fail Mistake.early_deadline }
+  if deadline > @proposal.trip().first { fail Mistake.late_deadline }
+  Request { ids: @ids, proposal: @proposal, name, deadline }
 }

@@ -31,13 +31,25 @@ fn read_rows(file: Str, text: Str, columns: [Str]) -> List<Row> {
     var cells = Map<Text, Text>()
     for column in columns {
       cell = reader.get(column) else panic("the header has every column")
-      cells[column] = unicode.words(cell).join(" ")
+      cells[column] = tidy(cell)
     }
 
     found.push(Row { file, line: reader.line, cells })
   }
 
   found
+}
+
+fn tidy(cell: Str) -> Text { unicode.words(cell).join(" ") }
+
+// Returns typed text as a cell that `Row.text` will read back unchanged.
+pub fn as_cell(typed: Str) -> Text {
+  var kept = ""
+  for char in typed.chars {
+    if char.is_space() or not char.is_unsafe_to_print() { kept.push_char(char) }
+  }
+
+  tidy(kept)
 }
 
 // Goes on past a bad row, so that all of a file's problems are reported together.

@@ -14,6 +14,7 @@ pub data Party {
 }
 
 pub data Work {
+  id: Text,  // as it's written in works.csv
   artist: Text,
   title: Text,
   year: Text,  // as it's captioned, which may be "c. 1998"

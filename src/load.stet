@@ -95,6 +95,7 @@ fn Loader.add_party(edit self, row: Row) {
 fn Loader.add_work(edit self, row: Row) {
   artist = row.required("artist")
   work = Work {
+    id: row.cell("id"),
     artist: @artist_spellings.get_or_insert(unicode.name_key(artist), artist),
     title: row.required("title"),
     year: row.text("year"),

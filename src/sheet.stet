@@ -18,9 +18,14 @@ pub fn rows(file: Str, text: Str, columns: [Str]) -> List<Row> {
   }
 }
 
-fn read_rows(file: Str, text: Str, columns: [Str]) -> List<Row> {
-  var reader = csv.named_reader(text, csv.guess_separator(text)), found = List<Row>()
+fn open(text: Str) -> csv.Reader {
+  var reader = csv.named_reader(text, csv.guess_separator(text))
   reader.rename_columns(name => name.trim().lower_ascii())
+  reader
+}
+
+fn read_rows(file: Str, text: Str, columns: [Str]) -> List<Row> {
+  var reader = open(text), found = List<Row>()
   problems = columns
     .filter(column => not reader.names.any(name => name == column))
     .map(column => Problem { file, line: 1, message: "there's no column called {column}" })
@@ -117,4 +122,24 @@ pub fn Row.span(self, first: Str, last: Str) -> Span {
   span = Span { first: @day(first), last: if @cell(last).is_empty() { none } else { @day(last) } }
   if span.is_empty() { fail @problem("the {last} date is before the {first} date") }
   span
+}
+
+// Adds rows, whose cells are given by column, to a text that `rows` has accepted. What was there
+// stays as it was written.
+pub fn with_rows(text: Str, added: [Map<Text, Text>]) -> Text {
+  columns = headings(text)
+  with_changes(
+    text,
+    added.map(cells => csv.Change.append(columns.map(name => cells.get(name) else ""))),
+  )
+}
+
+fn headings(text: Str) -> List<Text> {
+  open(text).names catch _ { panic("the text has been read before") }
+}
+
+fn with_changes(text: Str, changes: [csv.Change]) -> Text {
+  csv.with_changes(text, csv.Writer.for_programs(csv.guess_separator(text)), changes) catch _ {
+    panic("the text has been read before")
+  }
 }

@@ -402,6 +402,7 @@ fn DrawnCopy.register(self) -> Register {
   })
 
   work = Work {
+    id: "drawn",
     artist: @artist.public,
     title: @caption[0].public,
     year: @caption[1].public,

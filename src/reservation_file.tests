@@ -1,0 +1,58 @@
+import ./desk { disk_with_sample, reservations_path }
+import ./fixtures { coastlines, day }
+import ./load
+import ./reserving { Form }
+import ./sample
+
+with Fs, Disk, FileInfo, FileControl = disk_with_sample()
+
+fn loaded(text: Str) -> Register {
+  load.from_files(file => if file == name { copy text } else { sample.file_text(file) })
+}
+
+// Reserves copies for the fall, and returns the file's new text.
+fn reserve(edit register: Register, text: Str, title: Str, labels: [Str]) -> Text {
+  today = day("2027-01-07")
+  ids = labels.map(label => sample.find(register, label))
+  request = Form { ..Form(ids, coastlines().proposal, today), name: title }.request(today)
+  reservation = reserving.reserve(edit register, request, today)
+  Saved { contents: text }.with_reservation(register, reservation)
+}
+
+test "a reservation is written as a row for each copy" {
+  var register = sample.gallery()
+  labels = ["Salt Works 3/3", "Low Tide 1/5", "Low Tide 2/5"]
+  expect reserve(edit register, Saved {}.text(), "Coastlines", labels)
+    == Saved {}.text() + sample.coastlines_rows()
+}
+
+// As a spreadsheet might have saved it, with a column of the registrar's own.
+const edited =
+  "\u{feff}Work;Number;Note;Reservation;Name;Opens;Closes;Travel_days;Deadline;Released\r\n"
+    + "TIDE;4;\"call her; soon\";7;Old  one;2027-09-01;2027-11-30;7;2027-02-06;"
+
+test "a file that was edited keeps its layout and its other columns" {
+  var register = loaded(edited)
+  expect reserve(edit register, edited, "A, b; c", ["Low Tide 1/5"]).trim_end()
+    == edited + "\r\ntide;1;;8;\"A, b; c\";2027-09-01;2027-11-30;7;2027-02-06;"
+}
+
+test "any name reads back as it was reserved" (typed: Text, signs: [u8; 12], is_edited: Bool) {
+  title =
+    typed + signs.map(sign => [",", ";", "|", "\"", " ", "'", "=", "\n"][sign % 8]).join("") + "!"
+  text = if is_edited { copy edited } else { Saved {}.text() }
+  var register = loaded(text)
+  written = reserve(edit register, text, title, ["Low Tide 1/5", "Salt Works 3/3"])
+  expect reserving.standings(loaded(written), 0) == reserving.standings(register, 0)
+}
+
+test "a file isn't saved over if it has been made, changed or removed since it was read" {
+  (was, now): (Text?, Text?) = each((none, "theirs"), ("mine", "theirs"), ("mine", none))
+  if now is some(text) { io.save(reservations_path, text) }
+  expect save(reservations_path, Saved { contents: was }, "new") fails io.Error {
+    reason: :changed,
+    ..,
+  }
+
+  expect read(reservations_path).contents == now
+}

@@ -1,14 +1,19 @@
 // The state of the browser, and what the registrar can do to it. It knows nothing of the screen.
+import io
+import ./availability { Proposal }
 import ./days { Day }
 import ./filter { Filter, Form, Mistake }
 import ./pages { Listing, Page, Row }
 import ./printer
 import ./provenance { Printout }
 import ./register { PieceId, Register }
+import ./reservation_file { Saved }
+import ./reserving
 
 pub type Dialog =
   | artist(ArtistPicker)
   | dates(DatesForm)
+  | reserve(ReserveForm)
   | preview(Printout)
   | notice(title: Text, message: Text)
 
@@ -18,6 +23,12 @@ pub data DatesForm {
   form: Form,
   mistake: Mistake? = none,
   editing: Text? = none,  // the title of the field in which typing adds to the text
+}
+
+pub data ReserveForm {
+  form: reserving.Form,
+  mistake: reserving.Mistake? = none,
+  editing: Text? = none,
 }
 
 // A page, and the registrar's place in it.
@@ -33,6 +44,7 @@ pub type App {
   pub readonly marks: Set<PieceId> = Set(),
   pub dialog: Dialog? = none,
   last_form: Form = Form {},
+  saved: Frozen<Saved>,
 }
   // The list of offers is never out of date, whether it's on the screen or waiting behind it.
   claim is_up_to_date(@current, @register.value, @filter, @today)
@@ -42,9 +54,14 @@ spec fn is_up_to_date(visit: Visit, register: Register, filter: Filter, today: D
   visit.page is not :search or pages.lists_offers(visit.listing.rows, register, filter, today)
 }
 
-pub fn App.new(take register: Register, today: Day) -> App {
+pub fn App.new(take register: Register, today: Day, take saved: Saved = Saved {}) -> App {
   listing = Frozen.of(Page.search.listing(register, Filter {}, today))
-  App { register: Frozen.of(register), today, current: Visit { page: :search, listing } }
+  App {
+    register: Frozen.of(register),
+    today,
+    current: Visit { page: :search, listing },
+    saved: Frozen.of(saved),
+  }
 }
 
 pub fn App.selected_link(self) -> Page? { (try @current.listing.rows.get(@current.selected)).link }
@@ -120,6 +137,65 @@ pub fn App.toggle_mark(edit self) {
 
 pub fn App.is_marked(self, row: Row) -> Bool {
   @current.page is :search and row.link is some(:piece(id)) and @marks.has(id)
+}
+
+// Returns the marked copies, or else the selected one if it's free.
+pub fn App.pieces_to_reserve(self) -> List<PieceId> {
+  if @marks.is_empty() and @selected_offer() is some(id) { [id] } else { @marks.keys() }
+}
+
+pub fn App.ask_to_reserve(edit self, proposal: Proposal) {
+  ids = @pieces_to_reserve()
+  @dialog = if reserving.refusal(@register, ids, proposal, @today) is some(reason) {
+    :notice("Not reserved", reason.message)
+  } else {
+    :reserve(ReserveForm { form: reserving.Form(ids, proposal, @today) })
+  }
+}
+
+// A form with a mistake stays open, to be corrected.
+pub fn App.reserve(edit self, form: reserving.Form, path: Path) {
+  request = form.request(@today) catch mistake {
+    if edit @dialog is some(:reserve(box)) { box.mistake = mistake }
+    return
+  }
+
+  var next = copy @register.value
+  reservation = reserving.reserve(edit next, request, @today) catch reason {
+    @dialog = :notice("Not reserved", reason.message)
+    return
+  }
+
+  text = @saved.with_reservation(next, reservation)
+  @commit(next, text, path) catch e {
+    @dialog = :notice("Not reserved", unsaved_message(e))
+    return
+  }
+
+  @marks.clear()
+  @open(:reservation(reservation))
+}
+
+// Saves the reservations' file, and only then shows the register that goes with it.
+fn App.commit(edit self, take register: Register, take text: Text, path: Path) {
+  var trail = @trail.map(visit => visit.refreshed(register, @filter, @today))
+  current = @current.refreshed(register, @filter, @today)
+  @saved = Frozen.of(reservation_file.save(path, @saved, text))
+  @register = Frozen.of(register)
+  @trail = trail
+  @current = current
+  @dialog = none
+}
+
+fn Visit.refreshed(self, register: Register, filter: Filter, today: Day) -> Visit {
+  listing = @page.listing(register, filter, today)
+  last_row = max(listing.rows.size - 1, 0)
+  Visit { ..self, listing: Frozen.of(listing), selected: min(@selected, last_row) }
+}
+
+fn unsaved_message(failure: io.Error) -> Text {
+  if failure.reason is not :changed { return failure.unquoted() }
+  "{reservation_file.name} has changed since this run last read or wrote it. Quit and start again to see the change."
 }
 
 // Returns the copy that's open, or else the one that's selected.

@@ -1,9 +1,17 @@
-import ./desk { Desk, after_restart, disk_with_sample, down, escape, mark_three, next_fall, okafor }
+import ./desk {
+  Desk, after_restart, disk_with_sample, down, escape, mark_three, next_fall, okafor, reserve_three,
+}
+import ./sample
 
 with Fs, Disk, FileInfo, FileControl = disk_with_sample()
 
+// The copies in these rows of Okafor's works.
+fn labels(lines: [Str]) -> List<Text> {
+  lines.filter(line => line.contains("/")).map(line => line.words().list()[..3].join(" "))
+}
+
 fn marked(screen: Str) -> List<Text> {
-  screen.lines().filter_map(line => (try line.strip_prefix("✓ ")).words().list()[..3].join(" "))
+  labels(screen.lines().filter_map(line => line.strip_prefix("✓ ")))
 }
 
 test "Space marks and unmarks a free copy, and the marks are counted" {
@@ -28,4 +36,78 @@ test "marks outlast another artist, another page, u and a mistake in the dates" 
 test "submitting dates or c clears the marks" {
   screen = after_restart(mark_three + each("d\r\r\r", "c"))
   expect marked(screen).is_empty() and not screen.contains("marked")
+}
+
+test "r reserves the marked copies, which are then kept back, even after a restart" {
+  var desk = Desk()
+  expect desk.press("{mark_three}r")
+    .contains("3 copies for 2027-09-01 to 2027-11-30, leaving 2027-08-25")
+  expect desk.press("Coastlines\r").contains("Deadline 2027-02-06")
+  page = desk.press("\r")
+  expect page.contains("› Reservation 1") and page.contains("Coastlines Open, 3 copies")
+
+  offers = desk.press(escape)
+  expect offers.contains("3 of 11 copies free") and not offers.contains("marked")
+  expect labels(offers.lines()) == ["Low Tide 4/5", "Night Ferry 3/3", "Salt Works 1/3"]
+  all = desk.press("u {down} {down.repeat(9)} ")
+  expect all.count("Reserved") == 3 and marked(all).is_empty()
+
+  expect after_restart("{okafor}{next_fall}") == offers
+  expect after_restart("{okafor}{next_fall}u") == all
+  expect after_restart("v\r").lines()[1..] == page.lines()[1..]
+  expect sample.files.all(((name, contents)) => Fs.files["records/{name}"] == contents)
+  expect Fs.files.size == 9
+}
+
+test "with no marks, r reserves the selected copy, if it's free" {
+  expect after_restart("{next_fall}u{down}{down}r") == after_restart("{next_fall}u{down}{down}")
+  expect after_restart("r") == after_restart("")
+  expect after_restart("{next_fall}{down}rOne\r2027-03-01\r").lines()[3..8] == [
+    "Deadline 2027-03-01",
+    "─".repeat(78),
+    "Artist Work No. Owner Those dates",
+    "Inés Okafor Low Tide 2/5 Margit Voss Free",
+    "",
+  ]
+}
+
+// Selects Low Tide 4/5, for an exhibition that closes on January 31.
+fn desk_for_january(opens: Str) -> Desk {
+  var desk = Desk()
+  _ = desk.press("{okafor}d{opens}\r2027-01-31\r\r{down}{down}")
+  expect desk.app.selected_offer() == sample.find(desk.app.register, "Low Tide 4/5")
+  desk
+}
+
+test "r is refused if the copy would have had to leave before today" {
+  var desk = desk_for_january("2027-01-13")
+  expect desk.press("r").contains("would have had to leave before today")
+}
+
+test "a mistake keeps the box open, and Esc then reserves nothing" {
+  (typed, message) = each(
+    (" \r\r", "Give the reservation a name."),
+    ("Soon\r2027-01-06\r", "can't be before today"),
+    ("Soon\r2027-01-08\r", "can't be after the day of leaving"),
+  )
+  var desk = desk_for_january("2027-01-14")
+  before = desk.press(" ")
+  expect desk.press("r").contains("Deadline 2027-01-07")
+  expect desk.press(typed).contains(message)
+  expect desk.press(escape) == before and Fs.files.size == 8
+}
+
+test "a mistake in a reservation can be corrected" {
+  expect after_restart("{mark_three}r\r\r\tLate\r2027-08\r\x7f7\r").contains("Late Open, 3 copies")
+}
+
+test "a reservation that can't be saved says so, and changes nothing" {
+  var desk = Desk()
+  before = desk.press(mark_three)
+  Fs.free_bytes = 0
+  expect desk.press("rCoastlines\r\r").contains("Not reserved")
+  expect desk.press("\r") == before and Fs.files.size == 8
+
+  Fs.free_bytes = 10_000
+  expect desk.press("rCoastlines\r\r").contains("› Reservation 1")
 }

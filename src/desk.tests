@@ -17,6 +17,7 @@ pub const next_fall = "d2027-09\r2027-11\r\r"
 // Marks Low Tide 1/5, Low Tide 2/5 and Salt Works 3/3.
 pub const mark_three = "{okafor}{next_fall} {down} {down.repeat(4)} "
 
+pub const reserve_three = "{mark_three}rCoastlines\r\r"
 pub const reservations_path: Path = "records/reservations.csv"
 
 pub fn disk_with_sample() -> FakeDisk {
@@ -38,14 +39,14 @@ pub fn Desk.new(today: Str = "2027-01-07") -> Desk {
     if name == reservation_file.name { saved.text() } else { io.read_text("records/{name}") }
   })
 
-  Desk { app: App.new(register, day(today)), session: ui.Session.new((80, 24)) }
+  Desk { app: App.new(register, day(today), saved), session: ui.Session.new((80, 24)) }
 }
 
 // Returns the screen after these keys, with each run of spaces made into one.
 pub fn Desk.press(edit self, keys: Str) -> Text {
   @session.send_keys(keys, uses_alt: false)
   frame = @session.render((edit provider) => with ui.View = edit provider {
-    view.show(edit @app, "histories")
+    view.show(edit @app, "histories", reservations_path)
   })
 
   frame.text().lines().map(line => line.words().list().join(" ")).join("\n")

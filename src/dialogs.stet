@@ -2,15 +2,22 @@
 import extra/term_ui as ui
 import extra/tui { Style }
 import ./app { App }
+import ./days
 import ./field
 import ./filter
 import ./provenance { Clue, Printout }
 
-pub fn show(edit app: App, print_folder: Path) {
+pub fn show(edit app: App, print_folder: Path, reservations_path: Path) {
   match app.dialog else return {
     :artist(_) => ui.dialog("artist", "Artist", () => artist_picker(edit app))
     :dates(_) =>
       ui.dialog("dates", "Proposed exhibition", width: :fixed(54), () => dates_form(edit app))
+    :reserve(_) => ui.dialog(
+      "reserve",
+      "Reserve",
+      width: :fixed(64),
+      () => reserve_form(edit app, reservations_path),
+    )
     :preview(printout) => preview(edit app, printout, print_folder)
     :notice(title, message) => notice(edit app, title, message)
   }
@@ -53,6 +60,23 @@ fn dates_form(edit app: App) {
   }
 
   footer(edit app, "Enter next, then search  Tab move")
+}
+
+fn reserve_form(edit app: App, reservations_path: Path) {
+  if edit app.dialog is some(:reserve(box)) {
+    proposal = box.form.proposal
+    count = box.form.ids.size.with_noun("copy", "copies")
+    ui.label(
+      "{count} for {proposal.showing().text()}, leaving {days.date_text(proposal.trip().first)}"
+    )
+    if field.show("Name", edit box.form.name, "", edit box.editing) { ui.focus("Deadline") }
+    is_submitted =
+      field.show("Deadline", edit box.form.deadline, "YYYY-MM-DD or YYYY-MM", edit box.editing)
+    ui.label(box.mistake?.message else "", style: ui.theme().error)
+    if is_submitted { app.reserve(box.form, reservations_path) }
+  }
+
+  footer(edit app, "Enter next, then reserve  Tab move")
 }
 
 fn preview(edit app: App, printout: Printout, print_folder: Path) {

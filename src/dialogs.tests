@@ -17,7 +17,7 @@ fn DatesBox.new() -> DatesBox {
 fn DatesBox.press(edit self, keys: Str) {
   @session.send_keys(keys, uses_alt: false)
   _ = @session.render((edit provider) => with ui.View = edit provider {
-    show(edit @app, "histories")
+    show(edit @app, "histories", "reservations.csv")
   })
 }
 

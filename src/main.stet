@@ -18,8 +18,8 @@ import ./reservation_file { Saved }
 import ./sheet
 import ./view
 
-// The records are only read, and nothing is written but printed histories.
-claim never uses files except [files.read, printer.save]
+// Nothing is written but what's printed, and the reservations.
+claim never uses files except [files.read, printer.save, reservation_file.save]
 
 // A history is saved only from its own preview: by `y` at its warning, or by Enter if it has none.
 claim before printer.save(_, saved) inside dialogs.preview {
@@ -46,13 +46,13 @@ Options is cli.Cli {
 const time_to_stop = 5s
 
 // Takes over the terminal, runs the view until it ends, and then puts the terminal back.
-fn run_on_screen(edit app: App, print_folder: Path) -> ui.Ending {
+fn run_on_screen(edit app: App, print_folder: Path, reservations_path: Path) -> ui.Ending {
   (ending, received) = terminal.full_screen(time_to_stop, screen => with ScreenIo = screen.io() {
     ui.run(
       edit app,
       ui.Options { uses_alt: false },
       (edit draft, edit provider) => with ui.View = edit provider {
-        view.show(edit draft, print_folder)
+        view.show(edit draft, print_folder, reservations_path)
       },
     )
   })
@@ -92,9 +92,9 @@ fn main() -> u8 {
   reservations_path: Path = "{records}/reservations.csv"
   var saved = Saved {}
   register = load_register(records, reservations_path, edit saved) else return 1
-  var app = App.new(register, today.day_number())
+  var app = App.new(register, today.day_number(), saved)
   print_folder: Path = if options.out is some(folder) { folder.path() } else { "histories" }
-  ending = run_on_screen(edit app, print_folder) catch e {
+  ending = run_on_screen(edit app, print_folder, reservations_path) catch e {
     return io.report(1, "whereabouts: can't use the terminal: {e}")
   }
 

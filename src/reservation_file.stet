@@ -40,6 +40,8 @@ pub fn Saved.with_reservation(self, register: Register, reservation: Reservation
 
 // Replaces the file whole. It fails with `changed` if anyone else has changed, made or removed it.
 pub fn save(path: Path, was: Saved, take text: Text) -> Saved {
+  claim never uses files except [Snapshot.replace_if_unchanged]
+
   Snapshot { bytes: was.contents.map(contents => copy contents.bytes) }.replace_if_unchanged(
     path, text,
   )

@@ -63,6 +63,8 @@ test "the search page's help has every key in one piece at 80 columns" {
   for help in ["e exhibitions", "enter open", "v reservations", "p print", "q quit"] {
     expect screen.contains(help)
   }
+
+  expect after_restart(next_fall).ends_with("\nspace mark r reserve v reservations p print q quit")
 }
 
 test "a copy's page shows its reserved days and the reservation's name, until that lapses" {

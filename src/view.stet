@@ -8,7 +8,7 @@ import ./dialogs
 import ./headings
 
 // This runs again after every key, so it changes the state only inside a handler.
-pub fn show(edit app: App, print_folder: Path) {
+pub fn show(edit app: App, print_folder: Path, reservations_path: Path) {
   title_bar(app)
   ui.column(padding: (1, 0), () => {
     headings.show(edit app)
@@ -32,12 +32,18 @@ pub fn show(edit app: App, print_folder: Path) {
   }
 
   if ui.is_pressed(:char('q'), help: "quit") { ui.quit() }
-  dialogs.show(edit app, print_folder)
+  dialogs.show(edit app, print_folder, reservations_path)
 }
 
 fn search_keys(edit app: App) {
   if app.selected_offer() is not none and ui.is_pressed(:char(' '), help: "mark") {
     app.toggle_mark()
+  }
+
+  if app.filter.proposal is some(proposal)
+      and not app.pieces_to_reserve().is_empty()
+      and ui.is_pressed(:char('r'), help: "reserve") {
+    app.ask_to_reserve(proposal)
   }
 
   if ui.is_pressed(:char('v'), help: "reservations") { app.open(:reservations) }

@@ -20,7 +20,9 @@ const next_fall = "d2027-09\r2027-11\r\r"
 fn sample_app() -> App { App.new(sample.gallery(), day("2027-01-07")) }
 
 fn render(edit session: ui.Session, edit app: App) -> Frame {
-  session.render((edit provider) => with ui.View = edit provider { show(edit app, "histories") })
+  session.render((edit provider) => with ui.View = edit provider {
+    show(edit app, "histories", "reservations.csv")
+  })
 }
 
 fn frame_after(edit app: App, keys: Str, size: (Int, Int) = (100, 30)) -> Frame {

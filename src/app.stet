@@ -8,12 +8,13 @@ import ./printer
 import ./provenance { Printout }
 import ./register { PieceId, Register }
 import ./reservation_file { Saved }
-import ./reserving
+import ./reserving { Release }
 
 pub type Dialog =
   | artist(ArtistPicker)
   | dates(DatesForm)
   | reserve(ReserveForm)
+  | release(Release)
   | preview(Printout)
   | notice(title: Text, message: Text)
 
@@ -176,10 +177,28 @@ pub fn App.reserve(edit self, form: reserving.Form, path: Path) {
   @open(:reservation(reservation))
 }
 
+// Returns the selected row of the list of reservations, or of one reservation's page.
+pub fn App.selected_release(self) -> Release? {
+  match (@current.page, try @selected_link()) {
+    (:reservations, :reservation(reservation)) => Release { reservation, only: none }
+    (:reservation(reservation), :piece(id)) => Release { reservation, only: id }
+    else => none
+  }
+}
+
+pub fn App.release(edit self, release: Release, path: Path) {
+  var next = copy @register.value
+  reserving.release(edit next, release)
+  text = @saved.with_release(@register, release, @today)
+  @commit(next, text, path) catch e { @dialog = :notice("Not released", unsaved_message(e)) }
+}
+
 // Saves the reservations' file, and only then shows the register that goes with it.
 fn App.commit(edit self, take register: Register, take text: Text, path: Path) {
-  var trail = @trail.map(visit => visit.refreshed(register, @filter, @today))
-  current = @current.refreshed(register, @filter, @today)
+  var trail = (@trail + [@current])
+    .filter(visit => visit.page.exists(register))
+    .map(visit => visit.refreshed(register, @filter, @today))
+  current = trail.pop() else panic("the search page is always there")
   @saved = Frozen.of(reservation_file.save(path, @saved, text))
   @register = Frozen.of(register)
   @trail = trail

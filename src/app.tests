@@ -1,5 +1,6 @@
 import ./desk {
-  Desk, after_restart, disk_with_sample, down, escape, mark_three, next_fall, okafor, reserve_three,
+  Desk, add_record, after_restart, disk_with_sample, down, escape, mark_three, next_fall, okafor,
+  reserve_three,
 }
 import ./sample
 
@@ -110,4 +111,61 @@ test "a reservation that can't be saved says so, and changes nothing" {
 
   Fs.free_bytes = 10_000
   expect desk.press("rCoastlines\r\r").contains("› Reservation 1")
+}
+
+test "x and y release a reservation, and its number isn't used again" {
+  var desk = Desk()
+  listed = desk.press("{reserve_three}sv")
+  expect desk.press("x\r").contains("Reservation 1: Coastlines")
+  expect desk.press(escape) == listed and after_restart("v") == listed
+  expect desk.press("xy").contains("0 reservations")
+  expect desk.press(escape).contains("6 of 11 copies free")
+
+  desk = Desk()
+  page = desk.press("{next_fall}amei\r atomas\r rTrees\r\r")
+  expect page.contains("› Reservation 2") and page.contains("Trees Open, 2 copies")
+  expect page.contains("Stairwell, Osaka 1/2") and page.contains("Birch Study IV 1/3")
+}
+
+test "releasing the copy that clashes opens the reservation again, on every page" {
+  _ = after_restart(reserve_three)
+  add_record("promises.csv", "tide,1,aare,edges,2027-10-08,2028-01-23,14")
+  var desk = Desk()
+  expect desk.press("v").contains("3 Clash") and desk.press("\rx").contains("│ Low Tide 1/5")
+  page = desk.press("y")
+  expect page.contains("Open, 2 copies") and not page.contains("Low Tide 1/5")
+  expect desk.press(escape).contains("2 Open") and after_restart("v\r") == page
+}
+
+test "releasing the last copy removes the reservation, and each of its pages that led there" {
+  var desk = Desk()
+
+  // into its copy, and by the last row into it again
+  _ = desk.press("{next_fall}rOne\r\r\r\x1b[F\r")
+  screen = desk.press("xy")
+  expect screen.starts_with("Artwork whereabouts › Low Tide 1/5 Today")
+    and not screen.contains("One")
+  expect desk.press("{escape}v").contains("0 reservations")
+  expect after_restart("v").contains("0 reservations")
+}
+
+test "x does nothing on the search page or on a copy's" {
+  _ = after_restart(reserve_three)
+  expect after_restart("xy") == after_restart("")
+  expect after_restart("\r\x1b[Fxy") == after_restart("\r\x1b[F")
+}
+
+test "a run that hasn't seen another's change can neither reserve nor release" {
+  _ = after_restart(reserve_three)
+  var first = Desk(), second = Desk()
+  expect first.press("{next_fall}rFirst\r\r").contains("Low Tide 4/5")
+  offers = second.press(next_fall)
+  expect second.press("rSecond\r\r").contains("reservations.csv has changed")
+  expect second.press("\r") == offers
+  listed = second.press("v")
+  expect second.press("xy").contains("Not released") and second.press("\r") == listed
+
+  restarted = after_restart("v")
+  expect restarted.contains("2 reservations") and restarted.contains("\n2 First")
+  expect restarted.contains("\n1 Coastlines")
 }

@@ -1,4 +1,5 @@
 // The boxes that open over a page.
+import unicode
 import extra/term_ui as ui
 import extra/tui { Style }
 import ./app { App }
@@ -6,6 +7,7 @@ import ./days
 import ./field
 import ./filter
 import ./provenance { Clue, Printout }
+import ./reserving { Release }
 
 pub fn show(edit app: App, print_folder: Path, reservations_path: Path) {
   match app.dialog else return {
@@ -18,6 +20,7 @@ pub fn show(edit app: App, print_folder: Path, reservations_path: Path) {
       width: :fixed(64),
       () => reserve_form(edit app, reservations_path),
     )
+    :release(release) => confirm_release(edit app, release, reservations_path)
     :preview(printout) => preview(edit app, printout, print_folder)
     :notice(title, message) => notice(edit app, title, message)
   }
@@ -77,6 +80,21 @@ fn reserve_form(edit app: App, reservations_path: Path) {
   }
 
   footer(edit app, "Enter next, then reserve  Tab move")
+}
+
+fn confirm_release(edit app: App, release: Release, reservations_path: Path) {
+  ui.dialog("release", "Release", width: :fixed(64), () => {
+    ui.label("Reservation {release.reservation.number}: {release.reservation.name}")
+    if release.only is some(id) {
+      ui.label("Release this copy from it?")
+      ui.label(unicode.truncate_start(app.register.label(app.register.piece(id)), 60))
+    } else {
+      ui.label("Release it, with all of its copies?")
+    }
+
+    if ui.is_pressed(:char('y')) { app.release(release, reservations_path) }
+    footer(edit app, "y release")
+  })
 }
 
 fn preview(edit app: App, printout: Printout, print_folder: Path) {

@@ -49,6 +49,12 @@ pub fn Page.title(self, register: Register) -> Text {
   }
 }
 
+// A reservation's page goes when its last copy does.
+pub fn Page.exists(self, register: Register) -> Bool {
+  :reservation(reservation) = self else return true
+  register.pieces.any(piece => piece.is_in(reservation.number))
+}
+
 pub fn Page.listing(self, register: Register, filter: Filter, today: Day) -> Listing {
   claim if self is :search { lists_offers(result.rows, register, filter, today) }
 

@@ -158,12 +158,11 @@ pub fn Piece.is_in(self, number: Int) -> Bool {
   @reservations.any(reservation => reservation.number == number)
 }
 
-// Returns the copy as it would be if it weren't in that reservation.
-pub fn Piece.without(take self, number: Int) -> Piece {
-  claim identical(result, Piece { ..old self, reservations: result.reservations })
-  claim result.reservations == (old self).reservations.filter(other => other.number != number)
+pub fn Piece.release(edit self, number: Int) {
+  claim identical(self, Piece { ..old self, reservations: @reservations })
+  claim @reservations == (old @reservations).filter(other => other.number != number)
 
-  Piece { ..self, reservations: @reservations.filter(other => other.number != number) }
+  @reservations.retain(other => other.number != number)
 }
 
 // Returns whoever has the copy in their hands.

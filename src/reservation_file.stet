@@ -1,10 +1,12 @@
 // The ninth file of the records, which has a row for each copy that has ever been reserved.
 import file_changes { Snapshot }
 import io
-import ./days
-import ./piece { Reservation }
+import unicode
+import ./days { Day }
+import ./piece { Piece, Reservation }
 import ./register { Register }
-import ./sheet
+import ./reserving { Release }
+import ./sheet { Row }
 
 pub const name = "reservations.csv"
 pub const columns = "reservation name opens closes travel_days deadline work number released"
@@ -36,6 +38,20 @@ pub fn Saved.with_reservation(self, register: Register, reservation: Reservation
   })
 
   sheet.with_rows(@text(), rows)
+}
+
+// Returns the file's text with today's date in the rows that are being released.
+pub fn Saved.with_release(self, register: Register, release: Release, today: Day) -> Text {
+  sheet.with_cells(@text(), columns.words().list(), "released", days.date_text(today), row => {
+    row.cell("released").is_empty()
+      and row.cell("reservation").to_int() == release.reservation.number
+      and (release.only is not some(id) or is_about(row, register, register.piece(id)))
+  })
+}
+
+fn is_about(row: Row, register: Register, piece: Piece) -> Bool {
+  row.cell("number").to_int() == piece.number
+    and unicode.name_key(row.cell("work")) == unicode.name_key(register.work(piece.work).id)
 }
 
 // Replaces the file whole. It fails with `changed` if anyone else has changed, made or removed it.

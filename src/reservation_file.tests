@@ -37,6 +37,20 @@ test "a file that was edited keeps its layout and its other columns" {
     == edited + "\r\ntide;1;;8;\"A, b; c\";2027-09-01;2027-11-30;7;2027-02-06;"
 }
 
+test "a release dates just its own rows, however they're written" {
+  text = edited
+    + "\r\n\r\ntide;1;\"two\r\nlines\";07;Old one;2027-09-01;2027-11-30;7;2027-02-06;\r\n"
+    + "tide;4;;7;;;;;;2027-01-02\r\ntide;4;;8;Rival;2027-09-01;2027-11-30;7;2027-02-06;\r\n"
+  register = loaded(text)
+  reservation = Reservation { ..coastlines(), number: 7, name: "Old one" }
+  (label, row) = each(("Low Tide 4/5", 0), ("Low Tide 1/5", 1))
+  release = Release { reservation, only: sample.find(register, label) }
+  var parts = text.split_text("2027-02-06;").map(part => "{part}")
+  parts[row + 1] = "2027-01-07" + parts[row + 1]
+  expect Saved { contents: text }.with_release(register, release, day("2027-01-07"))
+    == parts.join("2027-02-06;")
+}
+
 test "any name reads back as it was reserved" (typed: Text, signs: [u8; 12], is_edited: Bool) {
   title =
     typed + signs.map(sign => [",", ";", "|", "\"", " ", "'", "=", "\n"][sign % 8]).join("") + "!"

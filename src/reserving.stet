@@ -40,7 +40,8 @@ pub fn standings(register: Register, today: Day) -> List<Standing> {
 }
 
 fn judge(register: Register, id: PieceId, reservation: Reservation, today: Day) -> Match {
-  piece = register.piece(id).without(reservation.number)
+  var piece = copy register.piece(id)
+  piece.release(reservation.number)
   Match { id, obstacle: register.obstacle(piece, reservation.proposal, today) }
 }
 
@@ -83,6 +84,17 @@ pub fn reserve(edit register: Register, request: Request, today: Day) -> Reserva
 
   register.last_reservation = reservation.number
   reservation
+}
+
+// One copy of a reservation, or all of them.
+pub data Release { reservation: Reservation, only: PieceId? }
+
+pub fn release(edit register: Register, what: Release) {
+  for at in 0..register.pieces.size {
+    if what.only is none or what.only == PieceId(at) {
+      register.pieces[at].release(what.reservation.number)
+    }
+  }
 }
 
 // A request as it's being typed.

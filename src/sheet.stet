@@ -9,7 +9,12 @@ pub data Refused { problems: List<Problem> }
 pub fn Problem.text(self) -> Text { "{@file}, line {@line}: {@message}" }
 
 // The cells are those of the columns that were asked for, with their spacing tidied.
-pub type Row { file: Text, line: Int, cells: Map<Text, Text> }
+pub type Row {
+  file: Text,
+  line: Int,
+  number: Size,  // as a spreadsheet counts, in which a cell may have several lines
+  cells: Map<Text, Text>,
+}
 
 // Returns the rows that aren't blank. The file has to have `columns`, and may have others too.
 pub fn rows(file: Str, text: Str, columns: [Str]) -> List<Row> {
@@ -39,7 +44,7 @@ fn read_rows(file: Str, text: Str, columns: [Str]) -> List<Row> {
       cells[column] = tidy(cell)
     }
 
-    found.push(Row { file, line: reader.line, cells })
+    found.push(Row { file, line: reader.line, number: reader.row_number, cells })
   }
 
   found
@@ -131,6 +136,22 @@ pub fn with_rows(text: Str, added: [Map<Text, Text>]) -> Text {
   with_changes(
     text,
     added.map(cells => csv.Change.append(columns.map(name => cells.get(name) else ""))),
+  )
+}
+
+// Sets one cell in each row that's `chosen`, in a text that `rows` has accepted with these columns.
+pub fn with_cells(
+  text: Str,
+  columns: [Str],
+  column: Str,
+  value: Str,
+  chosen: fn(Row) -> Bool,
+) -> Text {
+  at = headings(text).find_where(name => name == column) else panic("the header has every column")
+  all_rows = read_rows("", text, columns) catch _ { panic("the text has been read before") }
+  with_changes(
+    text,
+    all_rows.filter(row => chosen(row)).map(row => csv.Change.set(row.number, at, value)),
   )
 }
 

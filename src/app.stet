@@ -4,6 +4,7 @@ import ./availability { Proposal }
 import ./days { Day }
 import ./filter { Filter, Form, Mistake }
 import ./pages { Listing, Page, Row }
+import ./piece { Reservation }
 import ./printer
 import ./provenance { Printout }
 import ./register { PieceId, Register }
@@ -240,13 +241,36 @@ pub fn App.preview(edit self, id: PieceId) {
   @dialog = :preview(printout)
 }
 
+// Returns the reservation that's open, or else the one that's selected in the list of them.
+pub fn App.chosen_reservation(self) -> Reservation? {
+  if @current.page is :reservation(reservation) { return reservation }
+  @selected_release()?.reservation
+}
+
+pub fn App.preview_list(edit self, reservation: Reservation) {
+  printout = provenance.curator_list(@register, reservation, @today) catch e {
+    @dialog = :notice("Not printed", match e {
+      provenance.NotOpen(refused) => if refused.state is :lapsed {
+        "This reservation has lapsed. Its deadline was {days.date_text(reservation.deadline)}."
+      } else {
+        "This reservation is in Clash. Its page shows which copies are no longer free, and its list can be printed once those are released."
+      }
+      provenance.WouldName(named) => "{named.name} has asked for privacy, but that name is part of this reservation's name, of a work's caption or of a lender's name."
+    })
+
+    return
+  }
+
+  @dialog = :preview(printout)
+}
+
 pub fn App.print(edit self, printout: Printout, folder: Path) {
   path = printer.save(folder, printout) catch e {
     @dialog = :notice("Not printed", e.unquoted())
     return
   }
 
-  @dialog = :notice("Printed", "The history is in {path.display()}")
+  @dialog = :notice("Printed", "The {printout.kind.name} is in {path.display()}")
 }
 
 fn App.search(edit self, take filter: Filter) {

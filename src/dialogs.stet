@@ -6,7 +6,7 @@ import ./app { App }
 import ./days
 import ./field
 import ./filter
-import ./provenance { Clue, Printout }
+import ./provenance { Clue, Kind, Printout }
 import ./reserving { Release }
 
 pub fn show(edit app: App, print_folder: Path, reservations_path: Path) {
@@ -99,7 +99,7 @@ fn confirm_release(edit app: App, release: Release, reservations_path: Path) {
 
 fn preview(edit app: App, printout: Printout, print_folder: Path) {
   ui.dialog("preview", "Print", width: :fill, height: :fill, () => {
-    warning(printout.clues)
+    warning(printout.kind, printout.clues)
     ui.scroll("sheet", () => ui.text(printout.text))
     if printout.clues.is_empty() {
       if ui.is_pressed(:enter) { app.print(printout, print_folder) }
@@ -111,10 +111,13 @@ fn preview(edit app: App, printout: Printout, print_folder: Path) {
   })
 }
 
-fn warning(clues: [Clue]) {
+fn warning(kind: Kind, clues: [Clue]) {
   earliest = clues.first() else return
   ui.column(style: Style { color: :yellow }, () => {
-    ui.text("Warning: this history has part of a private owner's name in it.", Style { bold: true })
+    ui.text("Warning: this {kind.name} has part of a private owner's name in it.", Style {
+      bold: true,
+    })
+
     warning_row("Private owner", earliest.owner)
     warning_row("Parts found", earliest.parts.join(", "))
     if clues.size > 1 {

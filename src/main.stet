@@ -21,7 +21,7 @@ import ./view
 // Nothing is written but what's printed, and the reservations.
 claim never uses files except [files.read, printer.save, reservation_file.save]
 
-// A history is saved only from its own preview: by `y` at its warning, or by Enter if it has none.
+// A printout is saved only from its own preview: by `y` at its warning, or by Enter if it has none.
 claim before printer.save(_, saved) inside dialogs.preview {
   ui.text(content: saved.text) called
     and if saved.clues.is_empty() {
@@ -34,7 +34,7 @@ claim before printer.save(_, saved) inside dialogs.preview {
 // Follows each copy of a gallery's artworks, and finds those that are free for an exhibition.
 data Options {
   folder: cli.File,   // the folder of CSV files
-  out: cli.File?,     // where printed histories go (default: histories)
+  out: cli.File?,     // where histories and lists go (default: histories)
   today: time.Date?,  // take this date as today's
 }
 

@@ -1,8 +1,8 @@
-// Saves printed histories. Nothing else in the program writes a file.
+// Saves printed histories and curators' lists.
 import io
 import ./provenance { Printout }
 
-// Returns where the history went. It never replaces a file, since that may have been sent already,
+// Returns where the printout went. It never replaces a file, since that may have been sent already,
 // or be the history of another work with the same title.
 pub fn save(folder: Path, printout: Printout) -> Path {
   claim before io.save_new(_, contents, _) { contents == printout.text.bytes }

@@ -1,21 +1,28 @@
 // Words a copy's ownership history for people outside the gallery. It leaves out custody and
 // exhibitions, since either could say who a private owner is.
+part curator_list
+
 import ./catalog { Party, PartyId, Work }
 import ./days { Day, Span }
 import ./names { Name, Phrase }
-import ./piece { Piece }
+import ./piece { Piece, Reservation }
 import ./register { Register }
+import ./reserving { State }
 
 const max_stem_bytes = 120  // File systems limit a name's length.
+const private_credit = "Private collection"
+
+pub type Kind = history | list
 
 // Only this module can make one, and the printer takes nothing else.
 pub type Printout {
+  pub readonly kind: Kind,
   pub readonly file_stem: Text,
   pub readonly text: Text,
   pub readonly clues: List<Clue>,  // Any of these calls for a warning. They're never printed.
 }
 
-// One of a history's private owners, and the parts of their name that are elsewhere in it.
+// One of a printout's private owners, and the parts of their name that are elsewhere in it.
 pub data Clue { owner: Text, parts: List<Text> }
 
 // The name of a private party is part of some other text that would be printed, such as the title.
@@ -142,6 +149,7 @@ fn lay_out(
 
   stem = names.words("{work.artist} {work.title}").join("-")
   Printout {
+    kind: :history,
     file_stem: "{stem.first_bytes(max_stem_bytes)}-{number}",
     text: heading(work, number, today) + lines,
     clues,
@@ -149,16 +157,19 @@ fn lay_out(
 }
 
 fn heading(work: Work, number: Int, today: Day) -> Text {
+  "{caption(work, number)}\nOwnership history, as of {days.date_text(today)}\n"
+}
+
+fn caption(work: Work, number: Int) -> Text {
   var text = "{work.artist}\n{work.title}"
   if not work.year.is_empty() { text += ", {work.year}" }
   if not work.medium.is_empty() { text += "\n{work.medium}" }
-  text += "\nNumber {number} from an edition of {work.edition_size}\n\n"
-  text + "Ownership history, as of {days.date_text(today)}\n"
+  text + "\nNumber {number} from an edition of {work.edition_size}\n"
 }
 
 fn line(credit: Credit) -> Text {
   until = if credit.span.last is some(last) { days.date_text(last) } else { "present" }
-  owner = credit.name else "Private collection"
+  owner = credit.name else private_credit
   "  {days.date_text(credit.span.first)} to {until.pad_end(10)}  {owner}\n"
 }
 

@@ -25,7 +25,12 @@ pub fn show(edit app: App, print_folder: Path, reservations_path: Path) {
 
   if app.selected_link() is some(page) and ui.is_pressed(:enter, help: "open") { app.open(page) }
   if app.current.page is :search { search_keys(edit app) }
-  if app.chosen_piece() is some(id) and ui.is_pressed(:char('p'), help: "print") { app.preview(id) }
+  if app.chosen_reservation() is some(reservation) {
+    if ui.is_pressed(:char('p'), help: "print list") { app.preview_list(reservation) }
+  } else if app.chosen_piece() is some(id) and ui.is_pressed(:char('p'), help: "print") {
+    app.preview(id)
+  }
+
   if app.selected_release() is some(release) and ui.is_pressed(:char('x'), help: "release") {
     app.dialog = :release(release)
   }

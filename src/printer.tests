@@ -1,0 +1,123 @@
+import ./desk {
+  Desk, add_record, after_restart, disk_with_sample, down, escape, next_fall, reserve_three,
+  write_reservations,
+}
+import ./sample
+
+with Fs, Disk, FileInfo, FileControl = disk_with_sample()
+
+fn prints() -> List<Text> {
+  Fs.files.keys().filter(name => name.starts_with("histories/"))
+}
+
+fn printed_list() -> Text { io.read_text("histories/reservation-1.txt") }
+
+fn rename(file: Str, from: Str, to: Str) {
+  io.save("records/{file}", io.read_text("records/{file}").replace(from, to))
+}
+
+test "p and Enter save a reservation's list, from its page or from its row" {
+  var desk = Desk()
+  expect desk.press("{reserve_three}p").contains("Lender: Corvid Foundation")
+    and prints().is_empty()
+  expect desk.press("\r").contains("The list is in histories/reservation-1.txt")
+  expect printed_list() == """
+    Coastlines
+    Exhibition: 2027-09-01 to 2027-11-30
+    Deadline: 2027-02-06
+
+    Inés Okafor
+    Low Tide, 2019
+    Gelatin silver print
+    Number 1 from an edition of 5
+    Lender: Corvid Foundation
+
+    Inés Okafor
+    Low Tide, 2019
+    Gelatin silver print
+    Number 2 from an edition of 5
+    Lender: Private collection
+
+    Inés Okafor
+    Salt Works, 2021
+    Chromogenic print
+    Number 3 from an edition of 3
+    Lender: Inés Okafor
+
+    """
+  expect desk.press("\rsvp\r").contains("histories/reservation-1-v2.txt")
+  expect Fs.files["histories/reservation-1-v2.txt"] == printed_list().bytes
+}
+
+test "p on a reserved copy's page still prints its history, whichever row is selected" {
+  expect after_restart("{reserve_three}\r\x1b[Fp\r").contains("The history is in")
+}
+
+test "a list prints through its deadline, and then says that it has lapsed" {
+  write_reservations(sample.coastlines_rows())
+  expect after_restart("vp", "2027-02-07").contains("has lapsed")
+  _ = after_restart("vp\r", "2027-02-07")
+  expect prints().is_empty() and after_restart("vp\r", "2027-02-06").contains("The list is in")
+}
+
+test "a list doesn't print until the copy that clashes is released" {
+  write_reservations(sample.coastlines_rows())
+  add_record("promises.csv", "tide,1,aare,edges,2027-10-08,2028-01-23,14")
+  var desk = Desk()
+  expect desk.press("v\rp").contains("is in Clash")
+  _ = desk.press("\r")
+  expect prints().is_empty()
+  _ = desk.press("xyp\r")
+  expect printed_list().count("Lender: ") == 2 and not printed_list().contains("Corvid")
+}
+
+test "the lender is today's owner, or the first if the records begin later" {
+  add_record("copies.csv", "birch,3,2027-03-01,corvid,halden")
+  add_record("sales.csv", "birch,3,2027-04-01,corvid,voss")
+  add_record("sales.csv", "tide,4,2027-01-07,okafor,adeyemi\ntide,4,2027-01-08,adeyemi,voss")
+  write_reservations(sample.reservation_rows(1, "Coastlines", ["birch,3", "tide,4"]))
+  _ = after_restart("vp\r")
+  expect printed_list().lines().filter(line => line.starts_with("Lender"))
+    == ["Lender: Daniel Adeyemi", "Lender: Corvid Foundation"]
+}
+
+test "part of a private lender's name anywhere on a list gets a warning, and only y saves it" {
+  write_reservations(sample.coastlines_rows())
+  (file, text) = each(
+    ("works.csv", "Salt Works"),
+    ("works.csv", "2021"),
+    ("works.csv", "Chromogenic print"),
+    ("parties.csv", "Corvid Foundation"),
+    ("reservations.csv", "Coastlines"),
+  )
+  rename(file, text, "Mrs. Voss at Home")
+  var desk = Desk()
+  warning = desk.press("vp\r")
+  expect warning.contains("this list has part of") and warning.contains("Private owner Margit Voss")
+  expect warning.contains("Parts found Voss") and prints().is_empty()
+  expect desk.press("y").contains("The list is in") and not printed_list().contains("Margit")
+
+  // Her whole name there stops it.
+  rename(file, "Mrs. Voss", "Margit Voss")
+  expect after_restart("vpy").contains("Margit Voss has asked for privacy") and prints().size == 1
+}
+
+test "a private owner who lends nothing on a list gets no warning, but her whole name stops it" {
+  var desk = Desk()
+  page = desk.press("{next_fall}{down}{down}rMargit Voss Remembered\r\r")
+  expect page.contains("Margit Voss Remembered Open, 1 copy") and page.contains("Low Tide 4/5")
+  expect desk.press("py").contains("Margit Voss has asked for privacy")
+  _ = desk.press("\ry")
+  expect prints().is_empty()
+
+  // She sold Low Tide 1/5 years ago.
+  expect not desk.press("s\x1b[HrVoss Years\r\rp").contains("Warning")
+  expect desk.press("\r").contains("reservation-2.txt")
+}
+
+test "a warning names the first private lender, and counts each of the others once" {
+  rename("parties.csv", "Corvid Foundation,no", "Ann Corvid,yes")
+  write_reservations(sample.reservation_rows(1, "Voss and Corvid", ["salt,1", "tide,2", "tide,1"]))
+  warning = after_restart("vp")
+  expect warning.contains("Private owner Ann Corvid") and warning.contains("1 more private owner.")
+}

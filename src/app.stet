@@ -1,5 +1,4 @@
 // The state of the browser, and what the registrar can do to it. It knows nothing of the screen.
-import io
 import ./availability { Proposal }
 import ./days { Day }
 import ./filter { Filter, Form, Mistake }
@@ -170,7 +169,7 @@ pub fn App.reserve(edit self, form: reserving.Form, path: Path) {
 
   text = @saved.with_reservation(next, reservation)
   @commit(next, text, path) catch e {
-    @dialog = :notice("Not reserved", unsaved_message(e))
+    @dialog = :notice("Not reserved", e.message())
     return
   }
 
@@ -191,7 +190,7 @@ pub fn App.release(edit self, release: Release, path: Path) {
   var next = copy @register.value
   reserving.release(edit next, release)
   text = @saved.with_release(@register, release, @today)
-  @commit(next, text, path) catch e { @dialog = :notice("Not released", unsaved_message(e)) }
+  @commit(next, text, path) catch e { @dialog = :notice("Not released", e.message()) }
 }
 
 // Saves the reservations' file, and only then shows the register that goes with it.
@@ -211,11 +210,6 @@ fn Visit.refreshed(self, register: Register, filter: Filter, today: Day) -> Visi
   listing = @page.listing(register, filter, today)
   last_row = max(listing.rows.size - 1, 0)
   Visit { ..self, listing: Frozen.of(listing), selected: min(@selected, last_row) }
-}
-
-fn unsaved_message(failure: io.Error) -> Text {
-  if failure.reason is not :changed { return failure.unquoted() }
-  "{reservation_file.name} has changed since this run last read or wrote it. Quit and start again to see the change."
 }
 
 // Returns the copy that's open, or else the one that's selected.

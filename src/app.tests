@@ -115,6 +115,16 @@ test "a reservation that can't be saved says so, and changes nothing" {
   expect desk.press("rCoastlines\r\r").contains("› Reservation 1")
 }
 
+test "whichever write fails, the screen and the file agree on whether there's a reservation" {
+  var desk = Desk()
+  _ = desk.press("{mark_three}rCoastlines\r")
+  Fs.failing_changes = [each(0..12)]
+  if desk.press("\r").contains("Not reserved") { _ = desk.press("\r") }
+  Fs.failing_changes = []
+  Disk.restart(each(0..4))  // What wasn't synced may be lost.
+  expect desk.press("sv") == after_restart("v")
+}
+
 test "x and y release a reservation, and its number isn't used again" {
   var desk = Desk()
   listed = desk.press("{reserve_three}sv")

@@ -82,7 +82,7 @@ fn load_register(folder: Path, reservations_path: Path, edit saved: Saved) -> Re
   }
 }
 
-fn main() -> u8 {
+pub fn main() -> u8 {
   options = cli.read<Options>("whereabouts") catch e { return cli.report(e) }
   today = (options.today else local_date()) catch e {
     return io.report(1, "whereabouts: can't tell the date, so give --today: {e}")

@@ -54,12 +54,34 @@ fn is_about(row: Row, register: Register, piece: Piece) -> Bool {
     and unicode.name_key(row.cell("work")) == unicode.name_key(register.work(piece.work).id)
 }
 
-// Replaces the file whole. It fails with `changed` if anyone else has changed, made or removed it.
-pub fn save(path: Path, was: Saved, take text: Text) -> Saved {
-  claim never uses files except [Snapshot.replace_if_unchanged]
+pub type Unsaved = changed | failed(io.Error) | unconfirmed
 
-  Snapshot { bytes: was.contents.map(contents => copy contents.bytes) }.replace_if_unchanged(
-    path, text,
-  )
-  Saved { contents: text }
+pub fn Unsaved.message(self) -> Text {
+  match self {
+    :changed => "{name} has changed since this run last read or wrote it. Quit and start again to see the change."
+    :failed(failure) => failure.unquoted()
+    :unconfirmed => "The disk failed as {name} was replaced, so the change may be in it after all. Quit and start again to see."
+  }
+}
+
+// Replaces the file whole, unless someone else has changed, made or removed it.
+pub fn save(path: Path, was: Saved, take text: Text) -> Saved {
+  claim never uses files except [files.read, Snapshot.replace_if_unchanged]
+
+  now = Saved { contents: copy text }
+  was.snapshot().replace_if_unchanged(path, text) catch e {
+    if e.reason is :changed { fail Unsaved.changed }
+
+    // The disk may have failed after the new file took its place, and then it only needs a sync.
+    // Putting the old one back instead could undo another run's change.
+    is_in_place = (read(path) == now) catch _ { fail Unsaved.failed(e) }
+    if not is_in_place { fail Unsaved.failed(e) }
+    now.snapshot().replace_if_unchanged(path, text) catch _ { fail Unsaved.unconfirmed }
+  }
+
+  now
+}
+
+fn Saved.snapshot(self) -> Snapshot {
+  Snapshot { bytes: @contents.map(contents => copy contents.bytes) }
 }

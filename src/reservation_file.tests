@@ -63,10 +63,16 @@ test "any name reads back as it was reserved" (typed: Text, signs: [u8; 12], is_
 test "a file isn't saved over if it has been made, changed or removed since it was read" {
   (was, now): (Text?, Text?) = each((none, "theirs"), ("mine", "theirs"), ("mine", none))
   if now is some(text) { io.save(reservations_path, text) }
-  expect save(reservations_path, Saved { contents: was }, "new") fails io.Error {
-    reason: :changed,
-    ..,
-  }
+  expect save(reservations_path, Saved { contents: was }, "new") fails :changed
 
   expect read(reservations_path).contents == now
+}
+
+test "a save that the disk stops either leaves the old file, or says that it may not have" {
+  was = save(reservations_path, Saved {}, "old")
+  first = each(0..10)
+  Fs.failing_changes = List.filled_by(30, later => first + later)
+  _ = save(reservations_path, was, "new") catch e {
+    expect read(reservations_path).contents == if e is :unconfirmed { "new" } else { "old" }
+  }
 }

@@ -1,0 +1,57 @@
+// These tests run several copies of the real main on one simulated machine.
+import extra/tui
+import server/scenarios { HostProcess, becomes_true, start_command }
+import ./desk { down, next_fall }
+import ./main
+import ./reservation_file { Saved }
+import ./sample
+
+fn screen(program: HostProcess) -> Text {
+  var pane = tui.Pane.new(80, 24, 0)
+  _ = pane.push(program.terminal_output().bytes)
+  pane.frame(0).text()
+}
+
+fn comes_to_show(program: HostProcess, text: Str) -> Bool {
+  becomes_true(10s, () => screen(program).contains(text))
+}
+
+// Starts the program, and types keys until it shows the text.
+fn start_until(keys: Str, text: Str) -> HostProcess {
+  program = start_command("records --today 2027-01-07", has_terminal: true)
+  expect comes_to_show(program, "Artwork whereabouts")
+  program.type_text(keys)
+  expect comes_to_show(program, text)
+  program
+}
+
+fn write_records() {
+  for (name, contents) in sample.files { scenarios.write_file("records/{name}", contents) }
+  scenarios.write_file("records/reservations.csv", Saved {}.text() + sample.coastlines_rows())
+}
+
+test "when two runs reserve one copy at once, at most one does, and whatever fails it's kept"
+    with scenarios {
+  set_time_limit(120s)
+  scenarios.run(main.main, autostart: false, () => {
+    write_records()
+    names: List<Text> = ["First", "Second"]
+    programs = names.map(name => start_until("{next_fall} {down} r{name}\r", name))
+    seen = simulate(() => {
+      for program in programs { program.type_text("\r") }
+      programs.map(program => comes_to_show(program, "Reservation 2"))
+    })
+
+    scenarios.power_loss()
+    listed = screen(start_until("v", "Coastlines"))
+    expect names.count(name => listed.contains(name)) <= 1 and not listed.contains("Clash")
+    for at, name in names {
+      if seen[at] { expect listed.contains(name) }
+    }
+
+    // Each reservation has all of its copies.
+    rows =
+      listed.lines().filter(line => line.contains("2027-02-06")).map(line => line.words().list())
+    expect rows.all(row => row[6] == if row[1] == "Coastlines" { "3" } else { "2" })
+  })
+}

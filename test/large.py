@@ -33,6 +33,12 @@ with ExitStack() as stack:
             add("shipments", f"{piece},van,museum,gallery,2024-03-02,2024-03-04")
             add("shipments", f"{piece},van,gallery,museum,2023-12-27,2023-12-29")
 
+# Every work has a reservation of its second copy, for the spring.
+with open("records/reservations.csv", "w") as file:
+    print("reservation,name,opens,closes,travel_days,deadline,work,number,released", file=file)
+    for work in range(WORKS):
+        print(f"{work // 100 + 1},Spring,2027-03-01,2027-03-31,7,2027-02-06,w{work},2,", file=file)
+
 session = Session("records", "--today", "2027-01-07", "--out", "printed")
 session.press("d2027-09\r2027-11\r\r", shows="80,000 of 100,000 copies free")
 session.press("o", shows="10,001 owners")
@@ -41,7 +47,15 @@ session.press("sa999\r", shows="80 of 100 copies free")
 session.press("\r\r", shows="Owned, Has it")
 session.press("p\r", shows="The history is in")
 session.press("\r", shows="Connection")
+session.press("sa\r", shows="80,000 of 100,000 copies free")
+session.press("rFall\r\r", shows="Reservation 201")
+session.press("sv", shows="201 reservations")
+session.press("\x1b[Bp\r", shows="The list is in")
+session.press("\rxy", shows="200 reservations")
+session.press("s", shows="79,999 of 100,000 copies free")
 session.quit()
 
-[printed] = Path("printed").iterdir()
-assert "Private collection" in printed.read_text() and "Collector" not in printed.read_text()
+history, curator_list = sorted(Path("printed").iterdir())
+assert "Private collection" in history.read_text() and "Collector" not in history.read_text()
+assert curator_list.read_text().count("Lender: Private collection") == 100
+assert "Collector" not in curator_list.read_text()

@@ -51,6 +51,9 @@ pub type App {
   claim is_up_to_date(@current, @register.value, @filter, @today)
   claim every visit in @trail { is_up_to_date(visit, @register.value, @filter, @today) }
 
+  // Only reserving and releasing change what's on record.
+  claim every method except [reserve, release, commit] { identical(@register, old @register) }
+
 spec fn is_up_to_date(visit: Visit, register: Register, filter: Filter, today: Day) -> Bool {
   visit.page is not :search or pages.lists_offers(visit.listing.rows, register, filter, today)
 }
@@ -156,6 +159,8 @@ pub fn App.ask_to_reserve(edit self, proposal: Proposal) {
 
 // A form with a mistake stays open, to be corrected.
 pub fn App.reserve(edit self, form: reserving.Form, path: Path) {
+  claim identical(@register, old @register) or reservation_file.save returned _
+
   request = form.request(@today) catch mistake {
     if edit @dialog is some(:reserve(box)) { box.mistake = mistake }
     return
@@ -187,6 +192,8 @@ pub fn App.selected_release(self) -> Release? {
 }
 
 pub fn App.release(edit self, release: Release, path: Path) {
+  claim identical(@register, old @register) or reservation_file.save returned _
+
   var next = copy @register.value
   reserving.release(edit next, release)
   text = @saved.with_release(@register, release, @today)
@@ -194,7 +201,9 @@ pub fn App.release(edit self, release: Release, path: Path) {
 }
 
 // Saves the reservations' file, and only then shows the register that goes with it.
-fn App.commit(edit self, take register: Register, take text: Text, path: Path) {
+fn App.commit(edit self, take register: Register, text: Str, path: Path) {
+  claim if fails { identical(self, old self) } else { reservation_file.save returned _ }
+
   var trail = (@trail + [@current])
     .filter(visit => visit.page.exists(register))
     .map(visit => visit.refreshed(register, @filter, @today))
@@ -207,6 +216,8 @@ fn App.commit(edit self, take register: Register, take text: Text, path: Path) {
 }
 
 fn Visit.refreshed(self, register: Register, filter: Filter, today: Day) -> Visit {
+  claim is_up_to_date(result, register, filter, today)
+
   listing = @page.listing(register, filter, today)
   last_row = max(listing.rows.size - 1, 0)
   Visit { ..self, listing: Frozen.of(listing), selected: min(@selected, last_row) }
@@ -242,6 +253,11 @@ pub fn App.chosen_reservation(self) -> Reservation? {
 }
 
 pub fn App.preview_list(edit self, reservation: Reservation) {
+  // What's up for printing is that reservation's list, as of today.
+  claim if @dialog is some(:preview(shown)) {
+    provenance.curator_list(@register, reservation, @today) returns list and shown == list
+  }
+
   printout = provenance.curator_list(@register, reservation, @today) catch e {
     @dialog = :notice("Not printed", match e {
       provenance.NotOpen(refused) => if refused.state is :lapsed {

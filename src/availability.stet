@@ -1,7 +1,7 @@
 // Decides whether a copy is free for a proposed exhibition.
 import ./commitments { Commitment, is_committed }
 import ./days { Day, DayCount, Span }
-import ./piece { Booking, Piece }
+import ./piece { Booking, Piece, Reservation }
 import ./returns
 
 pub data Proposal {
@@ -87,6 +87,29 @@ pub proof fn an_offer_leaves_room(
   spec departure =
     max(proposal.opens - proposal.travel_days, booking.span.first - booking.travel_days)
   prove if commitments.ties_up(piece, booking, rest_days, today, departure) {
+    is_committed(piece, rest_days, today, departure)
+  }
+}
+
+// Until a reservation lapses, its copy is offered only for dates that leave time for both journeys
+// and a whole rest between the two showings, whichever comes first.
+pub proof fn an_offer_leaves_room_for_a_reservation(
+  piece: Piece,
+  rest_days: DayCount,
+  proposal: Proposal,
+  today: Day,
+  reservation: Reservation,
+) {
+  require obstacle(piece, rest_days, proposal, today) is none
+  require piece.reservations.has(reservation) and today <= reservation.deadline
+
+  spec theirs = reservation.proposal
+  spec gap = theirs.travel_days + proposal.travel_days + rest_days
+  claim theirs.opens - proposal.closes > gap or proposal.opens - theirs.closes > gap
+
+  // Otherwise the reservation would keep the copy on the later of the two departures.
+  spec departure = max(proposal.opens - proposal.travel_days, theirs.opens - theirs.travel_days)
+  prove if commitments.keeps(reservation, rest_days, today, departure) {
     is_committed(piece, rest_days, today, departure)
   }
 }

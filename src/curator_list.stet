@@ -7,6 +7,22 @@ pub data NotOpen { state: State }
 data Item { work: Work, number: Int, lender: Text? }
 
 pub fn curator_list(register: Register, reservation: Reservation, today: Day) -> Printout {
+  // Only a reservation that's Open is printed.
+  claim if succeeds {
+    today <= reservation.deadline and every at, piece in register.pieces {
+      if reserving.holds(piece, reservation.number) {
+        reserving.can_go(register, PieceId(at), reservation, today)
+      }
+    }
+  }
+
+  // Its text and its warning are those of `list_of`, whose own claims say what they are.
+  claim if succeeds {
+    any list_of(_, listed, _, day) returned made {
+      result == made and listed == reservation and day == today
+    }
+  }
+
   standing = reserving.standing(register, reservation, today)
   state = standing.state(today)
   if state is not :open { fail NotOpen { state } }
@@ -15,6 +31,28 @@ pub fn curator_list(register: Register, reservation: Reservation, today: Day) ->
 }
 
 fn list_of(register: Register, reservation: Reservation, pieces: [Piece], today: Day) -> Printout {
+  claim if succeeds {
+    result.text == list_text(reservation, items(register.parties, register.works, pieces, today))
+  }
+
+  // It's refused only to protect a private party whose name was found in it, and then always.
+  claim fails == register.parties.any(party => {
+    party.is_private
+      and is_named(
+        party,
+        list_phrases(reservation, items(register.parties, register.works, pieces, today)),
+      )
+  })
+
+  // It calls for a warning exactly when it has part of the name of one of its private lenders.
+  claim if succeeds {
+    searched = list_phrases(reservation, items(register.parties, register.works, pieces, today))
+    result.clues.is_empty() == every piece in pieces {
+      lender = register.party(piece.ownership.presumed_on(today))
+      if lender.is_private { names.telling_parts(lender.name, searched).is_empty() }
+    }
+  }
+
   listed = items(register.parties, register.works, pieces, today)
   printed = list_phrases(reservation, listed)
   for party in register.parties {
@@ -32,6 +70,16 @@ fn list_of(register: Register, reservation: Reservation, pieces: [Piece], today:
 }
 
 fn items(parties: [Party], works: [Work], pieces: [Piece], today: Day) -> List<Item> {
+  // Each copy is listed with today's owner, or else its first, who is named unless they're private.
+  claim result.size == pieces.size
+  claim every at, item in result {
+    piece = pieces[at]
+    owner = parties[Int(piece.ownership.on(today) else piece.ownership.changes[0].value)]
+    item.work == works[Int(piece.work)]
+      and item.number == piece.number
+      and if owner.is_private { item.lender is none } else { item.lender == owner.name }
+  }
+
   pieces.map(piece => Item {
     work: works[Int(piece.work)],
     number: piece.number,
@@ -41,6 +89,12 @@ fn items(parties: [Party], works: [Work], pieces: [Piece], today: Day) -> List<I
 
 // In the list's order, and each once.
 fn private_lenders(register: Register, pieces: [Piece], today: Day) -> List<PartyId> {
+  claim every id: PartyId {
+    result.has(id) == any piece in pieces {
+      piece.ownership.presumed_on(today) == id and register.party(id).is_private
+    }
+  }
+
   Set.of(pieces.map(piece => piece.ownership.presumed_on(today)))
     .keys()
     .filter(id => register.party(id).is_private)

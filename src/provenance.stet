@@ -6,7 +6,7 @@ import ./catalog { Party, PartyId, Work }
 import ./days { Day, Span }
 import ./names { Name, Phrase }
 import ./piece { Piece, Reservation }
-import ./register { Register }
+import ./register { PieceId, Register }
 import ./reserving { State }
 
 const max_stem_bytes = 120  // File systems limit a name's length.

@@ -65,8 +65,17 @@ pub fn Unsaved.message(self) -> Text {
 }
 
 // Replaces the file whole, unless someone else has changed, made or removed it.
-pub fn save(path: Path, was: Saved, take text: Text) -> Saved {
+pub fn save(path: Path, was: Saved, text: Str) -> Saved {
   claim never uses files except [files.read, Snapshot.replace_if_unchanged]
+
+  // It only replaces what this run last saw, or else the very text that it's saving.
+  claim before Snapshot.replace_if_unchanged(seen, _, data) {
+    data == text.bytes and (seen.bytes == was.snapshot().bytes or seen.bytes == text.bytes)
+  }
+
+  claim if succeeds {
+    Snapshot.replace_if_unchanged returned _ and result.contents == text
+  }
 
   now = Saved { contents: copy text }
   was.snapshot().replace_if_unchanged(path, text) catch e {

@@ -2,9 +2,10 @@
 import ./availability { Proposal }
 import ./days { Day }
 import ./filter { Match }
-import ./piece { Reservation }
+import ./piece { Piece, Reservation }
 import ./register { PieceId, Register }
 import ./sheet
+import ./commitments
 
 pub table State | label: Str {
   lapsed        | "Lapsed"
@@ -15,7 +16,51 @@ pub table State | label: Str {
 // A reservation's copies in the register's order, each with whatever else now keeps it from going.
 pub data Standing { reservation: Reservation, copies: List<Match> }
 
+pub spec fn holds(piece: Piece, number: Int) -> Bool {
+  any reservation in piece.reservations { reservation.number == number }
+}
+
+// The copy would be free for the reservation's dates, leaving that reservation aside.
+pub spec fn can_go(register: Register, id: PieceId, reservation: Reservation, today: Day) -> Bool {
+  piece = register.pieces.get(Int(id)) else return false
+  work = register.works.get(Int(piece.work)) else return false
+  dates = reservation.proposal
+  leaves = dates.opens - dates.travel_days
+  piece.ownership.first_day() <= leaves and every day: Day {
+    if leaves <= day <= dates.closes + dates.travel_days + work.rest_days {
+      not commitments.is_with_shipper(piece, day)
+        and (every booking in piece.bookings {
+          not commitments.ties_up(piece, booking, work.rest_days, today, day)
+        })
+        and every other in piece.reservations {
+          other.number == reservation.number
+            or not commitments.keeps(other, work.rest_days, today, day)
+        }
+    }
+  }
+}
+
 pub fn standing(register: Register, reservation: Reservation, today: Day) -> Standing {
+  // They're all of its copies and no others, each once, in the register's order.
+  claim result.reservation == reservation
+  claim every at, piece in register.pieces {
+    if holds(piece, reservation.number) {
+      any found in result.copies { Int(found.id) == at }
+    }
+  }
+
+  claim every found in result.copies {
+    register.pieces.get(Int(found.id)) is some(piece) and holds(piece, reservation.number)
+  }
+
+  claim every j in 0..result.copies.size {
+    every i in 0..j { Int(result.copies[i].id) < Int(result.copies[j].id) }
+  }
+
+  claim every found in result.copies {
+    (found.obstacle is none) == can_go(register, found.id, reservation, today)
+  }
+
   var copies = List<Match>()
   for at, piece in register.pieces {
     if piece.is_in(reservation.number) {
@@ -40,12 +85,31 @@ pub fn standings(register: Register, today: Day) -> List<Standing> {
 }
 
 fn judge(register: Register, id: PieceId, reservation: Reservation, today: Day) -> Match {
+  claim result.id == id and (result.obstacle is none) == can_go(register, id, reservation, today)
+
   var piece = copy register.piece(id)
   piece.release(reservation.number)
+  spec whole = register.piece(id)
+  spec rest = register.work(piece.work).rest_days
+  prove every booking in whole.bookings {
+    every day: Day {
+      commitments.ties_up(piece, booking, rest, today, day)
+        == commitments.ties_up(whole, booking, rest, today, day)
+    }
+  }
+
+  prove every day: Day {
+    commitments.is_with_shipper(piece, day) == commitments.is_with_shipper(whole, day)
+  }
+
   Match { id, obstacle: register.obstacle(piece, reservation.proposal, today) }
 }
 
 pub fn Standing.state(self, today: Day) -> State {
+  claim (result is :lapsed) == (today > @reservation.deadline)
+  claim (result is :open)
+    == (today <= @reservation.deadline and every found in @copies { found.obstacle is none })
+
   if @reservation.has_lapsed(today) { return :lapsed }
   if @copies.any(found => found.obstacle is not none) { :clash } else { :open }
 }
@@ -55,7 +119,18 @@ pub table Refusal | message: Str {
   not_free        | "One of the copies isn't free for those dates."
 }
 
+// Each copy is free, and needn't have left before today.
+spec fn may_reserve(register: Register, ids: [PieceId], proposal: Proposal, today: Day) -> Bool {
+  today <= proposal.opens - proposal.travel_days and every id in ids {
+    register.pieces.get(Int(id)) is some(piece)
+      and register.works.get(Int(piece.work)) is some(work)
+      and availability.is_free(piece, work.rest_days, proposal, today)
+  }
+}
+
 pub fn refusal(register: Register, ids: [PieceId], proposal: Proposal, today: Day) -> Refusal? {
+  claim (result is none) == may_reserve(register, ids, proposal, today)
+
   if proposal.trip().first < today { return :too_late }
   if ids.any(id => register.obstacle(register.piece(id), proposal, today) is not none) {
     :not_free
@@ -68,6 +143,32 @@ pub fn refusal(register: Register, ids: [PieceId], proposal: Proposal, today: Da
 pub data Request { ids: List<PieceId>, proposal: Proposal, name: Text, deadline: Day }
 
 pub fn reserve(edit register: Register, request: Request, today: Day) -> Reservation {
+  spec before = old register
+  claim succeeds == may_reserve(before, request.ids, request.proposal, today)
+  claim if fails { identical(register, before) }
+
+  // It has the terms that were asked for, and the next number.
+  claim if succeeds {
+    result.name == request.name
+      and result.proposal == request.proposal
+      and result.deadline == request.deadline
+      and result.number == before.last_reservation + 1
+      and register.last_reservation == result.number
+  }
+
+  // Just those copies get it, and every reservation that was there stays as it was.
+  claim register.pieces.size == before.pieces.size
+  claim if succeeds {
+    every at, piece in before.pieces {
+      register.pieces[at].reservations
+        == if request.ids.has(PieceId(at)) {
+          piece.reservations + [result]
+        } else {
+          piece.reservations
+        }
+    }
+  }
+
   if refusal(register, request.ids, request.proposal, today) is some(reason) { fail reason }
 
   reservation = Reservation {
@@ -90,6 +191,19 @@ pub fn reserve(edit register: Register, request: Request, today: Day) -> Reserva
 pub data Release { reservation: Reservation, only: PieceId? }
 
 pub fn release(edit register: Register, what: Release) {
+  // Only what was asked for goes, and its number stays used.
+  spec before = old register
+  claim register.last_reservation == before.last_reservation
+    and register.pieces.size == before.pieces.size
+  claim every at, piece in before.pieces {
+    register.pieces[at].reservations
+      == if what.only is none or what.only == PieceId(at) {
+        piece.reservations.filter(other => other.number != what.reservation.number)
+      } else {
+        piece.reservations
+      }
+  }
+
   for at in 0..register.pieces.size {
     if what.only is none or what.only == PieceId(at) {
       register.pieces[at].release(what.reservation.number)
@@ -115,6 +229,13 @@ pub table Mistake | message: Str {
 }
 
 pub fn Form.request(self, today: Day) -> Request {
+  claim if succeeds {
+    result.ids == @ids
+      and result.proposal == @proposal
+      and not result.name.is_empty()
+      and today <= result.deadline <= @proposal.opens - @proposal.travel_days
+  }
+
   name = sheet.as_cell(@name)
   if name.is_empty() { fail Mistake.blank_name }
   (_, deadline) = filter.first_and_last(@deadline.trim()) else fail Mistake.bad_deadline

@@ -80,3 +80,13 @@ test "a copy's page shows its reserved days and the reservation's name, until th
   expect desk.press("\r").contains("Coastlines Open, 3 copies")
   expect not after_restart(keys, "2027-02-07").contains("Coastlines")
 }
+
+test "a long name crowds nothing out at 80 by 24" {
+  var desk = Desk()
+  name = "Coast 海岸 ".repeat(50)
+  expect desk.press("{next_fall}r{name}\r").contains("Tab move Esc cancel")
+  expect desk.press("\r").contains("… Open, 1 copy")
+  expect desk.press("\r").contains("\nReserved Coast 海岸")
+  expect desk.press("sv").contains("… 2027-09-01 to 2027-11-30 2027-02-06 1 Open")
+  expect desk.press("x").contains("y release Esc cancel")
+}

@@ -1,6 +1,6 @@
 # Artwork Whereabouts Browser
 
-A full-screen terminal program for a gallery's registrar. It follows each numbered copy of a work through its owners, borrowers and shippers, finds the copies that are free for a proposed exhibition, and prints a copy's ownership history.
+A full-screen terminal program for a gallery's registrar. It follows each numbered copy of a work through its owners, borrowers and shippers, finds the copies that are free for a proposed exhibition, reserves them for a curator, and prints her list or a copy's ownership history.
 
     stet build
     tmp/main sample --today 2027-01-07
@@ -19,16 +19,26 @@ Which of Inés Okafor's photographs could be borrowed next fall? Press `a`, and 
 | `a`, `d`, `c` | On the search page: choose an artist, give the exhibition's dates, or clear both |
 | `u` | There, show or hide the copies that aren't free, with the reason |
 | `o`, `e` | There, list all owners or all exhibitions |
-| ↑ ↓, Enter | Select a row, and open its copy, owner, borrower, shipper or exhibition |
+| Space, `r` | There, once dates are given: mark or unmark a free copy, and reserve the marked copies or else the selected one |
+| `v` | There, list the reservations |
+| `x` | Release the selected reservation, or the selected copy of one. `y` confirms it |
+| ↑ ↓, Enter | Select a row, and open its copy, owner, borrower, shipper, exhibition or reservation |
 | `+`, `-` | Zoom a copy's timelines around the selected row |
-| `p` | Preview the copy's ownership history. Enter then saves it as a text file, or `y` if there's a warning |
+| `p` | Preview the copy's ownership history, or on a reservation's page or row, its list. Enter then saves it as a text file, or `y` if there's a warning |
 | Esc, `s`, `q` | Go back, go back to the search, or quit |
 
-In the dates box, the first thing that you type or paste in a field replaces its text. To edit the text instead, begin with Backspace, Left, Right or another editing key. Enter or Tab alone keeps it.
+In the dates box and the reserving box, the first thing that you type or paste in a field replaces its text. To edit the text instead, begin with Backspace, Left, Right or another editing key. Enter or Tab alone keeps it.
 
-Histories go to `histories/`, or to the folder given by `--out`. Without `--today`, the date is the computer's.
+Histories and lists go to `histories/`, or to the folder given by `--out`. Without `--today`, the date is the computer's.
 
 A history calls each private owner "Private collection". If part of that owner's name is in the title, the year, the medium or a named owner's name, as Voss is in "Mrs. Voss at Home", the preview warns you. Enter then saves nothing: `y` saves the history as it stands, and Esc cancels. A history with a private party's whole name in one of those places can't be saved at all.
+
+## Reservations
+Marks outlast a change of artist and a visit to another page. Submitting dates, `c` or reserving clears them. `r` asks for a name and a deadline, from today to the day that the copies leave. That starts as 30 days from today, or the leaving day if it's sooner.
+
+Through its deadline, a reservation commits each copy from leaving to the end of its work's rest. It has then Lapsed, and commits nothing. Until then it's Open, or in Clash if one of its copies wouldn't now be free, leaving this reservation aside. Releasing its last copy removes it, and its number isn't used again.
+
+Only an Open reservation prints a list, as `reservation-1.txt`. It has the name, the dates and the deadline, and each copy's caption and lender. The lender is today's owner, or the first if the copy's records begin later, and "Private collection" for a private one. A list is refused or gets a warning as a history does. Its name and every title, year, medium and named lender are searched, and the warning is about any private lender on it.
 
 ## The records
 The folder has eight CSV files in UTF-8, as in [sample/](sample). They're read at the start, and never changed. Dates are written as 2027-09-15. Works, parties and exhibitions are referred to by their ids, and a copy by its `work` and `number`.
@@ -43,7 +53,7 @@ The folder has eight CSV files in UTF-8, as in [sample/](sample). They're read a
 | shipments.csv | work, number, shipper, from, to, departs, arrives | `arrives` is blank until it's known |
 | loans.csv, promises.csv | work, number, party, exhibition, starts, ends, travel_days | `exhibition` and `ends` may be blank. `travel_days` is each way |
 
-A ninth file, reservations.csv, has a row for each copy that has been reserved. Without it there are no reservations.
+A ninth file, reservations.csv, has a row for each copy that has been reserved. Without it there are no reservations. The program makes it at the first one, and afterward only adds rows and fills in `released`, so columns of your own are kept. A change is saved whole before it's shown. If it can't be saved, or the file has changed since this run last read or wrote it, you're told, and nothing changes.
 
 | Columns | |
 |-|-|
@@ -59,6 +69,9 @@ If a row is malformed or contradicts another, the program names its file and lin
 - A copy is offered while it's with someone who has no loan of it, since the records can't tell a store from a museum. The list says where it is.
 - An old loan with no shipments can claim a much later one. If the copy is sent to that borrower years afterward, it's held back as if for the old loan, until you record the new loan or promise.
 - Any overnight stop away from the borrowers ends the journey back, even at a depot. The rest is counted from there.
+- A run doesn't see reservations that another makes or releases after it has started. It may show a reserved copy as free, or print a list that's out of date, but it can't reserve or release until it's restarted.
+- A program other than this one could lose a change to reservations.csv that it makes in the very instant of a save. Saving an older copy from a spreadsheet loses the reservations made since.
+- If the disk fails just as reservations.csv is replaced, and keeps failing, you're told that the change may be in the file after all.
 
 ## What's proved
 The proofs begin with the records as they were loaded, and end at the rows that are handed to the screen and the text that's handed to a file. They cover the calls that return, and don't rule out a crash.
@@ -68,7 +81,7 @@ The proofs begin with the records as they were loaded, and end at the rows that 
 - A shipment changes only where a copy is. It's accepted exactly when it leaves the place where the copy is, no sooner than the copy got there, and doesn't arrive before it departs. The copy is with the shipper on the way and then where it was sent, and its earlier whereabouts stay as they were.
 
 **Offers**
-- A copy is judged free exactly when its records have begun by the day that it would leave, and no loan, promise or shipment commits it on any day from its departure to the end of its work's rest. A free copy has time for the journeys between the proposal and every loan or promise, and for its whole rest as well if that one is a showing.
+- A copy is judged free exactly when its records have begun by the day that it would leave, and no loan, promise, shipment or unlapsed reservation commits it on any day from its departure to the end of its work's rest. A free copy has time for the journeys between the proposal and every loan or promise, and for its whole rest as well if that one is a showing.
 - A free copy has an owner and whereabouts from the day that it leaves. The start of its records is found to be the obstacle only if nothing commits it.
 - The day that a copy is back is exactly that of the rules in NOTES.md, which `is_back_by` in src/returns.stet states apart from the code. It's never sooner than agreed, and it's as agreed if the loan isn't due yet and no later sale or shipment is on record.
 - A loan's or a promise's borrowers are exactly its party and its exhibition's venue, apart from the gallery itself. That each row is loaded with those borrowers is only tested.
@@ -78,20 +91,29 @@ The proofs begin with the records as they were loaded, and end at the rows that 
 - The days that are put down to a loan's or a promise's travel, each way, and to its rest are just as many as the records give.
 - The search page's rows are just the chosen artist's free copies, all of them and each once, whichever keys led there. With `u` the others are added, and only those are faded and not marked "Free".
 
+**Reservations**
+- A reservation is made exactly when each of its copies is free and needn't have left before today. It gets the number after the highest on record, and a release doesn't lower that. Its name isn't empty, and its deadline is from today to the day of leaving.
+- Reserving gives the reservation to just the copies that were asked for, and releasing takes away just what was asked for. Every other reservation stays as it was, and nothing else that the browser does changes one.
+- Until a reservation lapses, its copy is judged free only for dates that leave both journeys and a whole rest between the two showings. Reservations never change the day that a copy is back.
+- A reservation's copies are found each once, in the search page's order, and each is judged free exactly when it would be without that reservation. It's Lapsed exactly when its deadline has passed, and otherwise Open exactly when all of them are free.
+- The reservations on the screen change only after a save has succeeded. A save asks for the file to be replaced only if it's as this run last saw it, or already holds the new text. That the text says what the screen does, and reads back the same, is only tested.
+- Only an Open reservation has a list. Each copy on it has today's owner as its lender, or else its first, and a lender's name is left out exactly when they asked for privacy. That the copies on it are the reservation's own is only tested.
+
 **Printed histories**
 - A history has a line for every owner up to today, in order, from the day they got the copy to the day the next one did. The first owner's line starts when the copy's records do. An owner's name is left out exactly when they asked for privacy.
-- Whatever the private owners are called, the same owners are listed, and the file is given just that history's text. The program only ever makes folders and new files, and never changes or replaces one.
-- A history is saved only from its own preview: after `y` if it has a warning, and after Enter if it has none. Nothing of the warning is in its text.
+- Whatever the private owners are called, the same owners are listed, and the file is given just that history's text. Printing only ever makes folders and new files, and never changes or replaces one. The program writes nothing else but the reservations, and the limits in package.stet keep that from any other file of the records.
+- A history or a list is saved only from its own preview: after `y` if it has a warning, and after Enter if it has none. Nothing of the warning is in its text.
 
 ## What's checked on every print
-A print is refused exactly when a private party's whole name is found in the title, the year, the medium or a named owner's name. A refused history has no preview, and so can't be saved. Any other gets a warning exactly when part of the name of one of its own private owners, up to today, is found there. Finding a name or its parts, and that those are the places searched, is only tested.
+A print is refused exactly when a private party's whole name is found in the title, the year, the medium or a named owner's name. A refused history has no preview, and so can't be saved. Any other gets a warning exactly when part of the name of one of its own private owners, up to today, is found there. The same goes for a list, whose name is searched too, and whose warning is about its private lenders. Finding a name or its parts, and that those are the places searched, is only tested.
 
 ## What's only tested
 - Reading the CSV files, putting their rows in order and refusing bad ones. Generated records are written out in shuffled rows, and have to load unchanged.
-- Typing and reading the dates, the keys other than those that save a history, and drawing the rows. For generated dates, the screen has to show just the free copies.
+- Marking, which copies `r` and `x` act on, the rows of the list of reservations, and reading and writing their file. Two runs that reserve, release and restart at random have to agree with a plain list. When two save at once, through crashes, power cuts and disk faults, a reservation that was shown has to be kept whole.
+- Typing and reading the dates, the keys other than those that save a history or a list, and drawing the rows. For generated dates, the screen has to show just the free copies.
 - The count of free copies, which commitment is given as the reason for one that isn't free, how any reason is worded, the other pages and the timelines.
 - What a warning says, which owner it names, and that it's in view at 80 by 24.
-- How a history's heading, dates and lines are worded, what its file is called, and that it's the chosen copy's.
+- How a history or a list is worded, what its file is called, and that it's the chosen copy's or reservation's.
 - A few one-line lookups that the claims share with the code, such as `Span.has` and `Register.work`.
 
-One test browses 100,000 copies, which load in about a second.
+One test browses 100,000 copies, which load in about a second. Among them, reserving or releasing takes about 0.2 seconds. A list takes longer the more titles and private parties there are: with 10,000 private parties, about 0.3 seconds for 1,000 copies and 2 for 8,000.

@@ -92,7 +92,7 @@ The proofs begin with the records as they were loaded, and end at the rows that 
 - The search page's rows are just the chosen artist's free copies, all of them and each once, whichever keys led there. With `u` the others are added, and only those are faded and not marked "Free".
 
 **Reservations**
-- A reservation is made exactly when each of its copies is free and needn't have left before today. It gets the number after the highest on record, and a release doesn't lower that. Its name isn't empty, and its deadline is from today to the day of leaving.
+- A reservation is allowed exactly when each of its copies is free and needn't have left before today. It gets the number after the highest on record, and a release doesn't lower that. Its name isn't empty, and its deadline is from today to the day of leaving.
 - Reserving gives the reservation to just the copies that were asked for, and releasing takes away just what was asked for. Every other reservation stays as it was, and nothing else that the browser does changes one.
 - Until a reservation lapses, its copy is judged free only for dates that leave both journeys and a whole rest between the two showings. Reservations never change the day that a copy is back.
 - A reservation's copies are found each once, in the search page's order, and each is judged free exactly when it would be without that reservation. It's Lapsed exactly when its deadline has passed, and otherwise Open exactly when all of them are free.

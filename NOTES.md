@@ -1,7 +1,7 @@
 # Notes
 
 ## Open questions about the spec
-- A list never names a private owner, but it gives each copy's artist. What if the artist is a private owner too? For now she's named as the artist, as in a history, and as a lender she's "Private collection".
+- `d` works on a Lapsed reservation, but what if one of its copies has since been reserved, promised or lent? A new deadline would reserve a copy that isn't free, against rule 7. For now Enter is refused until that copy is released from it. One in Clash hasn't let its copies go, so its deadline can be changed, and it stays in Clash.
 
 ## Rules that must always hold
 1. A sale changes who owns a copy, and never where it is. A shipment changes where it is, and never who owns it.
@@ -10,9 +10,11 @@
 4. A copy that's on record and uncommitted for the whole period is never kept from me.
 5. An owner who asked for privacy is never named in a printed history or a curator's list. One that calls for a warning is never saved unless I pressed `y` at that warning, and a refused one is never saved at all.
 6. A history has no gaps: only its owner can sell a copy, and it can only leave the place where it is. Records that say otherwise are refused, and never skipped.
-7. I can only reserve a free copy. Until that's released or lapses, the copy is never offered for dates that would cut into either showing, its travel or its rest.
-8. A reservation that I've seen made is never lost or altered, unless I release it or its copies. Its number is never used again.
+7. I can only reserve a free copy, and that includes giving a Lapsed reservation a new deadline. Until that's released or lapses, the copy is never offered for dates that would cut into either showing, its travel or its rest.
+8. A reservation that I've seen made is never lost or altered, unless I release it or its copies, or change its deadline. Its number is never used again.
 9. The program never changes the eight files of records. A change to the reservations is saved whole before it's shown, and never over a file that has changed since this run last read or wrote it.
+10. A new deadline leaves the reservation's number, name, dates, travel days and copies as they were.
+11. A deadline that I've seen changed is the same after a restart.
 
 ## Other rules
 - Both ends of a period count, and so do a shipment's days of departure and arrival.
@@ -35,7 +37,7 @@
 - Rows may be in any order, except that a copy's sales on one day are taken in the file's order. Ids ignore case, and other columns are ignored, though no heading may be repeated. All eight files have to be there, even with no rows.
 - Two parties with the same name have to agree about privacy.
 - A month typed as the opening means its first day, and as the closing its last. Dates for which a copy would already have had to leave get a warning, and are still searched.
-- A field of the dates box or the reserving box is reached whenever the focus moves to it, even by a click. After a mistake the focus stays in the last field, so typing goes on from where it was.
+- A field of the dates box, the reserving box or the deadline box is reached whenever the focus moves to it, even by a click. After a mistake the focus stays in the last field, so typing goes on from where it was.
 - The screen names private owners, since it's the registrar's. A printed history calls each "Private collection", and leaves out custody, exhibitions and sales dated after today. It starts on the records' first day, even if the first owner had the copy sooner.
 - A history is refused if its title, year, medium or a named owner's name has the whole name of any private party. A name is there if all of its parts are, in any order, apart from initials and titles such as Dr. So a private Rose White also stops "White Rose". The artist is always named as the artist, even one who is also a private owner.
 - A warning is only about the private owners that the history lists, so not a buyer after today. It names the earliest and counts the others, each once. A name or a list of parts is cut off after eight lines.
@@ -45,9 +47,11 @@
 - Through its deadline, a reservation commits each copy from leaving to the end of its work's rest. "Reserved" is the reason only if no other commitment applies, but it comes before "No record yet".
 - A reservation never counts as a loan or a promise in deciding when a copy is back.
 - A lapsed reservation commits nothing, and isn't on its copies' pages. It stays in the list of reservations until it's released.
-- Marks outlast `u`, a change of artist, a visit to another page, a mistake in the dates and a reservation that's canceled or can't be saved. With no marks, `r` does nothing on a copy that isn't free.
+- Marks outlast `u`, a change of artist, a visit to another page, a mistake in the dates and a reservation that's canceled or can't be saved. A new deadline unmarks just the copies that are then no longer free. With no marks, `r` does nothing on a copy that isn't free.
 - A reservation's name has its spacing tidied as the records' cells do, and loses any control characters. Two reservations may have the same name.
 - A deadline is from today to the day that the copies leave. A month typed as the deadline means its last day.
+- Entering the deadline that a reservation already has is a save like any other, so it's refused if the file has changed. A file that was changed and then changed back counts as unchanged.
 - Reservations of one copy may overlap in the file. Unless one has lapsed, both are then in Clash.
 - On a reservation's page, `p` prints its list, and not the selected copy's history. On a copy's page, `p` always prints the history, and Enter on a "Reserved" row opens that reservation.
+- On a list, an artist who is also a private owner is named as the artist, and is "Private collection" as a lender.
 - A list is refused or warned of by a history's rules. Its name and every title, year, medium and named lender are searched. The warning names the first private lender on the list that it's about, and counts the others.

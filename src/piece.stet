@@ -165,6 +165,12 @@ pub fn Piece.release(edit self, number: Int) {
   @reservations.retain(other => other.number != number)
 }
 
+pub fn Piece.change_deadline(edit self, number: Int, deadline: Day) {
+  for edit reservation in @reservations {
+    if reservation.number == number { reservation.deadline = deadline }
+  }
+}
+
 // Returns whoever has the copy in their hands.
 pub fn Custody.keeper(self) -> PartyId {
   match self {

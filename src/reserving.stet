@@ -211,14 +211,36 @@ pub fn release(edit register: Register, what: Release) {
   }
 }
 
+pub data NoLongerFree {}
+
+// A lapsed reservation takes its copies again, so they have to be free, as they do for a new one.
+pub fn change_deadline(
+  edit register: Register,
+  reservation: Reservation,
+  deadline: Day,
+  today: Day,
+) {
+  if reservation.has_lapsed(today)
+      and standing(register, reservation, today).copies.any(found => found.obstacle is not none) {
+    fail NoLongerFree {}
+  }
+
+  for at in 0..register.pieces.size {
+    register.pieces[at].change_deadline(reservation.number, deadline)
+  }
+}
+
 // A request as it's being typed.
 pub data Form { ids: List<PieceId>, proposal: Proposal, name: Text = "", deadline: Text }
 
 const usual_days_to_decide = 30
 
+pub fn usual_deadline(proposal: Proposal, today: Day) -> Day {
+  min(today + usual_days_to_decide, proposal.trip().first)
+}
+
 pub fn Form.new(take ids: List<PieceId>, proposal: Proposal, today: Day) -> Form {
-  deadline = min(today + usual_days_to_decide, proposal.trip().first)
-  Form { ids, proposal, deadline: days.date_text(deadline) }
+  Form { ids, proposal, deadline: days.date_text(usual_deadline(proposal, today)) }
 }
 
 pub table Mistake | message: Str {
@@ -238,8 +260,13 @@ pub fn Form.request(self, today: Day) -> Request {
 
   name = sheet.as_cell(@name)
   if name.is_empty() { fail Mistake.blank_name }
-  (_, deadline) = filter.first_and_last(@deadline.trim()) else fail Mistake.bad_deadline
-  if deadline < today { fail Mistake.early_deadline }
-  if deadline > @proposal.trip().first { fail Mistake.late_deadline }
+  deadline = parse_deadline(@deadline, @proposal, today)
   Request { ids: @ids, proposal: @proposal, name, deadline }
+}
+
+pub fn parse_deadline(typed: Str, proposal: Proposal, today: Day) -> Day {
+  (_, deadline) = filter.first_and_last(typed.trim()) else fail Mistake.bad_deadline
+  if deadline < today { fail Mistake.early_deadline }
+  if deadline > proposal.trip().first { fail Mistake.late_deadline }
+  deadline
 }

@@ -57,3 +57,39 @@ test "a request's name is tidied, and its deadline may be today, the day of leav
   request = form.request(day("2027-01-07"))
   expect request.name == "Sea and Land" and request.deadline == day(deadline)
 }
+
+// The sample with Coastlines, and with these rows added to one of its files.
+fn coastlines_and(file: Str, rows: Str) -> Register {
+  sample.gallery_with([("reservations.csv", sample.coastlines_rows()), (file, rows)])
+}
+
+test "a new deadline changes nothing else, whether or not the old one has passed" {
+  trees = sample.reservation_rows(2, "Trees", ["birch,1"])
+  spring = "3,Spring,2029-03-01,2029-03-31,7,2027-02-06,tide,1,\n"
+  var register = coastlines_and("reservations.csv", trees + spring)
+  today = day(each("2027-02-06", "2027-02-07"))
+  var expected = standings(register, today)
+  expected[2].reservation.deadline = day("2027-02-20")
+  change_deadline(edit register, coastlines(), day("2027-02-20"), today)
+  expect standings(register, today) == expected
+}
+
+test "a copy that's no longer free stops a new deadline only once the old one has passed" {
+  (file, row) = each(
+    ("reservations.csv", "2,Rival,2027-09-01,2027-11-30,7,2027-02-07,salt,3,"),
+    ("reservations.csv", "2,In its rest,2028-03-13,2028-03-31,7,2027-03-01,tide,1,"),
+    ("promises.csv", "tide,1,aare,edges,2027-10-08,2028-01-23,14"),
+  )
+  var register = coastlines_and(file, row)
+  before = standings(register, day("2027-02-07"))
+  expect change_deadline(
+    edit register,
+    coastlines(),
+    day("2027-02-20"),
+    day("2027-02-07"),
+  ) fails NoLongerFree {}
+  expect standings(register, day("2027-02-07")) == before
+
+  change_deadline(edit register, coastlines(), day("2027-02-20"), day("2027-02-06"))
+  expect standings(register, day("2027-02-07")).last()?.state(day("2027-02-07")) == :clash
+}

@@ -43,10 +43,20 @@ pub fn Saved.with_reservation(self, register: Register, reservation: Reservation
 // Returns the file's text with today's date in the rows that are being released.
 pub fn Saved.with_release(self, register: Register, release: Release, today: Day) -> Text {
   sheet.with_cells(@text(), columns.words().list(), "released", days.date_text(today), row => {
-    row.cell("released").is_empty()
-      and row.cell("reservation").to_int() == release.reservation.number
+    is_held_by(row, release.reservation.number)
       and (release.only is not some(id) or is_about(row, register, register.piece(id)))
   })
+}
+
+// Returns the file's text with a new deadline in the reservation's rows, apart from released ones.
+pub fn Saved.with_deadline(self, number: Int, deadline: Day) -> Text {
+  sheet.with_cells(@text(), columns.words().list(), "deadline", days.date_text(deadline), row => {
+    is_held_by(row, number)
+  })
+}
+
+fn is_held_by(row: Row, reservation_number: Int) -> Bool {
+  row.cell("released").is_empty() and row.cell("reservation").to_int() == reservation_number
 }
 
 fn is_about(row: Row, register: Register, piece: Piece) -> Bool {

@@ -51,6 +51,15 @@ test "a release dates just its own rows, however they're written" {
     == parts.join("2027-02-06;")
 }
 
+test "a new deadline goes in just the reservation's unreleased rows, however they're written" {
+  own = edited
+    + "\r\n\r\ntide;1;\"two\r\nlines\";07;Old one;2027-09-01;2027-11-30;7;2027-02-06; \r\n"
+  others = "tide;2;;7;Old one;2027-09-01;2027-11-30;7;2027-02-06;2027-01-02\r\n"
+    + "tide;4;;8;Old one;2027-09-01;2027-11-30;7;2027-02-06;\r\n"
+  expect Saved { contents: own + others }.with_deadline(7, day("2027-02-20"))
+    == own.replace("2027-02-06", "2027-02-20") + others
+}
+
 test "any name reads back as it was reserved" (typed: Text, signs: [u8; 12], is_edited: Bool) {
   title =
     typed + signs.map(sign => [",", ";", "|", "\"", " ", "'", "=", "\n"][sign % 8]).join("") + "!"

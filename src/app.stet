@@ -14,6 +14,7 @@ pub type Dialog =
   | artist(ArtistPicker)
   | dates(DatesForm)
   | reserve(ReserveForm)
+  | deadline(DeadlineForm)
   | release(Release)
   | preview(Printout)
   | notice(title: Text, message: Text)
@@ -28,6 +29,13 @@ pub data DatesForm {
 
 pub data ReserveForm {
   form: reserving.Form,
+  mistake: reserving.Mistake? = none,
+  editing: Text? = none,
+}
+
+pub data DeadlineForm {
+  reservation: Reservation,
+  typed: Text,
   mistake: reserving.Mistake? = none,
   editing: Text? = none,
 }
@@ -51,8 +59,10 @@ pub type App {
   claim is_up_to_date(@current, @register.value, @filter, @today)
   claim every visit in @trail { is_up_to_date(visit, @register.value, @filter, @today) }
 
-  // Only reserving and releasing change what's on record.
-  claim every method except [reserve, release, commit] { identical(@register, old @register) }
+  // Only reserving, a new deadline and releasing change what's on record.
+  claim every method except [reserve, change_deadline, release, commit] {
+    identical(@register, old @register)
+  }
 
 spec fn is_up_to_date(visit: Visit, register: Register, filter: Filter, today: Day) -> Bool {
   visit.page is not :search or pages.lists_offers(visit.listing.rows, register, filter, today)
@@ -182,6 +192,52 @@ pub fn App.reserve(edit self, form: reserving.Form, path: Path) {
   @open(:reservation(reservation))
 }
 
+pub fn App.ask_for_deadline(edit self, reservation: Reservation) {
+  leaves = reservation.proposal.trip().first
+  if leaves < @today {
+    @dialog = :notice(
+      "Not changed",
+      "This reservation's leaving day has passed. It was {days.date_text(leaves)}.",
+    )
+    return
+  }
+
+  deadline = if reservation.has_lapsed(@today) {
+    reserving.usual_deadline(reservation.proposal, @today)
+  } else {
+    reservation.deadline
+  }
+
+  @dialog = :deadline(DeadlineForm { reservation, typed: days.date_text(deadline) })
+}
+
+// A form with a mistake stays open, to be corrected.
+pub fn App.change_deadline(edit self, reservation: Reservation, typed: Str, path: Path) {
+  claim identical(@register, old @register) or reservation_file.save returned _
+
+  deadline = reserving.parse_deadline(typed, reservation.proposal, @today) catch mistake {
+    if edit @dialog is some(:deadline(box)) { box.mistake = mistake }
+    return
+  }
+
+  var next = copy @register.value
+  reserving.change_deadline(
+    edit next,
+    reservation,
+    deadline,
+    @today,
+  ) catch reserving.NoLongerFree(_) {
+    @dialog = :notice(
+      "Not changed",
+      "This reservation has lapsed, and not all of its copies are still free. Its page shows which aren't, and it can have a new deadline once those are released.",
+    )
+    return
+  }
+
+  text = @saved.with_deadline(reservation.number, deadline)
+  @commit(next, text, path) catch e { @dialog = :notice("Not changed", e.message()) }
+}
+
 // Returns the selected row of the list of reservations, or of one reservation's page.
 pub fn App.selected_release(self) -> Release? {
   match (@current.page, try @selected_link()) {
@@ -204,9 +260,7 @@ pub fn App.release(edit self, release: Release, path: Path) {
 fn App.commit(edit self, take register: Register, text: Str, path: Path) {
   claim if fails { identical(self, old self) } else { reservation_file.save returned _ }
 
-  var trail = (@trail + [@current])
-    .filter(visit => visit.page.exists(register))
-    .map(visit => visit.refreshed(register, @filter, @today))
+  var trail = (@trail + [@current]).filter_map(visit => visit.refreshed(register, @filter, @today))
   current = trail.pop() else panic("the search page is always there")
   @saved = Frozen.of(reservation_file.save(path, @saved, text))
   @register = Frozen.of(register)
@@ -215,12 +269,13 @@ fn App.commit(edit self, take register: Register, text: Str, path: Path) {
   @dialog = none
 }
 
-fn Visit.refreshed(self, register: Register, filter: Filter, today: Day) -> Visit {
-  claim is_up_to_date(result, register, filter, today)
+fn Visit.refreshed(self, register: Register, filter: Filter, today: Day) -> Visit? {
+  claim if result is some(visit) { is_up_to_date(visit, register, filter, today) }
 
-  listing = @page.listing(register, filter, today)
+  page = try @page.refreshed(register)
+  listing = page.listing(register, filter, today)
   last_row = max(listing.rows.size - 1, 0)
-  Visit { ..self, listing: Frozen.of(listing), selected: min(@selected, last_row) }
+  Visit { ..self, page, listing: Frozen.of(listing), selected: min(@selected, last_row) }
 }
 
 // Returns the copy that's open, or else the one that's selected.

@@ -9,6 +9,8 @@ import ./filter
 import ./provenance { Clue, Kind, Printout }
 import ./reserving { Release }
 
+const date_hint = "YYYY-MM-DD or YYYY-MM"
+
 pub fn show(edit app: App, print_folder: Path, reservations_path: Path) {
   match app.dialog else return {
     :artist(_) => ui.dialog("artist", "Artist", () => artist_picker(edit app))
@@ -19,6 +21,12 @@ pub fn show(edit app: App, print_folder: Path, reservations_path: Path) {
       "Reserve",
       width: :fixed(64),
       () => reserve_form(edit app, reservations_path),
+    )
+    :deadline(_) => ui.dialog(
+      "deadline",
+      "Change the deadline",
+      width: :fixed(64),
+      () => deadline_form(edit app, reservations_path),
     )
     :release(release) => confirm_release(edit app, release, reservations_path)
     :preview(printout) => preview(edit app, printout, print_folder)
@@ -50,9 +58,11 @@ fn artist_picker(edit app: App) {
 
 fn dates_form(edit app: App) {
   if edit app.dialog is some(:dates(dates)) {
-    hint = "YYYY-MM-DD or YYYY-MM"
-    if field.show("Opens", edit dates.form.opens, hint, edit dates.editing) { ui.focus("Closes") }
-    if field.show("Closes", edit dates.form.closes, hint, edit dates.editing) {
+    if field.show("Opens", edit dates.form.opens, date_hint, edit dates.editing) {
+      ui.focus("Closes")
+    }
+
+    if field.show("Closes", edit dates.form.closes, date_hint, edit dates.editing) {
       ui.focus("Travel days, each way")
     }
 
@@ -73,13 +83,26 @@ fn reserve_form(edit app: App, reservations_path: Path) {
       "{count} for {proposal.showing().text()}, leaving {days.date_text(proposal.trip().first)}"
     )
     if field.show("Name", edit box.form.name, "", edit box.editing) { ui.focus("Deadline") }
-    is_submitted =
-      field.show("Deadline", edit box.form.deadline, "YYYY-MM-DD or YYYY-MM", edit box.editing)
+    is_submitted = field.show("Deadline", edit box.form.deadline, date_hint, edit box.editing)
     ui.label(box.mistake?.message else "", style: ui.theme().error)
     if is_submitted { app.reserve(box.form, reservations_path) }
   }
 
   footer(edit app, "Enter next, then reserve  Tab move")
+}
+
+fn deadline_form(edit app: App, reservations_path: Path) {
+  if edit app.dialog is some(:deadline(box)) {
+    ui.label("Reservation {box.reservation.number}: {box.reservation.name}")
+    ui.label("Leaving {days.date_text(box.reservation.proposal.trip().first)}")
+    is_submitted = field.show("Deadline", edit box.typed, date_hint, edit box.editing)
+    ui.label(box.mistake?.message else "", style: ui.theme().error)
+    if is_submitted {
+      app.change_deadline(box.reservation, box.typed, reservations_path)
+    }
+  }
+
+  footer(edit app, "Enter change")
 }
 
 fn confirm_release(edit app: App, release: Release, reservations_path: Path) {

@@ -49,10 +49,16 @@ pub fn Page.title(self, register: Register) -> Text {
   }
 }
 
-// A reservation's page goes when its last copy does.
-pub fn Page.exists(self, register: Register) -> Bool {
-  :reservation(reservation) = self else return true
-  register.pieces.any(piece => piece.is_in(reservation.number))
+// A reservation's page takes the terms that are now on record, and goes when its last copy does.
+pub fn Page.refreshed(self, register: Register) -> Page? {
+  :reservation(shown) = self else return self
+  for piece in register.pieces {
+    for reservation in piece.reservations {
+      if reservation.number == shown.number { return :reservation(reservation) }
+    }
+  }
+
+  none
 }
 
 pub fn Page.listing(self, register: Register, filter: Filter, today: Day) -> Listing {

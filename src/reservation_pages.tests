@@ -1,5 +1,6 @@
 import ./desk {
-  Desk, add_record, after_restart, disk_with_sample, down, next_fall, okafor, write_reservations,
+  Desk, add_record, after_restart, disk_with_sample, down, escape, next_fall, okafor,
+  write_reservations,
 }
 import ./sample
 
@@ -89,4 +90,6 @@ test "a long name crowds nothing out at 80 by 24" {
   expect desk.press("\r").contains("\nReserved Coast 海岸")
   expect desk.press("sv").contains("… 2027-09-01 to 2027-11-30 2027-02-06 1 Open")
   expect desk.press("x").contains("y release Esc cancel")
+  box = desk.press("{escape}d")
+  expect box.contains("Reservation 1: Coast 海岸") and box.contains("Enter change Esc cancel")
 }

@@ -27,6 +27,7 @@ pub fn show(edit app: App, print_folder: Path, reservations_path: Path) {
   if app.current.page is :search { search_keys(edit app) }
   if app.chosen_reservation() is some(reservation) {
     if ui.is_pressed(:char('p'), help: "print list") { app.preview_list(reservation) }
+    if ui.is_pressed(:char('d'), help: "deadline") { app.ask_for_deadline(reservation) }
   } else if app.chosen_piece() is some(id) and ui.is_pressed(:char('p'), help: "print") {
     app.preview(id)
   }

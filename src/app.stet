@@ -235,7 +235,15 @@ pub fn App.change_deadline(edit self, reservation: Reservation, typed: Str, path
   }
 
   text = @saved.with_deadline(reservation.number, deadline)
-  @commit(next, text, path) catch e { @dialog = :notice("Not changed", e.message()) }
+  @commit(next, text, path) catch e {
+    @dialog = :notice("Not changed", e.message())
+    return
+  }
+
+  // A mark on a copy that's no longer free couldn't be taken off, and would stop `r`.
+  if @filter.proposal is some(proposal) {
+    @marks.retain(id => @register.obstacle(@register.piece(id), proposal, @today) is none)
+  }
 }
 
 // Returns the selected row of the list of reservations, or of one reservation's page.

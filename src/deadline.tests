@@ -92,6 +92,14 @@ test "a lapsed reservation can't take back a copy that another curator now has" 
   expect desk.press(escape).count(" Open") == 2
 }
 
+test "a copy that a lapsed reservation takes again loses its mark, and the others keep theirs" {
+  var desk = desk_with_coastlines("2027-02-10")
+  expect desk.press("{okafor}{next_fall} {down}{down} ").contains("2 marked")
+  expect desk.press("vd\r{escape}").contains("1 marked 3 of 11 copies free")
+  page = desk.press("rOther\r\r")
+  expect page.contains("Other Open, 1 copy") and page.contains("Low Tide 4/5")
+}
+
 test "a released copy stays released under a new deadline" {
   var desk = desk_with_coastlines()
   _ = desk.press("v\rxyd2027-02-20\r")

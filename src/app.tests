@@ -187,7 +187,7 @@ data Entry { number: Int, dates: Dates, deadline: Int, copies: List<Int> }
 data Dates { opens: Int, closes: Int, travel: Int }
 
 // What a run should know, of the three copies of a work that rests for two days.
-data Model { today: Int = 0, entries: List<Entry> = [], made: Int = 0, changes: Int = 0 }
+data Model { today: Int = 0, entries: List<Entry> = [], made: Int = 0, releases: Int = 0 }
 
 fn date(offset: Int) -> Text { days.date_text(day("2027-01-07") + offset) }
 
@@ -217,14 +217,14 @@ fn Run.new(file: Model, today: Int) -> Run {
   Run { desk, model: Model { ..file, today } }
 }
 
-// Ends a change with `keys`. It takes effect only if this run has seen all of the earlier ones.
+// Ends a change with `keys`. It takes effect only if the file is as this run last saw it.
 fn Run.finish(edit self, keys: Str, changed: Model, edit file: Model) {
-  is_stale = @model.changes != file.changes
+  is_stale = @model != Model { ..file, today: @model.today }
   expect @desk.press(keys).contains("reservations.csv has changed") == is_stale
   if is_stale {
     _ = @desk.press("\r")
   } else {
-    file = Model { ..changed, changes: file.changes + 1 }
+    file = changed
     @model = file
   }
 }
@@ -278,7 +278,32 @@ fn Run.release(edit self, edit rng: random.Rng, edit file: Model) {
   }
 
   changed.entries.retain(entry => not entry.copies.is_empty())
+  changed.releases += 1
   @finish("xy", changed, edit file)
+}
+
+fn Run.change_deadline(edit self, edit rng: random.Rng, edit file: Model) {
+  if @model.entries.is_empty() { return }
+  at = rng.below(@model.entries.size)
+  entry = @model.entries[at]
+  slack = entry.dates.opens - entry.dates.travel - @model.today
+  answer = @desk.press("sv{down.repeat(at)}" + if rng.below(2) == 0 { "d" } else { "\rd" })
+  expect answer.contains("leaving day has passed") == (slack < 0)
+  if slack < 0 {
+    _ = @desk.press(escape)
+    return
+  }
+
+  var changed = copy @model
+  changed.entries[at].deadline = @model.today + rng.below(slack + 1)
+  keys = "{date(changed.entries[at].deadline)}\r"
+  if @model.today > entry.deadline
+      and not entry.copies.all(number => @model.is_free(number, entry.dates)) {
+    expect @desk.press(keys).contains("has lapsed, and not all")
+    _ = @desk.press(escape)
+  } else {
+    @finish(keys, changed, edit file)
+  }
 }
 
 fn Run.check_list(edit self) {
@@ -286,7 +311,9 @@ fn Run.check_list(edit self) {
   expect rows == @model.entries.map(entry => @model.row(entry))
 }
 
-test "two runs that reserve, release and restart on any days agree with a plain list" (seed: Int) {
+test "two runs that reserve, change deadlines, release and restart agree with a plain list" (
+  seed: Int,
+) {
   set_time_limit(120s)
   add_record("works.csv", "ann,Ann,Study,,,3,2")
   for number in 1..=3 {
@@ -295,11 +322,12 @@ test "two runs that reserve, release and restart on any days agree with a plain 
 
   var rng = random.new(seed), file = Model {}
   var runs: List<Run> = [Run(file, 0), Run(file, 0)]
-  for _ in 0..12 {
+  for _ in 0..17 {
     edit run = runs[if rng.below(4) == 0 { 0 } else { 1 }]
-    match rng.below(5) {
+    match rng.below(7) {
       0 => run = Run(file, rng.below(8))
       1 => run.release(edit rng, edit file)
+      2 | 3 => run.change_deadline(edit rng, edit file)
       else => run.reserve(edit rng, edit file)
     }
 

@@ -55,3 +55,28 @@ test "when two runs reserve one copy at once, at most one does, and whatever fai
     expect rows.all(row => row[6] == if row[1] == "Coastlines" { "3" } else { "2" })
   })
 }
+
+test "when two runs change one deadline at once, at most one does, and whatever fails it's kept"
+    with scenarios {
+  set_time_limit(120s)
+  scenarios.run(main.main, autostart: false, () => {
+    write_records()
+    deadlines: List<Text> = ["2027-02-20", "2027-02-25"]
+    programs = deadlines.map(deadline => start_until("vd{deadline}", deadline))
+    seen = simulate(() => {
+      for program in programs { program.type_text("\r") }
+      [0, 1].map(at => comes_to_show(programs[at], "2027-11-30  {deadlines[at]}"))
+    })
+
+    scenarios.power_loss()
+    listed = screen(start_until("v", "Coastlines")).words().list().join(" ")
+    kept = (deadlines + ["2027-02-06"]).filter(deadline => {
+      listed.contains("1 Coastlines 2027-09-01 to 2027-11-30 {deadline} 3 Open")
+    })
+
+    expect kept.size == 1
+    for at, deadline in deadlines {
+      if seen[at] { expect kept == [deadline] }
+    }
+  })
+}

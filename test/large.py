@@ -59,3 +59,16 @@ history, curator_list = sorted(Path("printed").iterdir())
 assert "Private collection" in history.read_text() and "Collector" not in history.read_text()
 assert curator_list.read_text().count("Lender: Private collection") == 100
 assert "Collector" not in curator_list.read_text()
+
+# One lapsed reservation of every copy is given more time.
+with open("records/reservations.csv", "w") as file:
+    print("reservation,name,opens,closes,travel_days,deadline,work,number,released", file=file)
+    for work in range(WORKS):
+        for number in range(1, EDITION_SIZE + 1):
+            print(f"1,All,2027-03-01,2027-03-31,7,2027-01-06,w{work},{number},", file=file)
+
+session = Session("records", "--today", "2027-01-07")
+session.press("d2027-03\r2027-03\r\r", shows="100,000 of 100,000 copies free")
+session.press("vd2027-02-20\r", shows="2027-02-20 100,000 Open")
+session.quit()
+assert Path("records/reservations.csv").read_text().count("2027-02-20") == WORKS * EDITION_SIZE

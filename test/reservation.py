@@ -1,5 +1,5 @@
 #!/usr/bin/env python3
-"""Reserves copies and prints their list with the built program, while a second run is open."""
+"""Reserves, prints, releases and changes a deadline with the built program, in several runs."""
 import shutil
 from pathlib import Path
 
@@ -12,8 +12,8 @@ shutil.copytree(sample, "records", ignore=shutil.ignore_patterns("reservations.c
 records = {path: path.read_bytes() for path in Path("records").iterdir()}
 
 
-def start():
-    return Session("records", "--today", "2027-01-07")
+def start(today="2027-01-07"):
+    return Session("records", "--today", today)
 
 
 first, second = start(), start()
@@ -29,9 +29,16 @@ second.quit()
 third = start()
 third.press("v\r", shows="Open, 3 copies")
 third.press("xy", shows="Open, 2 copies")
+third.press("d2027-02-20\rp\r", shows="reservation-1-v2.txt")
+third.press("\r", shows="Deadline 2027-02-20")
 third.quit()
+
+later = start("2027-02-20")
+later.press("v", shows="2027-02-20 2 Open")
+later.quit()
 
 printed = Path("histories/reservation-1.txt").read_text(encoding="utf-8")
 assert "Lender: Private collection" in printed and "Voss" not in printed, printed
+assert "Deadline: 2027-02-20" in Path("histories/reservation-1-v2.txt").read_text(encoding="utf-8")
 assert all(path.read_bytes() == contents for path, contents in records.items())
 assert set(Path("records").iterdir()) == {*records, Path("records/reservations.csv")}

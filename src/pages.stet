@@ -51,6 +51,17 @@ pub fn Page.title(self, register: Register) -> Text {
 
 // A reservation's page takes the terms that are now on record, and goes when its last copy does.
 pub fn Page.refreshed(self, register: Register) -> Page? {
+  claim if self is :reservation(was) {
+    match result {
+      some(:reservation(now)) => now.number == was.number
+        and any piece in register.pieces { piece.reservations.has(now) }
+      some(_) => false
+      none => every piece in register.pieces { not piece.is_in(was.number) }
+    }
+  } else {
+    result == self
+  }
+
   :reservation(shown) = self else return self
   for piece in register.pieces {
     for reservation in piece.reservations {

@@ -166,6 +166,11 @@ pub fn Piece.release(edit self, number: Int) {
 }
 
 pub fn Piece.change_deadline(edit self, number: Int, deadline: Day) {
+  claim identical(self, Piece { ..old self, reservations: @reservations })
+  claim @reservations == (old @reservations).map(held => {
+    if held.number == number { Reservation { ..held, deadline } } else { held }
+  })
+
   for edit reservation in @reservations {
     if reservation.number == number { reservation.deadline = deadline }
   }

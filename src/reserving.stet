@@ -213,6 +213,18 @@ pub fn release(edit register: Register, what: Release) {
 
 pub data NoLongerFree {}
 
+spec fn has_new_deadline(was: Piece, now: Piece, number: Int, deadline: Day) -> Bool {
+  is_same_copy = now.work == was.work
+    and now.number == was.number
+    and now.ownership == was.ownership
+    and now.custody == was.custody
+    and now.bookings == was.bookings
+  is_same_copy
+    and now.reservations == was.reservations.map(held => {
+      if held.number == number { Reservation { ..held, deadline } } else { held }
+    })
+}
+
 // A lapsed reservation takes its copies again, so they have to be free, as they do for a new one.
 pub fn change_deadline(
   edit register: Register,
@@ -220,6 +232,38 @@ pub fn change_deadline(
   deadline: Day,
   today: Day,
 ) {
+  spec before = old register
+  claim succeeds
+    == (today <= reservation.deadline or every at, piece in before.pieces {
+      if holds(piece, reservation.number) { can_go(before, PieceId(at), reservation, today) }
+    })
+
+  claim if fails { identical(register, before) }
+
+  // Each of its copies has the new deadline, and nothing else changes.
+  claim identical(register, Register { ..before, pieces: register.pieces })
+  claim register.pieces.size == before.pieces.size
+  claim if succeeds {
+    every at, piece in before.pieces {
+      has_new_deadline(piece, register.pieces[at], reservation.number, deadline)
+    }
+  }
+
+  // A lapsed reservation never takes a copy back from another curator.
+  claim if succeeds and today > reservation.deadline {
+    every piece in before.pieces {
+      if holds(piece, reservation.number) { leaves_room(before, piece, reservation, today) }
+    }
+  }
+
+  prove every at in 0..register.pieces.size {
+    if can_go(register, PieceId(at), reservation, today) {
+      leaves_room(register, register.pieces[at], reservation, today)
+    }
+  } by {
+    a_copy_that_can_go_leaves_room(register, at, reservation, today)
+  }
+
   if reservation.has_lapsed(today)
       and standing(register, reservation, today).copies.any(found => found.obstacle is not none) {
     fail NoLongerFree {}
@@ -227,6 +271,50 @@ pub fn change_deadline(
 
   for at in 0..register.pieces.size {
     register.pieces[at].change_deadline(reservation.number, deadline)
+  }
+}
+
+// There's time for both journeys and a whole rest between this showing and any other curator's.
+spec fn leaves_room(
+  register: Register,
+  piece: Piece,
+  reservation: Reservation,
+  today: Day,
+) -> Bool {
+  work = register.works.get(Int(piece.work)) else return false
+  every other in piece.reservations {
+    if other.number != reservation.number and today <= other.deadline {
+      (mine, theirs) = (reservation.proposal, other.proposal)
+      gap = mine.travel_days + theirs.travel_days + work.rest_days
+      theirs.opens - mine.closes > gap or mine.opens - theirs.closes > gap
+    }
+  }
+}
+
+proof fn a_copy_that_can_go_leaves_room(
+  register: Register,
+  at: Size,
+  reservation: Reservation,
+  today: Day,
+) {
+  require at < register.pieces.size
+
+  spec piece = register.pieces[at]
+  claim if can_go(register, PieceId(at), reservation, today) {
+    leaves_room(register, piece, reservation, today)
+  }
+
+  // Otherwise the other reservation would keep the copy on the later of the two departures.
+  if can_go(register, PieceId(at), reservation, today) {
+    spec mine = reservation.proposal
+    spec rest = register.works[Int(piece.work)].rest_days
+    prove every other in piece.reservations {
+      departure =
+        max(mine.opens - mine.travel_days, other.proposal.opens - other.proposal.travel_days)
+      if other.number != reservation.number and commitments.keeps(other, rest, today, departure) {
+        departure > mine.closes + mine.travel_days + rest
+      }
+    }
   }
 }
 
@@ -265,6 +353,12 @@ pub fn Form.request(self, today: Day) -> Request {
 }
 
 pub fn parse_deadline(typed: Str, proposal: Proposal, today: Day) -> Day {
+  // It takes any day from today to the day of leaving, and no other.
+  spec named = filter.first_and_last(typed.trim())
+  claim succeeds
+    == (named is some((_, last)) and today <= last <= proposal.opens - proposal.travel_days)
+  claim if succeeds { named is some((_, last)) and result == last }
+
   (_, deadline) = filter.first_and_last(typed.trim()) else fail Mistake.bad_deadline
   if deadline < today { fail Mistake.early_deadline }
   if deadline > proposal.trip().first { fail Mistake.late_deadline }

@@ -21,13 +21,14 @@ Which of Inés Okafor's photographs could be borrowed next fall? Press `a`, and 
 | `o`, `e` | There, list all owners or all exhibitions |
 | Space, `r` | There, once dates are given: mark or unmark a free copy, and reserve the marked copies or else the selected one |
 | `v` | There, list the reservations |
+| `d` | On a reservation's page or row, change its deadline |
 | `x` | Release the selected reservation, or the selected copy of one. `y` confirms it |
 | ↑ ↓, Enter | Select a row, and open its copy, owner, borrower, shipper, exhibition or reservation |
 | `+`, `-` | Zoom a copy's timelines around the selected row |
 | `p` | Preview the copy's ownership history, or on a reservation's page or row, its list. Enter then saves it as a text file, or `y` if there's a warning |
 | Esc, `s`, `q` | Go back, go back to the search, or quit |
 
-In the dates box and the reserving box, the first thing that you type or paste in a field replaces its text. To edit the text instead, begin with Backspace, Left, Right or another editing key. Enter or Tab alone keeps it.
+In the dates box, the reserving box and the deadline box, the first thing that you type or paste in a field replaces its text. To edit the text instead, begin with Backspace, Left, Right or another editing key. Enter or Tab alone keeps it.
 
 Histories and lists go to `histories/`, or to the folder given by `--out`. Without `--today`, the date is the computer's.
 
@@ -37,6 +38,8 @@ A history calls each private owner "Private collection". If part of that owner's
 Marks outlast a change of artist and a visit to another page. Submitting dates, `c` or reserving clears them. `r` asks for a name and a deadline, from today to the day that the copies leave. That starts as 30 days from today, or the leaving day if it's sooner.
 
 Through its deadline, a reservation commits each copy from leaving to the end of its work's rest. It has then Lapsed, and commits nothing. Until then it's Open, or in Clash if one of its copies wouldn't now be free, leaving this reservation aside. Releasing its last copy removes it, and its number isn't used again.
+
+`d` gives a reservation a sooner or later deadline, from today to the day that the copies leave, and changes nothing else of it. The field starts as the present deadline or, if that has passed, as it would for a new reservation. Once the leaving day has passed, no box opens. A Lapsed reservation takes its copies again, so they all have to be free. If one isn't, you're told, and its page shows which to release first.
 
 Only an Open reservation prints a list, as `reservation-1.txt`. It has the name, the dates and the deadline, and each copy's caption and lender. The lender is today's owner, or the first if the copy's records begin later, and "Private collection" for a private one. A list is refused or gets a warning as a history does. Its name and every title, year, medium and named lender are searched, and the warning is about any private lender on it.
 
@@ -53,12 +56,12 @@ The folder has eight CSV files in UTF-8, as in [sample/](sample). They're read a
 | shipments.csv | work, number, shipper, from, to, departs, arrives | `arrives` is blank until it's known |
 | loans.csv, promises.csv | work, number, party, exhibition, starts, ends, travel_days | `exhibition` and `ends` may be blank. `travel_days` is each way |
 
-A ninth file, reservations.csv, has a row for each copy that has been reserved. Without it there are no reservations. The program makes it at the first one, and afterward only adds rows and fills in `released`, so columns of your own are kept. A change is saved whole before it's shown. If it can't be saved, or the file has changed since this run last read or wrote it, you're told, and nothing changes.
+A ninth file, reservations.csv, has a row for each copy that has been reserved. Without it there are no reservations. The program makes it at the first one, and afterward only adds rows, changes `deadline` and fills in `released`, so columns of your own are kept. A change is saved whole before it's shown. If it can't be saved, or the file has changed since this run last read or wrote it, you're told, and nothing changes.
 
 | Columns | |
 |-|-|
 | reservation, name | Its number, and its name |
-| opens, closes, travel_days, deadline | The exhibition's dates, the travel each way, and the last day that it holds, which is no later than the day of leaving. All rows of a reservation have the same name and the same values here |
+| opens, closes, travel_days, deadline | The exhibition's dates, the travel each way, and the last day that it holds, which is no later than the day of leaving. All unreleased rows of a reservation have the same name and the same values here. A released row keeps the deadline that it had |
 | work, number | The copy |
 | released | Blank, or the day that the copy was released. A released row only keeps its reservation's number from being used again, so leave it there |
 
@@ -69,7 +72,7 @@ If a row is malformed or contradicts another, the program names its file and lin
 - A copy is offered while it's with someone who has no loan of it, since the records can't tell a store from a museum. The list says where it is.
 - An old loan with no shipments can claim a much later one. If the copy is sent to that borrower years afterward, it's held back as if for the old loan, until you record the new loan or promise.
 - Any overnight stop away from the borrowers ends the journey back, even at a depot. The rest is counted from there.
-- A run doesn't see reservations that another makes or releases after it has started. It may show a reserved copy as free, or print a list that's out of date, but it can't reserve or release until it's restarted.
+- A run doesn't see reservations that another makes, changes or releases after it has started. It may show a reserved copy as free, or print a list that's out of date, but it can't reserve, change a deadline or release until it's restarted.
 - A program other than this one could lose a change to reservations.csv that it makes in the very instant of a save. Saving an older copy from a spreadsheet loses the reservations made since.
 - If the disk fails just as reservations.csv is replaced, and keeps failing, you're told that the change may be in the file after all.
 
@@ -93,7 +96,9 @@ The proofs begin with the records as they were loaded, and end at the rows that 
 
 **Reservations**
 - A reservation is allowed exactly when each of its copies is free and needn't have left before today. It gets the number after the highest on record, and a release doesn't lower that. Its name isn't empty, and its deadline is from today to the day of leaving.
-- Reserving gives the reservation to just the copies that were asked for, and releasing takes away just what was asked for. Every other reservation stays as it was, and nothing else that the browser does changes one.
+- Reserving gives the reservation to just the copies that were asked for, and releasing takes away just what was asked for. Every other reservation stays as it was, and nothing else that the browser does changes one, apart from a new deadline.
+- A new deadline goes to each of the reservation's copies. Its number, name, dates, travel days and copies stay as they were, and so does every other reservation.
+- The day that's read from a deadline field is accepted exactly when it's from today to the day of leaving. A reservation is allowed that deadline exactly when it hasn't lapsed, or all of its copies are still free. So a Lapsed one never takes a copy back from another curator: there's time for both journeys and a whole rest between their showings.
 - Until a reservation lapses, its copy is judged free only for dates that leave both journeys and a whole rest between the two showings. Reservations never change the day that a copy is back.
 - A reservation's copies are found each once, in the search page's order, and each is judged free exactly when it would be without that reservation. It's Lapsed exactly when its deadline has passed, and otherwise Open exactly when all of them are free.
 - The reservations on the screen change only after a save has succeeded. A save asks for the file to be replaced only if it's as this run last saw it, or already holds the new text. That the text says what the screen does, and reads back the same, is only tested.
@@ -109,11 +114,11 @@ A print is refused exactly when a private party's whole name is found in the tit
 
 ## What's only tested
 - Reading the CSV files, putting their rows in order and refusing bad ones. Generated records are written out in shuffled rows, and have to load unchanged.
-- Marking, which copies `r` and `x` act on, the rows of the list of reservations, and reading and writing their file. Two runs that reserve, release and restart at random have to agree with a plain list. When two save at once, through crashes, power cuts and disk faults, a reservation that was shown has to be kept whole.
+- Marking, which copies `r` and `x` act on, which reservation `d` acts on, when its box opens and what it starts as, that each page and list then has the new deadline, the rows of the list of reservations, and reading and writing their file. Two runs that reserve, change deadlines, release and restart at random have to agree with a plain list. When two save at once, through crashes, power cuts and disk faults, a reservation or a deadline that was shown has to be kept whole.
 - Typing and reading the dates, the keys other than those that save a history or a list, and drawing the rows. For generated dates, the screen has to show just the free copies.
 - The count of free copies, which commitment is given as the reason for one that isn't free, how any reason is worded, the other pages and the timelines.
 - What a warning says, which owner it names, and that it's in view at 80 by 24.
 - How a history or a list is worded, what its file is called, and that it's the chosen copy's or reservation's.
 - A few one-line lookups that the claims share with the code, such as `Span.has` and `Register.work`.
 
-One test browses 100,000 copies, which load in about a second. Among them, reserving or releasing takes about 0.2 seconds. A list takes longer the more titles and private parties there are: with 10,000 private parties, about 0.3 seconds for 1,000 copies and 2 for 8,000.
+One test browses 100,000 copies, which load in about a second. Among them, reserving or releasing takes about 0.2 seconds, and changing the deadline of a reservation that has them all about 0.7. A list takes longer the more titles and private parties there are: with 10,000 private parties, about 0.3 seconds for 1,000 copies and 2 for 8,000.

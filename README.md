@@ -77,7 +77,7 @@ If a row is malformed or contradicts another, the program names its file and lin
 - If the disk fails just as reservations.csv is replaced, and keeps failing, you're told that the change may be in the file after all.
 
 ## What's proved
-The proofs begin with the records as they were loaded, and end at the rows that are handed to the screen and the text that's handed to a file. They cover the calls that return, and don't rule out a crash.
+The proofs take the records and today's date as they were when the run started. They end at the search page's rows and at the text that's handed to a printed file, so what the other pages show is only tested. They don't rule out a crash.
 
 **Sales and shipments**
 - A sale changes only who owns a copy, and only from its day on. It's accepted exactly when the seller is the latest owner, and it isn't dated before they got it.
@@ -85,32 +85,39 @@ The proofs begin with the records as they were loaded, and end at the rows that 
 
 **Offers**
 - A copy is judged free exactly when its records have begun by the day that it would leave, and no loan, promise, shipment or unlapsed reservation commits it on any day from its departure to the end of its work's rest. A free copy has time for the journeys between the proposal and every loan or promise, and for its whole rest as well if that one is a showing.
-- A free copy has an owner and whereabouts from the day that it leaves. The start of its records is found to be the obstacle only if nothing commits it.
-- The day that a copy is back is exactly that of the rules in NOTES.md, which `is_back_by` in src/returns.stet states apart from the code. It's never sooner than agreed, and it's as agreed if the loan isn't due yet and no later sale or shipment is on record.
+- A free copy has an owner and whereabouts from the day that it leaves. Records that begin too late are the reason against a copy only if nothing commits it.
+- The day that a copy is back follows the rules in NOTES.md, as `is_back_by` in src/returns.stet restates them. It's never sooner than agreed, and it's as agreed if the loan isn't due yet and no later sale or shipment is on record.
 - A loan's or a promise's borrowers are exactly its party and its exhibition's venue, apart from the gallery itself. That each row is loaded with those borrowers is only tested.
 - When a borrower sends a copy back late from a showing, it gets its whole rest after it first stops overnight with its owner or with someone who isn't a borrower. That leaves out a borrower who owns it, and a copy that was sent only after the end.
-- A copy that a borrower keeps overdue isn't offered for any later date, however late it arrived or its records begin. That leaves out a borrower who has another loan or promise of it running today, and a copy that has been with its owner since the loan's last day. For a copy that was sent only after the end, it also leaves out one that has been with a borrower before, since the loan began, and a borrower who has a later loan or promise.
-- If another loan or promise does let that borrower keep it, it's still given the whole journey back, counted from no earlier than today.
-- The days that are put down to a loan's or a promise's travel, each way, and to its rest are just as many as the records give.
+- A copy that a borrower keeps overdue isn't offered for any later date, however late it arrived or its records begin. This proof leaves out three cases:
+  - That borrower has another loan or promise of it running today. It's then still given the whole journey back, counted from no earlier than today.
+  - It has been with its owner since the loan's last day.
+  - It was sent only after the end, and either it had already been to a borrower since the loan began, or that borrower has a later loan or promise.
+- A loan's or a promise's journeys and its rest each last just as many days as the records give.
 - The search page's rows are just the chosen artist's free copies, all of them and each once, whichever keys led there. With `u` the others are added, and only those are faded and not marked "Free".
 
 **Reservations**
+
+The rules for reserving, releasing and a new deadline are proved of the code that decides them. That the boxes give that code what you typed, and then act on its answer, is only tested.
 - A reservation is allowed exactly when each of its copies is free and needn't have left before today. It gets the number after the highest on record, and a release doesn't lower that. Its name isn't empty, and its deadline is from today to the day of leaving.
 - Reserving gives the reservation to just the copies that were asked for, and releasing takes away just what was asked for. Every other reservation stays as it was, and nothing else that the browser does changes one, apart from a new deadline.
 - A new deadline goes to each of the reservation's copies. Its number, name, dates, travel days and copies stay as they were, and so does every other reservation.
-- The day that's read from a deadline field is accepted exactly when it's from today to the day of leaving. A reservation is allowed that deadline exactly when it hasn't lapsed, or all of its copies are still free. So a Lapsed one never takes a copy back from another curator: there's time for both journeys and a whole rest between their showings.
+- A day is accepted as a deadline exactly when it's from today to the day of leaving.
+- A reservation can have a new deadline exactly when it hasn't lapsed, or all of its copies are still free. So a Lapsed one never takes a copy back from another curator: there's time for both journeys and a whole rest between their showings.
 - Until a reservation lapses, its copy is judged free only for dates that leave both journeys and a whole rest between the two showings. Reservations never change the day that a copy is back.
 - A reservation's copies are found each once, in the search page's order, and each is judged free exactly when it would be without that reservation. It's Lapsed exactly when its deadline has passed, and otherwise Open exactly when all of them are free.
-- The reservations on the screen change only after a save has succeeded. A save asks for the file to be replaced only if it's as this run last saw it, or already holds the new text. That the text says what the screen does, and reads back the same, is only tested.
+- The reservations on the screen change only after a save has succeeded. That the saved file says what the screen does, and so is the same after a restart, is only tested.
+- A save replaces the file only if it still has the text that's expected, or already has the new text. That the expected text is what this run last read or wrote is only tested.
 - Only an Open reservation has a list. Each copy on it has today's owner as its lender, or else its first, and a lender's name is left out exactly when they asked for privacy. That the copies on it are the reservation's own is only tested.
 
 **Printed histories**
-- A history has a line for every owner up to today, in order, from the day they got the copy to the day the next one did. The first owner's line starts when the copy's records do. An owner's name is left out exactly when they asked for privacy.
-- Whatever the private owners are called, the same owners are listed, and the file is given just that history's text. Printing only ever makes folders and new files, and never changes or replaces one. The program writes nothing else but the reservations, and the limits in package.stet keep that from any other file of the records.
+- A history has a line for every owner up to today, in order, from the day they got the copy to the day the next one did. The first owner's line starts when the copy's records do. A line leaves out its owner's name exactly when they asked for privacy.
+- Those lines are the same whatever the private owners are called, and the file is given just that history's text. It isn't proved that a private name is nowhere else in a history or a list, such as in a title. See the next section.
+- Printing only makes folders and new files, and never changes or replaces one. The only other thing that the program writes is the reservations. That those never go to one of the eight files isn't proved, but the limits in package.stet enforce it, unless the records are in the folder for printing.
 - A history or a list is saved only from its own preview: after `y` if it has a warning, and after Enter if it has none. Nothing of the warning is in its text.
 
 ## What's checked on every print
-A print is refused exactly when a private party's whole name is found in the title, the year, the medium or a named owner's name. A refused history has no preview, and so can't be saved. Any other gets a warning exactly when part of the name of one of its own private owners, up to today, is found there. The same goes for a list, whose name is searched too, and whose warning is about its private lenders. Finding a name or its parts, and that those are the places searched, is only tested.
+A print is refused exactly when a private party's whole name is found in the title, the year, the medium or a named owner's name. A refused history has no preview, and so can't be saved. Any other gets a warning exactly when part of the name of one of its own private owners, up to today, is found there. The same goes for a list, whose name is searched too, and whose warning is about its private lenders. Finding a name or its parts, and that those are the places searched, is only tested. It misses some names, which [REVIEWS.md](REVIEWS.md) lists.
 
 ## What's only tested
 - Reading the CSV files, putting their rows in order and refusing bad ones. Generated records are written out in shuffled rows, and have to load unchanged.

@@ -45,3 +45,49 @@ README.md or NOTES.md allows each of these. I saw each one, and each could hurt.
 - **Should an old loan with no shipments claim a later one?** A loan of 2024 and a shipment there in December 2028 made a copy "Not returned" for the fall of 2027, while it's at the gallery.
 - **Should other spellings get a warning?** None was given for Anna Müller and "Mueller at Home", Ann O'Neil and "Mrs. ONeil", or Ann Kessler and "AnnKessler01".
 - **Should lost reservations be noticed?** With an older copy of reservations.csv put back, number 2 was given a second time. A file that was cut at the end of a row loaded as a smaller reservation.
+
+## 2027-01-08, of 2e7dcbd
+This is a second review of the same code, which looks where the first didn't. Its bugs are numbered on from the first's, which are all still open. I drove the built program on a terminal, with today as 2027-01-07 unless it says otherwise. Rows are added to a copy of sample/, and searches allow 7 days of travel. "The fall" is 2027-09 to 2027-11.
+
+These held up:
+- 1,000 generated copies with sales, loans, late returns and overdue borrowers, in shuffled rows. In 6,000 search rows, the owner, the whereabouts and whether the copy is free all agreed with a model of my own.
+- The eight files in about 30 forms, such as with other separators and encodings, repeated rows, stray quotes and dates from year 0 to 9999. Each was read rightly or refused with a reason, but for the first two questions below. A linked folder works, and a file that links out of the folder is refused.
+- The pages of owners and exhibitions, and the timelines, with zooming, wide characters and an owner of less than a day.
+- Eight values of `--out`, titles that make awkward file names, seven values of TZ, three signals, and no terminal.
+- Writes that hit a limit on file size. A print, a new deadline and a release each said so, left no stray file and changed nothing.
+- 90,000 copies with 180,000 shipments and 30,000 each of parties, exhibitions and reservations. They loaded in under 2 seconds, and no key took a second. Nor did any for one copy with 1,000 loans.
+
+### Bugs, worst first
+**6. A copy is offered while a venue still has it overdue, if the loan's party is its owner and it was sent late.** That's rare, but there's no warning.
+- Input: Corvid Foundation, which owns and has Low Tide 1/5, puts it in a show at Fotohaus Aare. Add the exhibition `pop,Pop-up,aare,2026-11-06,2026-12-20`, the loan `tide,1,corvid,pop,2026-11-06,2026-11-08,3` and the shipment `tide,1,swift,corvid,aare,2026-11-09,2026-11-10`. Search for the fall.
+- Right: "Not returned", as it is if the party is `aare`. By NOTES.md the venue is a borrower, and a copy that reaches one after the end "has to come back and rest". Aare doesn't own it, and has no next loan or promise of it.
+- Seen: it's Free, with Fotohaus Aare as its whereabouts. `r` reserved it, and the reservation was Open.
+
+**7. An ordinary word is taken for a private party's whole name, and then the print can't be saved at all.**
+- Input: add the party `zz,T. He,yes,no`, who owns nothing. Rename Low Tide to `The Harbor`, and press `p` on a copy. Or name a reservation "The Working Coast", and print its list.
+- Right: both print. Neither names anybody, and NOTES.md says that the parts of a name are matched as whole words, and sets initials aside.
+- Seen: both are refused, with "T. He has asked for privacy, but that name is part of…", and `y` saves nothing. So one such party stops every print that has "the" in a title. `Li Ma` likewise stops `Market in Mali` and `Lima at Night`, `J. Ames` stops `St. James Park`, and `A. T.` stops `Harbor at Night`.
+
+**8. A loan of one day is reopened by a shipment years later, if the copy started home on that day.**
+- Input: add the loan `tide,4,northgate,,2025-05-10,2025-05-10,1`, and the shipments `tide,4,swift,halden,northgate,2025-05-09,2025-05-09`, `tide,4,swift,northgate,halden,2025-05-10,2025-05-11` and `tide,4,swift,halden,northgate,2028-12-01,2028-12-02`. Search for the fall.
+- Right: Low Tide 4/5 is Free, as it is if it starts home on the 11th. NOTES.md says "A loan that came back isn't reopened by a later shipment". README.md's limit is only about a loan with no shipments, and this one has both.
+- Seen: "Not returned 2025-05-11 onward (Northgate Museum)", while the same page has it at the gallery from 2025-05-11 to 2028-12-01.
+
+**9. A copy that came back early is counted as still out, if it's on another journey on the loan's last day.**
+- Input: add the loan `tide,4,northgate,,2026-06-01,2026-11-30,7`, and the shipments `tide,4,swift,halden,northgate,2026-05-28,2026-05-29`, `tide,4,swift,northgate,halden,2026-08-01,2026-08-02` and `tide,4,meridian,halden,okafor,2026-11-30,2027-01-05`. Search for 2027-04 to 2027-05.
+- Right: Low Tide 4/5 is Free, with a rest that ends on 2027-03-07, as it is if the last shipment leaves a day later. It was back in August, and NOTES.md says that "a later shipment doesn't lengthen the rest".
+- Seen: it isn't offered, against rule 4. It's "Not yet back" from Northgate in December, and then "Resting 2027-01-06 to 2027-04-05".
+
+**10. A shipment with no arrival date gets a party blamed as "Not returned", even one who never had the copy.** The copy is rightly held back, but the registrar is sent after the wrong people.
+- Input: add the promise `ferry,2,corvid,,2026-12-01,2027-01-06,0`, a hold that has ended. In the sample, that copy is on its way from the gallery to Daniel Adeyemi. Search for the fall, press `u`, and open Night Ferry 2/3.
+- Right: "In transit". By NOTES.md, "not returned" is for a copy "that a borrower still has after the end, with no shipment out on record".
+- Seen: "Not returned 2027-01-07 onward (Corvid Foundation)". Northgate gets the same after sending a copy back on time (`tide,2,meridian,northgate,voss,2027-03-02,` with today as 2027-03-03). So does Aare, for a loan that hasn't begun (`salt,2,swift,halden,aare,2027-03-05,`).
+
+### For the owner to decide
+I saw each of these. None breaks a rule, and each could hurt.
+- **Should a cell that swallows a row be noticed?** I gave promises.csv a column of notes, with a bare ditto mark (`"`) in its last two rows, as in a text editor. That's valid CSV for one cell of two lines. The last promise was lost with no warning, and Low Tide 5/5 was offered.
+- **Should one of the eight files that's cut short be noticed?** promises.csv cut at the end of a row loaded, and a promised copy was offered. So did loans.csv cut inside its last cell, with 14 days of travel left as 1.
+- **Should a list name whoever will own the copy when it leaves?** With a sale of Low Tide 1/5 on record for 2027-02-01, the list for the fall gave the seller as its lender, and said nothing of the sale.
+- **Should any promise excuse an overdue borrower?** A copy that Northgate had kept for nine months past its loan, with no shipment back, was Free for the fall because of a hold for today alone.
+- **Should a copy that goes early to its next borrower be Free?** One that's booked to reach Aare in August, for a loan in the next April, was Free for the fall. The search page gives only today's whereabouts, so nothing there shows it.
+- **Should rows tell works of one title apart?** Two works called Untitled had the very same rows, and no page shows a work's id. At 80 columns, so did plates 1 and 2 of a series with a long title, so it's easy to reserve the wrong one.

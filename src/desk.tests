@@ -30,6 +30,10 @@ pub fn write_reservations(rows: Str) { io.save(reservations_path, Saved {}.text(
 
 pub fn add_record(file: Str, row: Str) { io.append_lines("records/{file}", row + "\n") }
 
+pub fn rename(file: Str, from: Str, to: Str) {
+  io.save("records/{file}", io.read_text("records/{file}").replace(from, to))
+}
+
 pub type Desk { pub app: App, session: ui.Session }
 
 // Starts the browser on the files as they now are.

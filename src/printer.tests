@@ -1,5 +1,5 @@
 import ./desk {
-  Desk, add_record, after_restart, disk_with_sample, down, escape, next_fall, reserve_three,
+  Desk, add_record, after_restart, disk_with_sample, down, escape, next_fall, rename, reserve_three,
   write_reservations,
 }
 import ./sample
@@ -11,10 +11,6 @@ fn prints() -> List<Text> {
 }
 
 fn printed_list() -> Text { io.read_text("histories/reservation-1.txt") }
-
-fn rename(file: Str, from: Str, to: Str) {
-  io.save("records/{file}", io.read_text("records/{file}").replace(from, to))
-}
 
 test "p and Enter save a reservation's list, from its page or from its row" {
   var desk = Desk()

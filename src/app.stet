@@ -2,6 +2,8 @@
 import ./availability { Proposal }
 import ./days { Day }
 import ./filter { Filter, Form, Mistake }
+import ./freshness { Records }
+import ./load
 import ./pages { Listing, Page, Row }
 import ./piece { Reservation }
 import ./printer
@@ -53,6 +55,7 @@ pub type App {
   pub readonly marks: Set<PieceId> = Set(),
   pub dialog: Dialog? = none,
   last_form: Form = Form {},
+  records: Frozen<Records>,
   saved: Frozen<Saved>,
 }
   // The list of offers is never out of date, whether it's on the screen or waiting behind it.
@@ -64,16 +67,37 @@ pub type App {
     identical(@register, old @register)
   }
 
+  // What the run began with is never forgotten or replaced.
+  claim every method { identical(@records, old @records) }
+
 spec fn is_up_to_date(visit: Visit, register: Register, filter: Filter, today: Day) -> Bool {
   visit.page is not :search or pages.lists_offers(visit.listing.rows, register, filter, today)
 }
 
-pub fn App.new(take register: Register, today: Day, take saved: Saved = Saved {}) -> App {
+// Starts from the files in a folder.
+pub fn App.load(folder: Path, reservations_path: Path, today: Day) -> App {
+  var records = Records(), saved = Saved {}
+  register = load.from_files(name => {
+    if name != reservation_file.name { return records.read(folder, name) }
+    saved = reservation_file.read(reservations_path)
+    saved.text()
+  })
+
+  App.new(register, today, records, saved)
+}
+
+pub fn App.new(
+  take register: Register,
+  today: Day,
+  take records: Records = Records(),
+  take saved: Saved = Saved {},
+) -> App {
   listing = Frozen.of(Page.search.listing(register, Filter {}, today))
   App {
     register: Frozen.of(register),
     today,
     current: Visit { page: :search, listing },
+    records: Frozen.of(records),
     saved: Frozen.of(saved),
   }
 }

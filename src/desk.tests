@@ -5,7 +5,6 @@ import extra/term_ui as ui
 import ./app { App }
 import ./fixtures { day }
 import ./reservation_file { Saved }
-import ./load
 import ./sample
 import ./view
 
@@ -38,12 +37,10 @@ pub type Desk { pub app: App, session: ui.Session }
 
 // Starts the browser on the files as they now are.
 pub fn Desk.new(today: Str = "2027-01-07") -> Desk {
-  saved = reservation_file.read(reservations_path)
-  register = load.from_files(name => {
-    if name == reservation_file.name { saved.text() } else { io.read_text("records/{name}") }
-  })
-
-  Desk { app: App.new(register, day(today), saved), session: ui.Session.new((80, 24)) }
+  Desk {
+    app: App.load("records", reservations_path, day(today)),
+    session: ui.Session.new((80, 24)),
+  }
 }
 
 // Returns the screen after these keys, with each run of spaces made into one.

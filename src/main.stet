@@ -10,11 +10,12 @@ import time
 import zone
 import extra/term_ui as ui
 import ./app { App }
+import ./days { Day }
 import ./dialogs
-import ./load
+import ./freshness { Records }
 import ./printer
-import ./register { Register }
-import ./reservation_file { Saved }
+import ./reservation_file
+import ./reserving
 import ./sheet
 import ./view
 
@@ -29,6 +30,13 @@ claim before printer.save(_, saved) inside dialogs.preview {
     } else {
       dialogs.warning(clues: saved.clues) called and ui.is_pressed(key: :char('y')) returned true
     }
+}
+
+// Nothing but a release is saved until the records have been found unchanged, at that same key.
+claim before printer.save(_, _) inside App.print { Records.check returned _ }
+
+claim before reservation_file.save(_, _, _) inside App.reserve, App.change_deadline, App.release {
+  Records.check returned _ or reserving.release called
 }
 
 // Follows each copy of a gallery's artworks, and finds those that are free for an exhibition.
@@ -65,12 +73,8 @@ fn run_on_screen(edit app: App, print_folder: Path, reservations_path: Path) -> 
 fn local_date() -> time.Date { zone.local(system.time_zone()).to_local(Clock.now()).date }
 
 // Reports what's wrong, and returns none, if the records can't be used.
-fn load_register(folder: Path, reservations_path: Path, edit saved: Saved) -> Register? {
-  load.from_files(name => {
-    if name != reservation_file.name { return io.read_text("{folder}/{name}") }
-    saved = reservation_file.read(reservations_path)
-    saved.text()
-  }) catch e {
+fn load_app(folder: Path, reservations_path: Path, today: Day) -> App? {
+  App.load(folder, reservations_path, today) catch e {
     match e {
       io.Error(failure) => Log.line("whereabouts: {system.unquoted_line(failure.unquoted())}")
       sheet.Refused(refused) => for problem in refused.problems {
@@ -90,9 +94,7 @@ pub fn main() -> u8 {
 
   records = options.folder.path()
   reservations_path: Path = "{records}/reservations.csv"
-  var saved = Saved {}
-  register = load_register(records, reservations_path, edit saved) else return 1
-  var app = App.new(register, today.day_number(), saved)
+  var app = load_app(records, reservations_path, today.day_number()) else return 1
   print_folder: Path = if options.out is some(folder) { folder.path() } else { "histories" }
   ending = run_on_screen(edit app, print_folder, reservations_path) catch e {
     return io.report(1, "whereabouts: can't use the terminal: {e}")

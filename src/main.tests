@@ -3,6 +3,7 @@ import sockets { FakeSignals }
 import system { FakeEnv, FakeLog, FakeStdin, FakeStdout }
 import unix { FakeTerminal }
 import ./desk { disk_with_sample }
+import ./reservation_file { Saved }
 import ./sample
 
 with Env = FakeEnv { vars: Map(), arguments: ["records", "--today", "2027-01-07"] },

@@ -65,6 +65,8 @@ A ninth file, reservations.csv, has a row for each copy that has been reserved. 
 | work, number | The copy |
 | released | Blank, or the day that the copy was released. A released row only keeps its reservation's number from being used again, so leave it there |
 
+The pages may show the old records until you restart. But if one of the eight files differs from what this run read, or can't be read, then saving a history or a list, reserving and changing a deadline are refused. You're told which file, and to restart. A file with the same contents counts as unchanged, and releasing still works.
+
 If a row is malformed or contradicts another, the program names its file and line, and exits with 1. [NOTES.md](NOTES.md) has the finer rules.
 
 ## Limits

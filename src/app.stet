@@ -195,6 +195,11 @@ pub fn App.ask_to_reserve(edit self, proposal: Proposal) {
 pub fn App.reserve(edit self, form: reserving.Form, path: Path) {
   claim identical(@register, old @register) or reservation_file.save returned _
 
+  @records.check() catch stale {
+    @dialog = :notice("Not reserved", stale.message())
+    return
+  }
+
   request = form.request(@today) catch mistake {
     if edit @dialog is some(:reserve(box)) { box.mistake = mistake }
     return
@@ -238,6 +243,11 @@ pub fn App.ask_for_deadline(edit self, reservation: Reservation) {
 // A form with a mistake stays open, to be corrected.
 pub fn App.change_deadline(edit self, reservation: Reservation, typed: Str, path: Path) {
   claim identical(@register, old @register) or reservation_file.save returned _
+
+  @records.check() catch stale {
+    @dialog = :notice("Not changed", stale.message())
+    return
+  }
 
   deadline = reserving.parse_deadline(typed, reservation.proposal, @today) catch mistake {
     if edit @dialog is some(:deadline(box)) { box.mistake = mistake }
@@ -362,6 +372,11 @@ pub fn App.preview_list(edit self, reservation: Reservation) {
 }
 
 pub fn App.print(edit self, printout: Printout, folder: Path) {
+  @records.check() catch stale {
+    @dialog = :notice("Not printed", stale.message())
+    return
+  }
+
   path = printer.save(folder, printout) catch e {
     @dialog = :notice("Not printed", e.unquoted())
     return

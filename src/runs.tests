@@ -1,4 +1,5 @@
 // These tests run several copies of the real main on one simulated machine.
+import time
 import extra/tui
 import server/scenarios { HostProcess, becomes_true, start_command }
 import ./desk { down, next_fall }
@@ -17,8 +18,8 @@ fn comes_to_show(program: HostProcess, text: Str) -> Bool {
 }
 
 // Starts the program, and types keys until it shows the text.
-fn start_until(keys: Str, text: Str) -> HostProcess {
-  program = start_command("records --today 2027-01-07", has_terminal: true)
+fn start_until(keys: Str, text: Str, arguments: Str = "records --today 2027-01-07") -> HostProcess {
+  program = start_command(arguments, has_terminal: true)
   expect comes_to_show(program, "Artwork whereabouts")
   program.type_text(keys)
   expect comes_to_show(program, text)
@@ -78,5 +79,40 @@ test "when two runs change one deadline at once, at most one does, and whatever 
     for at, deadline in deadlines {
       if seen[at] { expect kept == [deadline] }
     }
+  })
+}
+
+fn set_clock(to: Str) {
+  scenarios.move_clock((time.parse(to) else panic("{to} isn't a time")) - Clock.now())
+}
+
+test "after midnight, a run says so and saves nothing, unless it was given the date"
+    with scenarios {
+  scenarios.run(main.main, autostart: false, () => {
+    write_records()
+    set_clock("2027-02-06T23:58:00Z")
+    program = start_until("v", "Open", "records")
+    given = start_until("v", "Open", "records --today 2027-02-06")
+    expect not screen(program).contains("date has changed")
+
+    set_clock("2027-02-07T00:00:01Z")
+    program.type_text("z")
+    expect comes_to_show(program, "The date has changed")
+    before = scenarios.main_host().edit_disk(disk => copy disk.files)
+    for (keys, title) in [
+      ("p\r", "Not printed"),
+      ("\rd2027-02-20\r", "Not changed"),
+      ("\rxy", "Not released"),
+      ("\rsp\r", "Not printed"),
+      ("\r{next_fall}rRival\r\r", "Not reserved"),
+    ] {
+      program.type_text(keys)
+      expect comes_to_show(program, title) and screen(program).contains("│ The date has changed")
+    }
+
+    expect scenarios.main_host().edit_disk(disk => disk.files == before)
+    _ = start_until("v", "Lapsed", "records")
+    given.type_text("p\r")
+    expect comes_to_show(given, "The list is in") and not screen(given).contains("date has changed")
   })
 }

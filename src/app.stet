@@ -2,7 +2,7 @@
 import ./availability { Proposal }
 import ./days { Day }
 import ./filter { Filter, Form, Mistake }
-import ./freshness { Records }
+import ./freshness { Records, Stale }
 import ./load
 import ./pages { Listing, Page, Row }
 import ./piece { Reservation }
@@ -55,6 +55,7 @@ pub type App {
   pub readonly marks: Set<PieceId> = Set(),
   pub dialog: Dialog? = none,
   last_form: Form = Form {},
+  follows_clock: Bool,  // `today` was the computer's date, and wasn't given
   records: Frozen<Records>,
   saved: Frozen<Saved>,
 }
@@ -68,14 +69,16 @@ pub type App {
   }
 
   // What the run began with is never forgotten or replaced.
-  claim every method { identical(@records, old @records) }
+  claim every method {
+    identical(@records, old @records) and @today == old @today and @follows_clock == old @follows_clock
+  }
 
 spec fn is_up_to_date(visit: Visit, register: Register, filter: Filter, today: Day) -> Bool {
   visit.page is not :search or pages.lists_offers(visit.listing.rows, register, filter, today)
 }
 
 // Starts from the files in a folder.
-pub fn App.load(folder: Path, reservations_path: Path, today: Day) -> App {
+pub fn App.load(folder: Path, reservations_path: Path, today: Day, follows_clock: Bool) -> App {
   var records = Records(), saved = Saved {}
   register = load.from_files(name => {
     if name != reservation_file.name { return records.read(folder, name) }
@@ -83,12 +86,13 @@ pub fn App.load(folder: Path, reservations_path: Path, today: Day) -> App {
     saved.text()
   })
 
-  App.new(register, today, records, saved)
+  App.new(register, today, follows_clock, records, saved)
 }
 
 pub fn App.new(
   take register: Register,
   today: Day,
+  follows_clock: Bool = false,
   take records: Records = Records(),
   take saved: Saved = Saved {},
 ) -> App {
@@ -97,9 +101,19 @@ pub fn App.new(
     register: Frozen.of(register),
     today,
     current: Visit { page: :search, listing },
+    follows_clock,
     records: Frozen.of(records),
     saved: Frozen.of(saved),
   }
+}
+
+pub fn App.check_date(self) {
+  // It passes exactly when the date was given, or the computer has just said that it's the same.
+  claim succeeds == (not @follows_clock or any freshness.local_day() returned day { day == @today })
+
+  if not @follows_clock { return }
+  day = freshness.local_day() catch _ { fail Stale.unknown_date }
+  if day != @today { fail Stale.new_date }
 }
 
 pub fn App.selected_link(self) -> Page? { (try @current.listing.rows.get(@current.selected)).link }

@@ -36,9 +36,9 @@ pub fn rename(file: Str, from: Str, to: Str) {
 pub type Desk { pub app: App, session: ui.Session }
 
 // Starts the browser on the files as they now are.
-pub fn Desk.new(today: Str = "2027-01-07") -> Desk {
+pub fn Desk.new(today: Str = "2027-01-07", follows_clock: Bool = false) -> Desk {
   Desk {
-    app: App.load("records", reservations_path, day(today)),
+    app: App.load("records", reservations_path, day(today), follows_clock),
     session: ui.Session.new((80, 24)),
   }
 }

@@ -1,15 +1,24 @@
 // Tells whether what a run began with still holds, since it may be left open for days.
 import io
+import system
+import zone
+import ./days { Day }
 
-pub type Stale = changed(name: Text) | unreadable(name: Text)
+pub type Stale = new_date | unknown_date | changed(name: Text) | unreadable(name: Text)
 
 pub fn Stale.message(self) -> Text {
   match self {
+    :new_date => "The date has changed since this run began. Quit and restart."
+    :unknown_date => "The date can't be read, so it may have changed. Quit and restart."
     :changed(name) =>
       "{name} has changed since this run read it. Quit and restart to see the change."
     :unreadable(name) =>
       "{name} can't be read, so it may have changed. Put that right, then quit and restart."
   }
+}
+
+pub fn local_day() -> Day {
+  zone.local(system.time_zone()).to_local(Clock.now()).date.day_number()
 }
 
 // The files of records, as this run read them.

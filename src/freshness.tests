@@ -1,12 +1,17 @@
-// These tests change the records while the browser is open.
+// These tests change the records or the date while the browser is open.
+import clock { FakeClock }
 import io
+import system { FakeEnv }
 import ./desk {
   Desk, add_record, after_restart, disk_with_sample, down, next_fall, okafor, rename,
   write_reservations,
 }
+import ./fixtures { day }
 import ./sample
 
-with Fs, Disk, FileInfo, FileControl = disk_with_sample()
+with Fs, Disk, FileInfo, FileControl = disk_with_sample(),
+  Clock = FakeClock.new(),
+  Env = FakeEnv.new()
 
 test "a history isn't saved if an owner has asked for privacy since the run began" {
   var desk = Desk()
@@ -47,6 +52,11 @@ table Save | keys: Str                       | last_key: Str {
   deadline | "vd2027-02-20"                  | "\r"
 }
 
+// This name gets the list a warning, so that it's saved by y.
+fn write_voss_years() {
+  write_reservations(sample.reservation_rows(1, "Voss Years", ["tide,1", "tide,2"]))
+}
+
 type Damage = one_byte | cut_short | added_line | not_text | removed | denied
 
 test "any change to any of the files stops any save, until the file is as it was" (
@@ -55,8 +65,7 @@ test "any change to any of the files stops any save, until the file is as it was
   file: u8,
   position: u16,
 ) {
-  // This name gets the list a warning, so that it's saved by y.
-  write_reservations(sample.reservation_rows(1, "Voss Years", ["tide,2"]))
+  write_voss_years()
   (name, was) = sample.files[file % 8]
   (path, at) = ("records/{name}", position % was.size)
   var desk = Desk()
@@ -78,4 +87,57 @@ test "any change to any of the files stops any save, until the file is as it was
   io.save("records/{name}", was)
   before = copy Fs.files
   expect not desk.press("\rs{save.keys}{save.last_key}").contains("Not ") and Fs.files != before
+}
+
+const ms_per_day = 86_400_000
+
+// Starts without --today, in the last second of the day of a reservation's deadline.
+fn desk_before_midnight() -> Desk {
+  write_voss_years()
+  Clock.ms = day("2027-02-07") * ms_per_day - 1000
+  Desk("2027-02-06", follows_clock: true)
+}
+
+test "whichever way the date moves, any page or box says so, and no key then saves anything" {
+  // Each of the pages, the fullest page of a copy, and each of the boxes.
+  keys = each(
+    "",
+    "o",
+    "o\r",
+    "e",
+    "e\r",
+    "v",
+    "v\r",
+    "{next_fall}u\r",
+    "a",
+    "d",
+    "p",
+    "vp",
+    "vx",
+    "vd",
+    "{next_fall}rRival\r",
+    "p\r",
+  )
+  var desk = desk_before_midnight()
+  expect not desk.press(keys).contains("The date")
+  match each(0..4) {
+    0 => Clock.ms += 1000
+    1 => Clock.ms -= ms_per_day
+    2 => Env.vars["TZ"] = "JST-9"
+    else => Env.vars["TZ"] = "No/Such_Place"
+  }
+
+  changes = Fs.changes_tried
+  for key in [down, "y", "\r"] {
+    told = desk.press(key)
+    expect told.contains("The date ") and told.contains("restart") and Fs.changes_tried == changes
+  }
+}
+
+test "any save works all through the day that the run began on" {
+  save = each(Save.all)
+  var desk = desk_before_midnight()
+  Clock.ms = day("2027-02-06") * ms_per_day + each(0, ms_per_day - 1000)
+  before = copy Fs.files
+  expect not desk.press("{save.keys}{save.last_key}").contains("The date") and Fs.files != before
 }

@@ -7,7 +7,6 @@ import screen_io { ScreenIo }
 import system
 import terminal
 import time
-import zone
 import extra/term_ui as ui
 import ./app { App }
 import ./days { Day }
@@ -32,11 +31,14 @@ claim before printer.save(_, saved) inside dialogs.preview {
     }
 }
 
-// Nothing but a release is saved until the records have been found unchanged, at that same key.
-claim before printer.save(_, _) inside App.print { Records.check returned _ }
+// Nothing is saved until the date has been found unchanged, at that same key. Nor is anything but a
+// release until the records have.
+claim before printer.save(_, _) inside App.print {
+  App.check_date returned _ and Records.check returned _
+}
 
 claim before reservation_file.save(_, _, _) inside App.reserve, App.change_deadline, App.release {
-  Records.check returned _ or reserving.release called
+  App.check_date returned _ and (Records.check returned _ or reserving.release called)
 }
 
 // Follows each copy of a gallery's artworks, and finds those that are free for an exhibition.
@@ -70,11 +72,9 @@ fn run_on_screen(edit app: App, print_folder: Path, reservations_path: Path) -> 
   ending
 }
 
-fn local_date() -> time.Date { zone.local(system.time_zone()).to_local(Clock.now()).date }
-
 // Reports what's wrong, and returns none, if the records can't be used.
-fn load_app(folder: Path, reservations_path: Path, today: Day) -> App? {
-  App.load(folder, reservations_path, today) catch e {
+fn load_app(folder: Path, reservations_path: Path, today: Day, follows_clock: Bool) -> App? {
+  App.load(folder, reservations_path, today, follows_clock) catch e {
     match e {
       io.Error(failure) => Log.line("whereabouts: {system.unquoted_line(failure.unquoted())}")
       sheet.Refused(refused) => for problem in refused.problems {
@@ -88,13 +88,14 @@ fn load_app(folder: Path, reservations_path: Path, today: Day) -> App? {
 
 pub fn main() -> u8 {
   options = cli.read<Options>("whereabouts") catch e { return cli.report(e) }
-  today = (options.today else local_date()) catch e {
+  today = (options.today?.day_number() else freshness.local_day()) catch e {
     return io.report(1, "whereabouts: can't tell the date, so give --today: {e}")
   }
 
+  follows_clock = options.today is none
   records = options.folder.path()
   reservations_path: Path = "{records}/reservations.csv"
-  var app = load_app(records, reservations_path, today.day_number()) else return 1
+  var app = load_app(records, reservations_path, today, follows_clock) else return 1
   print_folder: Path = if options.out is some(folder) { folder.path() } else { "histories" }
   ending = run_on_screen(edit app, print_folder, reservations_path) catch e {
     return io.report(1, "whereabouts: can't use the terminal: {e}")

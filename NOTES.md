@@ -15,7 +15,7 @@
 9. The program never changes the eight files of records. A change to the reservations is saved whole before it's shown, and never over a file that has changed since this run last read or wrote it.
 10. A new deadline leaves the reservation's number, name, dates, travel days and copies as they were.
 11. A deadline that I've seen changed is the same after a restart.
-12. Nothing is printed, reserved or given a new deadline from records that have changed since the run began.
+12. Nothing is printed, reserved or given a new deadline from records or a date that have changed since the run began. Nor is anything released once the date has.
 
 ## Other rules
 - Both ends of a period count, and so do a shipment's days of departure and arrival.
@@ -52,7 +52,8 @@
 - A reservation's name has its spacing tidied as the records' cells do, and loses any control characters. Two reservations may have the same name.
 - A deadline is from today to the day that the copies leave. A month typed as the deadline means its last day.
 - Entering the deadline that a reservation already has is a save like any other, so it's refused if the file has changed. A file that was changed and then changed back counts as unchanged.
-- The eight files are checked at the key that saves, before anything that was typed is judged. Any difference counts, even in a column that's ignored. If several differ, the first is named.
+- The date and then the eight files are checked at the key that saves, before anything that was typed is judged. Any difference counts, even in a column that's ignored. If several differ, the first is named.
+- The computer's date also changes if its clock is set back, or its time zone changes. One that can't be read counts as changed, and one that has changed back as unchanged.
 - Reservations of one copy may overlap in the file. Unless one has lapsed, both are then in Clash.
 - On a reservation's page, `p` prints its list, and not the selected copy's history. On a copy's page, `p` always prints the history, and Enter on a "Reserved" row opens that reservation.
 - On a list, an artist who is also a private owner is named as the artist, and is "Private collection" as a lender.

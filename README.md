@@ -30,7 +30,7 @@ Which of Inés Okafor's photographs could be borrowed next fall? Press `a`, and 
 
 In the dates box, the reserving box and the deadline box, the first thing that you type or paste in a field replaces its text. To edit the text instead, begin with Backspace, Left, Right or another editing key. Enter or Tab alone keeps it.
 
-Histories and lists go to `histories/`, or to the folder given by `--out`. Without `--today`, the date is the computer's.
+Histories and lists go to `histories/`, or to the folder given by `--out`. Without `--today`, the date is the computer's. Once that isn't the date that the run began on, every page says so from your next key. Printing, reserving, changing a deadline and releasing are then refused until you restart.
 
 A history calls each private owner "Private collection". If part of that owner's name is in the title, the year, the medium or a named owner's name, as Voss is in "Mrs. Voss at Home", the preview warns you. Enter then saves nothing: `y` saves the history as it stands, and Esc cancels. A history with a private party's whole name in one of those places can't be saved at all.
 

@@ -70,7 +70,9 @@ pub type App {
 
   // What the run began with is never forgotten or replaced.
   claim every method {
-    identical(@records, old @records) and @today == old @today and @follows_clock == old @follows_clock
+    identical(@records, old @records)
+      and @today == old @today
+      and @follows_clock == old @follows_clock
   }
 
 spec fn is_up_to_date(visit: Visit, register: Register, filter: Filter, today: Day) -> Bool {
@@ -114,6 +116,11 @@ pub fn App.check_date(self) {
   if not @follows_clock { return }
   day = freshness.local_day() catch _ { fail Stale.unknown_date }
   if day != @today { fail Stale.new_date }
+}
+
+fn App.check_date_and_records(self) {
+  @check_date()
+  @records.check()
 }
 
 pub fn App.selected_link(self) -> Page? { (try @current.listing.rows.get(@current.selected)).link }
@@ -209,7 +216,7 @@ pub fn App.ask_to_reserve(edit self, proposal: Proposal) {
 pub fn App.reserve(edit self, form: reserving.Form, path: Path) {
   claim identical(@register, old @register) or reservation_file.save returned _
 
-  @records.check() catch stale {
+  @check_date_and_records() catch stale {
     @dialog = :notice("Not reserved", stale.message())
     return
   }
@@ -258,7 +265,7 @@ pub fn App.ask_for_deadline(edit self, reservation: Reservation) {
 pub fn App.change_deadline(edit self, reservation: Reservation, typed: Str, path: Path) {
   claim identical(@register, old @register) or reservation_file.save returned _
 
-  @records.check() catch stale {
+  @check_date_and_records() catch stale {
     @dialog = :notice("Not changed", stale.message())
     return
   }
@@ -305,6 +312,11 @@ pub fn App.selected_release(self) -> Release? {
 
 pub fn App.release(edit self, release: Release, path: Path) {
   claim identical(@register, old @register) or reservation_file.save returned _
+
+  @check_date() catch stale {
+    @dialog = :notice("Not released", stale.message())
+    return
+  }
 
   var next = copy @register.value
   reserving.release(edit next, release)
@@ -386,7 +398,7 @@ pub fn App.preview_list(edit self, reservation: Reservation) {
 }
 
 pub fn App.print(edit self, printout: Printout, folder: Path) {
-  @records.check() catch stale {
+  @check_date_and_records() catch stale {
     @dialog = :notice("Not printed", stale.message())
     return
   }

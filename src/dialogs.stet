@@ -6,6 +6,7 @@ import ./app { App }
 import ./days
 import ./field
 import ./filter
+import ./headings
 import ./provenance { Clue, Kind, Printout }
 import ./reserving { Release }
 
@@ -122,6 +123,7 @@ fn confirm_release(edit app: App, release: Release, reservations_path: Path) {
 
 fn preview(edit app: App, printout: Printout, print_folder: Path) {
   ui.dialog("preview", "Print", width: :fill, height: :fill, () => {
+    headings.date_warning(app)  // This box hides the page.
     warning(printout.kind, printout.clues)
     ui.scroll("sheet", () => ui.text(printout.text))
     if printout.clues.is_empty() {

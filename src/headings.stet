@@ -13,6 +13,7 @@ import ./piece { Piece }
 const bold = Style { bold: true }
 
 pub fn show(edit app: App) {
+  date_warning(app)
   register = app.register
   summary = app.current.listing.summary
   match app.current.page {
@@ -36,6 +37,12 @@ pub fn show(edit app: App) {
       fact("Deadline", days.date_text(reservation.deadline))
     }
     :reservations => headline("Reservations, newest first", summary)
+  }
+}
+
+pub fn date_warning(app: App) {
+  app.check_date() catch stale {
+    ui.text(stale.message(), Style { bold: true, reverse: true, color: :yellow })
   }
 }
 

@@ -117,3 +117,49 @@ test "a warning names the first private lender, and counts each of the others on
   warning = after_restart("vp")
   expect warning.contains("Private owner Ann Corvid") and warning.contains("1 more private owner.")
 }
+
+// Renames Margit Voss, who has owned Low Tide 1/5 and lends 2/5, and renames that work.
+fn desk_renaming(owner: Str, title: Str) -> Desk {
+  rename("parties.csv", "Margit Voss", owner)
+  rename("works.csv", "Low Tide", title)
+  write_reservations(sample.coastlines_rows())
+  Desk()
+}
+
+fn Desk.preview_history(edit self, label: Str) -> Text {
+  @app.open(:piece(sample.find(@app.register, label)))
+  @press("p")
+}
+
+test "a character of a name with no spaces gets a warning, and only y saves the history or list" {
+  (owner, title) = each(
+    ("山田太郎", "山田氏の肖像"),
+    ("王小明", "王先生"),
+    ("김민수", "민수 김"),
+    ("山田太郎 Collection", "太郎の庭"),
+    ("山田太郎", "富士山"),
+  )
+  var desk = desk_renaming(owner, title)
+  preview = if each(false, true) { desk.press("vp") } else { desk.preview_history("{title} 1/5") }
+  expect preview.contains("Private owner {owner}") and desk.press("\r") == preview
+  expect prints().is_empty() and desk.press("y").contains("Printed") and prints().size == 1
+
+  // She never owned this one.
+  _ = desk.press("\r")
+  expect not desk.preview_history("{title} 4/5").contains("Warning")
+  expect desk.press("\r").contains("The history is in")
+}
+
+test "other characters get no warning" {
+  (owner, title) = each(("山田太郎", "海辺"), ("김민수", "바다"))
+  var desk = desk_renaming(owner, title)
+  expect not desk.preview_history("{title} 1/5").contains("Warning")
+  expect desk.press("\r").contains("The history is in")
+}
+
+test "a whole name with no spaces is still refused" {
+  var desk = desk_renaming("山田太郎", "山田太郎の肖像")
+  expect desk.preview_history("山田太郎の肖像 1/5").contains("has asked for privacy")
+  _ = desk.press("y\r")
+  expect prints().is_empty()
+}

@@ -28,3 +28,8 @@ test "the common words tell nothing, in any case" {
 test "another spelling of a part isn't found" {
   expect telling_parts("Müller Hart", [Phrase("Mueller und Harts Erben")]).is_empty()
 }
+
+test "the letters of other scripts aren't parts, however wide they are" {
+  (name, phrase) = each(("Ｖｏｓｓ", "Ｓ　Ｏ　Ｓ"), ("สมชาย", "ชา"), ("田中・太郎", "海・山"))
+  expect telling_parts(name, [Phrase(phrase)]).is_empty()
+}

@@ -1,3 +1,4 @@
+import random
 import unicode
 import ./fixtures { day }
 import ./sample
@@ -177,6 +178,55 @@ test "a whole name stops a history however it's written, and half of one gets a 
     name = person.written(entry, recorded_as)
     expect print_with(name, mention, place) fails WouldName { .. }
     half = print_with(name, "Dr. Max K. {person.family}", place)
-    expect half.clues.size == if entry is :unspaced { 0 } else { 1 }  // That has just one part.
+
+    // With no space, a name in another script has just one part.
+    expect half.clues.size
+      == if entry is :unspaced and person is not :japanese | :korean { 0 } else { 1 }
+  }
+}
+
+// Runs of Chinese, Japanese and Korean characters, as Unicode's charts have them.
+table Block           | first: u32 | last: u32 {
+  common_han          | 0x4e00     | 0x9fff
+  rare_han            | 0x3400     | 0x4dbf
+  supplementary_han   | 0x20000    | 0x2a6df
+  compatibility_han   | 0xf900     | 0xfa6d
+  han_signs           | 0x3005     | 0x3007
+  hiragana            | 0x3041     | 0x3096
+  katakana            | 0x30a1     | 0x30fa
+  kana_signs          | 0x30fc     | 0x30fe
+  half_width_katakana | 0xff66     | 0xff9d
+  bopomofo            | 0x3105     | 0x312f
+  hangul              | 0xac00     | 0xd7a3
+}
+
+// Returns characters that all differ, even once they're normalized.
+fn draw_characters(edit rng: random.Rng, count: Int) -> List<Text> {
+  var drawn = Map<Text, Text>()
+  while drawn.size < count {
+    block = Block.all[rng.below(Block.all.size)]
+    code = block.first + u32(rng.below(block.last - block.first + 1))
+    character = "{Char.of(code) else panic("every block has only characters")}"
+    drawn[unicode.nfkc(character)] = character
+  }
+
+  drawn.values()
+}
+
+test "a history gets a warning exactly when it has any CJK character of a private owner's name" (
+  seed: Int,
+  place: Place,
+) {
+  var rng = random.new(seed), name = ""
+  drawn = draw_characters(edit rng, 6)
+  for character in drawn[..4] {
+    name += character + ["", "", " ", "・", "\u{e0100}", "Ann"][rng.below(6)]
+  }
+
+  for at, character in drawn {
+    mention = drawn[4] + character + drawn[5]
+    for text in [mention, unicode.nfkd(mention)] {
+      expect print_with(name, text, place).clues.size == if at < 4 { 1 } else { 0 }
+    }
   }
 }

@@ -43,6 +43,7 @@
 - A history is refused if its title, year, medium or a named owner's name has the whole name of any private party. A name is there if all of its parts are, in any order, apart from initials and titles such as Dr. So a private Rose White also stops "White Rose". The artist is always named as the artist, even one who is also a private owner.
 - A warning is only about the private owners that the history lists, so not a buyer after today. It names the earliest and counts the others, each once. A name or a list of parts is cut off after eight lines.
 - The parts of a name are matched as whole words, whatever the case and accents. No warning is given for initials, titles or these words, in any case: and, the, of, collection, estate, family, foundation, trust, gallery, museum. A name such as Thế, which differs from one of those ten by an accent, still gets one.
+- Chinese, Japanese and Korean characters include kana and whole Hangul syllables, at any width. Where a longer part of a name was found, a warning gives that in place of its characters.
 - Printing saves a text file that's ready for a printer or an e-mail. The program runs no printer.
 - Printing never replaces a file. A second print of a copy or a list ends in `-v2`.
 - Through its deadline, a reservation commits each copy from leaving to the end of its work's rest. "Reserved" is the reason only if no other commitment applies, but it comes before "No record yet".

@@ -34,6 +34,8 @@ Histories and lists go to `histories/`, or to the folder given by `--out`. Witho
 
 A history calls each private owner "Private collection". If part of that owner's name is in the title, the year, the medium or a named owner's name, as Voss is in "Mrs. Voss at Home", the preview warns you. Enter then saves nothing: `y` saves the history as it stands, and Esc cancels. A history with a private party's whole name in one of those places can't be saved at all.
 
+For the warning alone, each Chinese, Japanese or Korean character of the name counts as a part of it, whether or not the name has spaces.
+
 ## Reservations
 Marks outlast a change of artist and a visit to another page. Submitting dates, `c` or reserving clears them. `r` asks for a name and a deadline, from today to the day that the copies leave. That starts as 30 days from today, or the leaving day if it's sooner.
 
@@ -71,6 +73,7 @@ If a row is malformed or contradicts another, the program names its file and lin
 
 ## Limits
 - Other spellings of a private name aren't found, such as Mueller for Müller or "Harts" for Hart. They get neither a warning nor a refusal.
+- An innocent title may get a warning, since one Chinese, Japanese or Korean character is enough. For the owner 山田太郎, 富士山 (Mount Fuji) gets one.
 - A copy is offered while it's with someone who has no loan of it, since the records can't tell a store from a museum. The list says where it is.
 - An old loan with no shipments can claim a much later one. If the copy is sent to that borrower years afterward, it's held back as if for the old loan, until you record the new loan or promise.
 - Any overnight stop away from the borrowers ends the journey back, even at a depot. The rest is counted from there.

@@ -9,16 +9,20 @@ const common_words: List<Text> = [
   "and", "the", "of", "collection", "estate", "family", "foundation", "trust", "gallery", "museum",
 ]
 
-pub type Phrase { words: List<Text> }
+pub type Phrase { words: List<Text>, characters: List<Char> }
 
 pub fn Phrase.new(text: Str) -> Phrase {
-  // Where a script has no spaces, each character counts as a word.
+  Phrase { words: spaced_words(text), characters: cjk_characters(text) }
+}
+
+// Where a script has no spaces, each character counts as a word.
+fn spaced_words(text: Str) -> List<Text> {
   var apart = ""
   for letter in unicode.graphemes(text) {
     apart += if letter.chars.any(is_unspaced) { " {unicode.nfkc(letter)} " } else { "{letter}" }
   }
 
-  Phrase { words: words(apart) }
+  words(apart)
 }
 
 // A phrase names someone if it has their name as it stands, or has all of its parts in any order.
@@ -60,6 +64,14 @@ pub fn telling_parts(name: Str, phrases: [Phrase]) -> List<Text> {
     }
   }
 
+  // The records can't say where a family name ends, so each of these characters is a part too.
+  for char in cjk_characters(name) {
+    is_given = found.any((part, _) => part.contains("{char}"))
+    if not is_given and phrases.any(phrase => phrase.characters.has(char)) {
+      found["{char}"] = "{char}"
+    }
+  }
+
   found.values()
 }
 
@@ -83,7 +95,7 @@ pub fn words(text: Str) -> List<Text> {
     .map(word => "{word}")
 }
 
-fn letters(text: Str) -> Text { Phrase(text).words.join("") }
+fn letters(text: Str) -> Text { spaced_words(text).join("") }
 
 // Accents count here, since Thế is somebody's name.
 fn is_common(word: Str) -> Bool { common_words.has(unicode.lower(unicode.nfkc(word))) }
@@ -93,4 +105,12 @@ fn is_initial(part: Str) -> Bool { part.char_count() == 1 and not part.chars.any
 fn is_unspaced(char: Char) -> Bool {
   unicode.char_width(char) == 2
     or unicode.script(char) is :katakana | :thai | :lao | :khmer | :myanmar
+}
+
+// Returns a text's Chinese, Japanese and Korean characters, each in its usual form.
+fn cjk_characters(text: Str) -> List<Char> {
+  unicode.nfkc(text).chars.filter(char => {
+    unicode.script(char) is :han | :bopomofo | :hiragana | :katakana | :hangul
+      or char is 'ー' | '〆'  // Unicode gives these two letters no script of their own.
+  })
 }

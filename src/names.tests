@@ -33,3 +33,7 @@ test "the letters of other scripts aren't parts, however wide they are" {
   (name, phrase) = each(("Ｖｏｓｓ", "Ｓ　Ｏ　Ｓ"), ("สมชาย", "ชา"), ("田中・太郎", "海・山"))
   expect telling_parts(name, [Phrase(phrase)]).is_empty()
 }
+
+test "a character is given once, and not if it's in a longer part that was found" {
+  expect telling_parts("山田 山太郎", [Phrase("山田氏と太")]) == ["山田", "太"]
+}

@@ -15,6 +15,16 @@ pub const columns = "reservation name opens closes travel_days deadline work num
 pub data Saved { contents: Text? = none }
 
 pub fn read(path: Path) -> Saved {
+  // It has what was read from the file, or else the folder has nothing of that name, even a link.
+  claim if succeeds {
+    match result.contents {
+      some(contents) => any io.read_text(from, _) returned text {
+        from == path and text == contents
+      }
+      none => any io.exists(at) returned is_there { at == path and not is_there }
+    }
+  }
+
   contents = io.read_text(path) catch io.Error { reason: :missing, .. } { return Saved {} }
   Saved { contents }
 }

@@ -1,3 +1,4 @@
+import file_details
 import ./desk { disk_with_sample, reservations_path }
 import ./fixtures { coastlines, day }
 import ./load
@@ -84,4 +85,30 @@ test "a save that the disk stops either leaves the old file, or says that it may
   _ = save(reservations_path, was, "new") catch e {
     expect read(reservations_path).contents == if e is :unconfirmed { "new" } else { "old" }
   }
+}
+
+type Obstruction = no_drive | empty_drive | file_for_drive | link_to_itself | folder | not_text
+
+test "a file that's listed but can't be read is neither taken for no file nor saved over" {
+  linked: Path = "/drive/reservations.csv"
+  obstruction = each(Obstruction.all)
+  match obstruction {
+    :no_drive => {}
+    :empty_drive => io.make_folders("/drive")
+    :file_for_drive => io.save("/drive", "")
+    :link_to_itself => file_details.make_symlink("reservations.csv", reservations_path)
+    :folder => io.make_folders(reservations_path)
+    :not_text => io.save(reservations_path, [0xff])
+  }
+
+  if not io.exists(reservations_path) { file_details.make_symlink(linked, reservations_path) }
+  before = copy Fs.files
+  if each(false, true) {
+    expect read(reservations_path) fails io.Error { path: "records/reservations.csv", .. }
+  } else {
+    // This run began before anything had that name.
+    expect save(reservations_path, Saved {}, "new") fails _
+  }
+
+  expect Fs.files == before
 }

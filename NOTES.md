@@ -16,6 +16,7 @@
 10. A new deadline leaves the reservation's number, name, dates, travel days and copies as they were.
 11. A deadline that I've seen changed is the same after a restart.
 12. Nothing is printed, reserved or given a new deadline from records or a date that have changed since the run began. Nor is anything released once the date has.
+13. A reserved copy is never offered because its reservation couldn't be read.
 
 ## Other rules
 - Both ends of a period count, and so do a shipment's days of departure and arrival.

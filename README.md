@@ -58,7 +58,7 @@ The folder has eight CSV files in UTF-8, as in [sample/](sample). They're read a
 | shipments.csv | work, number, shipper, from, to, departs, arrives | `arrives` is blank until it's known |
 | loans.csv, promises.csv | work, number, party, exhibition, starts, ends, travel_days | `exhibition` and `ends` may be blank. `travel_days` is each way |
 
-A ninth file, reservations.csv, has a row for each copy that has been reserved. Without it there are no reservations. The program makes it at the first one, and afterward only adds rows, changes `deadline` and fills in `released`, so columns of your own are kept. A change is saved whole before it's shown. If it can't be saved, or the file has changed since this run last read or wrote it, you're told, and nothing changes.
+A ninth file, reservations.csv, has a row for each copy that has been reserved. Without it there are no reservations. It may be a link, as to a shared drive. If the folder lists it and it can't be read, the program names it and exits with 1. The program makes it at the first one, and afterward only adds rows, changes `deadline` and fills in `released`, so columns of your own are kept. A change is saved whole before it's shown. If it can't be saved, or the file has changed since this run last read or wrote it, you're told, and nothing changes.
 
 | Columns | |
 |-|-|

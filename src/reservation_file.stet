@@ -25,8 +25,9 @@ pub fn read(path: Path) -> Saved {
     }
   }
 
-  contents = io.read_text(path) catch io.Error { reason: :missing, .. } { return Saved {} }
-  Saved { contents }
+  // Reading can't tell no file from a link to a drive that's away.
+  if not io.exists(path) { return Saved {} }
+  Saved { contents: io.read_text(path) }
 }
 
 // No file means no reservations.
@@ -95,6 +96,11 @@ pub fn save(path: Path, was: Saved, text: Str) -> Saved {
 
   claim if succeeds {
     Snapshot.replace_if_unchanged returned _ and result.contents == text
+  }
+
+  // A snapshot would take a new link to a drive that's away for no file, and start one there.
+  if was.contents is none {
+    _ = read(path) catch e { fail Unsaved.failed(e) }
   }
 
   now = Saved { contents: copy text }

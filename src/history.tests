@@ -1,0 +1,42 @@
+// These tests read what the search and a copy's page say of a shipment with no arrival date.
+import ./desk { Desk, add_record, after_restart, disk_with_sample, next_fall, okafor }
+import ./sample
+
+with Fs, Disk, FileInfo, FileControl = disk_with_sample()
+
+// Returns a copy's reason for the fall, and those rows of its page that say it's out too long.
+fn verdict(label: Str, today: Str) -> (Text, List<Text>) {
+  var desk = Desk(today)
+  _ = desk.press("{okafor}{next_fall}u")
+  id = sample.find(desk.app.register, label)
+  row = desk.app.current.listing.rows.first_where(row => row.link == :piece(id))
+    else panic("u lists every copy")
+  late = listing(desk.app.register, desk.app.register.piece(id), desk.app.today).rows
+    .filter(entry => entry.cells[2].starts_with("Not "))
+  (row.cells[row.cells.size - 1], late.map(entry => entry.cells.join(" ")))
+}
+
+test "a borrower who has sent a copy back is Not yet back only until it left" {
+  add_record("shipments.csv", "tide,2,meridian,northgate,voss,2027-03-02,")
+  expect verdict("Low Tide 2/5", "2027-03-03")
+    == ("In transit", ["2027-03-01 2027-03-01 Not yet back Northgate Museum, for Northern Light"])
+}
+
+test "an overdue copy is Not returned only until a shipment is on record" {
+  expect verdict("Night Ferry 1/3", "2027-01-07")
+    == ("Not returned", ["2026-09-28 onward Not returned Corvid Foundation, for After Dark"])
+  add_record("shipments.csv", "ferry,1,swift,corvid,halden,2027-02-01,")
+  expect verdict("Night Ferry 1/3", "2027-01-07")
+    == ("In transit", ["2026-09-28 2027-01-31 Not yet back Corvid Foundation, for After Dark"])
+}
+
+test "a party who never had a copy that's in transit isn't blamed" {
+  add_record("promises.csv", "ferry,2,corvid,,2026-12-01,2027-01-06,0")
+  expect verdict("Night Ferry 2/3", "2027-01-07") == ("In transit", [])
+  expect after_restart("{okafor}{next_fall}").contains("6 of 11 copies free")
+}
+
+test "nor is a borrower whose loan hasn't begun" {
+  add_record("shipments.csv", "salt,2,swift,halden,aare,2027-03-05,")
+  expect verdict("Salt Works 2/3", "2027-03-06") == ("In transit", [])
+}

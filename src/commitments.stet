@@ -112,6 +112,31 @@ pub fn of_booking(
     if stage.reason is :rest { lasts(stage.span, rest_days) }
   }
 
+  // A copy is "Not returned" only if its records end with one of the borrowers.
+  spec latest = piece.custody.latest()
+  claim every stage in result {
+    if stage.reason is :unreturned {
+      latest.value is :held_by(holder) and booking.borrowers.has(holder)
+    }
+  }
+
+  // Once a shipment with no arrival date has left, nobody is "Not yet back".
+  claim every stage in result {
+    if stage.reason is :overstay and latest.value is :in_transit(_) {
+      stage.span.last is some(end) and end < latest.day
+    }
+  }
+
+  // If it left before the copy was back, those are just the days that a borrower kept it too long.
+  claim if latest.value is :in_transit(_) and returns.return_day(piece, booking, today) is none {
+    every day: Day {
+      (any stage in result { stage.reason is :overstay and stage.span.has(day) })
+        == (booking.span.last is some(last)
+          and last < day
+          and returns.is_with_borrower(piece, booking, day))
+    }
+  }
+
   claimant = Claimant.party(booking.party)
   outward = Span { first: booking.span.first - booking.travel_days, last: booking.span.first - 1 }
   var stages: List<Commitment> = [

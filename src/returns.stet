@@ -7,7 +7,7 @@ import ./piece { Booking, Piece }
 
 // The spec functions say, a day at a time, when a copy is back. They call none of the code that
 // works it out.
-spec fn is_with_borrower(piece: Piece, booking: Booking, day: Day) -> Bool {
+pub spec fn is_with_borrower(piece: Piece, booking: Booking, day: Day) -> Bool {
   piece.custody.presumed_on(day) is :held_by(holder) and booking.borrowers.has(holder)
 }
 

@@ -32,6 +32,8 @@
 - If a copy is back later than agreed, the loan's travel days are shown last, and the days before them as "Not yet back".
 - The borrowers of a loan or a promise are its party and its exhibition's venue, but never the gallery itself.
 - A copy that a borrower still has after the end, with no shipment out on record, is "not returned", and isn't offered for any later date. That doesn't apply if that borrower has bought it, or has another loan or promise of it running today. The rest then begins after the sale, even one that's still to come, or after the journey back from the last of those loans and promises, which takes at least the first loan's travel days.
+- A copy with a shipment that has no arrival date is never "Not returned". It's "In transit" from the day that it departs. If it wasn't back by then, the days that a borrower kept it after the end are "Not yet back", and days on an earlier journey are just "In transit". Any days before it was sent to the borrower, late, are "Not yet sent", which comes next after "Not yet back" as a reason.
+- A loan's or a promise's rows name its party, even while its exhibition's venue has the copy.
 - A copy that reaches a borrower after the loan has ended belongs to that loan, so it has to come back and rest. There are two exceptions: the borrower owns it when it gets there, or it was sent after the end and arrives nearer to the start of that borrower's next loan or promise. A loan that came back isn't reopened by a later shipment.
 - Until a loan has ended, a copy that's due to reach the borrower after its last day is expected back one journey after it gets there.
 - A promise that names no exhibition, such as a hold for a buyer, is followed by no rest.

@@ -11,6 +11,7 @@ pub table Reason | label: Str {
   unreturned     | "Not returned"
   shipment       | "In transit"
   overstay       | "Not yet back"
+  unsent         | "Not yet sent"
   travel         | "Traveling"
   rest           | "Resting"
   reserved       | "Reserved"
@@ -50,6 +51,10 @@ pub spec fn is_committed(piece: Piece, rest_days: Int, today: Day, day: Int) -> 
 
 pub spec fn covers(commitments: [Commitment], day: Day) -> Bool {
   any commitment in commitments { commitment.span.has(day) }
+}
+
+spec fn is_overstay(commitments: [Commitment], day: Day) -> Bool {
+  any commitment in commitments { commitment.reason is :overstay and commitment.span.has(day) }
 }
 
 spec fn lasts(span: Span, count: Int) -> Bool {
@@ -99,8 +104,13 @@ pub fn of_booking(
   rest_days: DayCount,
   today: Day,
 ) -> List<Commitment> {
+  // They cover the days that it ties the copy up, but may leave a day in transit to its shipment.
   claim every day: Day {
-    covers(result, day) == ties_up(piece, booking, rest_days, today, day)
+    if covers(result, day) {
+      ties_up(piece, booking, rest_days, today, day)
+    } else {
+      not ties_up(piece, booking, rest_days, today, day) or is_with_shipper(piece, day)
+    }
   }
 
   // Each journey and each rest is shown as just as long as the records say.
@@ -130,7 +140,7 @@ pub fn of_booking(
   // If it left before the copy was back, those are just the days that a borrower kept it too long.
   claim if latest.value is :in_transit(_) and returns.return_day(piece, booking, today) is none {
     every day: Day {
-      (any stage in result { stage.reason is :overstay and stage.span.has(day) })
+      is_overstay(result, day)
         == (booking.span.last is some(last)
           and last < day
           and returns.is_with_borrower(piece, booking, day))
@@ -149,6 +159,10 @@ pub fn of_booking(
   ]
   last = booking.span.last else return stages
   back = returns.return_day(piece, booking, today) else {
+    if piece.custody.latest().value is :in_transit(_) {
+      return stages + stays_after(piece, booking, last)
+    }
+
     stages.push(Commitment {
       span: Span { first: last + 1, last: none },
       reason: :unreturned,
@@ -174,6 +188,60 @@ pub fn of_booking(
   }
 
   stages
+}
+
+// Returns the stays between a booking's `last` day and a shipment with no arrival date. A stay with
+// anyone but a borrower is one before the copy was sent to them, late.
+fn stays_after(piece: Piece, booking: Booking, last: Day) -> List<Commitment> {
+  proved require piece.custody.latest().value is :in_transit(_)
+
+  claim every stay in result {
+    stay.reason is :overstay | :unsent
+      and last < stay.span.first
+      and stay.span.last is some(end)
+      and end < piece.custody.latest().day
+  }
+
+  claim every day: Day {
+    if last < day { covers(result, day) or is_with_shipper(piece, day) }
+  }
+
+  claim every day: Day {
+    is_overstay(result, day) == (last < day and returns.is_with_borrower(piece, booking, day))
+  }
+
+  changes = piece.custody.changes
+  var stays = List<Commitment>()
+  for at in 0..changes.size - 1 {
+    // The days before this change have been dealt with.
+    invariant every day: Day {
+      if last < day and at > 0 and day < changes[at].day {
+        covers(stays, day) or is_with_shipper(piece, day)
+      }
+    }
+
+    invariant every day: Day {
+      is_overstay(stays, day)
+        == (last < day
+          and at > 0
+          and day < changes[at].day
+          and returns.is_with_borrower(piece, booking, day))
+    }
+
+    :held_by(holder) = changes[at].value else continue
+
+    // The first holder is taken to have had it before its records too.
+    first = if at == 0 { last + 1 } else { max(last + 1, changes[at].day) }
+    span = Span { first, last: changes[at + 1].day - 1 }
+    if span.is_empty() { continue }
+    stays.push(Commitment {
+      span,
+      reason: if booking.borrowers.has(holder) { :overstay } else { :unsent },
+      claimant: :party(booking.party),
+    })
+  }
+
+  stays
 }
 
 // A promise that names no exhibition only holds the copy, as for a buyer.

@@ -120,7 +120,7 @@ pub fn lanes(register: Register, piece: Piece, proposal: Proposal?, today: Day) 
 
 table stroke_for(reason: Reason) -> Stroke {
   :loan                    => :shown
-  :promise                 => :promised
+  :promise or :unsent      => :promised
   :unreturned or :overstay => :unreturned
   :shipment or :travel     => :travel
   :rest                    => :rest

@@ -7,7 +7,7 @@ with Fs, Disk, FileInfo, FileControl = disk_with_sample()
 // Returns a copy's reason for the fall, and those rows of its page that say it's out too long.
 fn verdict(label: Str, today: Str) -> (Text, List<Text>) {
   var desk = Desk(today)
-  _ = desk.press("{okafor}{next_fall}u")
+  _ = desk.press("{next_fall}u")
   id = sample.find(desk.app.register, label)
   row = desk.app.current.listing.rows.first_where(row => row.link == :piece(id))
     else panic("u lists every copy")
@@ -39,4 +39,32 @@ test "a party who never had a copy that's in transit isn't blamed" {
 test "nor is a borrower whose loan hasn't begun" {
   add_record("shipments.csv", "salt,2,swift,halden,aare,2027-03-05,")
   expect verdict("Salt Works 2/3", "2027-03-06") == ("In transit", [])
+}
+
+test "a borrower isn't blamed for the days that a copy was on the road before its last shipment" {
+  add_record("shipments.csv", "tide,2,meridian,northgate,vault,2027-03-01,2027-03-05")
+  add_record("shipments.csv", "tide,2,swift,vault,voss,2027-03-05,")
+  expect verdict("Low Tide 2/5", "2027-03-06") == ("In transit", [])
+}
+
+test "nor for those before it was sent to them, though it's still kept back then" {
+  add_record("loans.csv", "tide,4,aare,,2026-03-01,2026-03-31,4")
+  add_record("shipments.csv", "tide,4,swift,halden,aare,2028-06-01,2028-06-03")
+  add_record("shipments.csv", "tide,4,swift,aare,halden,2028-07-01,")
+  expect verdict("Low Tide 4/5", "2027-01-07")
+    == (
+      "Not yet sent",
+      [
+        "2026-04-01 2028-05-31 Not yet sent Fotohaus Aare",
+        "2028-06-03 2028-06-30 Not yet back Fotohaus Aare",
+      ],
+    )
+}
+
+test "a borrower with whom a copy's records begin is taken to have kept it since the end" {
+  add_record("copies.csv", "birch,3,2026-12-01,halden,aare")
+  add_record("loans.csv", "birch,3,aare,,2026-03-01,2026-03-31,4")
+  add_record("shipments.csv", "birch,3,swift,aare,halden,2026-12-01,")
+  expect verdict("Birch Study IV 3/3", "2027-01-07")
+    == ("In transit", ["2026-04-01 2026-11-30 Not yet back Fotohaus Aare"])
 }

@@ -47,6 +47,7 @@ pub type Piece {
   pub readonly reservations: List<Reservation> = [],  // including those that have lapsed
 }
   claim @ownership.first_day() == @custody.first_day()  // That's when its records begin.
+  claim @custody.changes[0].value is :held_by(_)
 
 pub fn Piece.new(work: WorkId, number: Int, since: Day, owner: PartyId, holder: PartyId) -> Piece {
   claim result.work == work and result.number == number and result.bookings.is_empty()

@@ -99,6 +99,13 @@ pub fn return_day(piece: Piece, booking: Booking, today: Day) -> Day? {
     if booking.span.last is some(last) { a_settled_copy_stays_as_it_is(piece, booking, last) }
   }
 
+  // A copy that ends up with someone who isn't a borrower has a day on which it's back.
+  claim if result is none
+      and booking.span.last is not none
+      and piece.custody.latest().value is :held_by(holder) {
+    booking.borrowers.has(holder)
+  }
+
   // Nobody counts on a copy that a borrower has kept, without buying it or extending the loan.
   claim if is_overdue(piece, booking, today) { result is none } by {
     an_overdue_copy_is_never_back(piece, booking, today)

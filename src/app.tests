@@ -1,7 +1,7 @@
 import random
 import ./desk {
   Desk, add_record, after_restart, disk_with_sample, down, escape, mark_three, next_fall, okafor,
-  reserve_three,
+  reserve_three, write_reservations,
 }
 import ./fixtures { day }
 import ./sample
@@ -336,4 +336,17 @@ test "two runs that reserve, change deadlines, release and restart agree with a 
 
   var last = Run(file, 0)
   last.check_list()
+}
+
+test "after the highest number, reserving is refused, and the rest still works" {
+  write_reservations(sample.reservation_rows(Int.max_value(), "Coastlines", ["tide,1", "tide,2"]))
+  var desk = Desk()
+  before = copy Fs.files
+  told = desk.press("{okafor}{next_fall}r")
+  expect told.contains("No reservation number is left") and Fs.files == before
+  expect desk.press("\rvp\r").contains("reservation-9223372036854775807.txt")
+  expect desk.press("\rxy").contains("0 reservations")
+
+  // Its number is still used.
+  expect after_restart("{next_fall}r").contains("No reservation number is left")
 }

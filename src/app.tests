@@ -350,3 +350,22 @@ test "after the highest number, reserving is refused, and the rest still works" 
   // Its number is still used.
   expect after_restart("{next_fall}r").contains("No reservation number is left")
 }
+
+test "with the files' numbers at their limits, reserving works or says why not" {
+  top = Int.max_value()
+  (number, last, released) = (each(1, top), each(1, top - 1, top), each("", "2027-01-01"))
+  (rest, travel) = each((0, 0), (3_652_425, 0), (0, 3_652_425))
+  add_record("works.csv", "ann,Ann,Study,,,{top},{rest}")
+  add_record("copies.csv", "ann,{number},0000-01-01,halden,halden")
+  add_record("loans.csv", "tide,1,aare,,9999-12-31,9999-12-31,{travel}")
+  write_reservations("{last},Old,9999-12-31,9999-12-31,0,9999-12-31,tide,1,{released}\n")
+  var desk = Desk()
+  told = desk.press("aann\r{next_fall}r")
+  if last == top {
+    expect told.contains("No reservation number is left")
+  } else {
+    expect desk.press("New\r\r").contains("› Reservation {last + 1}")
+    expect desk.press("d2027-03\rp\r").contains("reservation-{last + 1}.txt")
+    expect after_restart("v").contains("\n{last + 1} ")
+  }
+}

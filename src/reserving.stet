@@ -119,9 +119,10 @@ pub table Refusal | message: Str {
   not_free        | "One of the copies isn't free for those dates."
 }
 
-// Each copy is free, and needn't have left before today.
+// Each copy is free and needn't have left before today, and there's a number left to give.
 spec fn may_reserve(register: Register, ids: [PieceId], proposal: Proposal, today: Day) -> Bool {
-  today <= proposal.opens - proposal.travel_days and every id in ids {
+  has_number = register.last_reservation + 1 <= Int.max_value()
+  has_number and today <= proposal.opens - proposal.travel_days and every id in ids {
     register.pieces.get(Int(id)) is some(piece)
       and register.works.get(Int(piece.work)) is some(work)
       and availability.is_free(piece, work.rest_days, proposal, today)

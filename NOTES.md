@@ -54,6 +54,7 @@
 - A lapsed reservation commits nothing, and isn't on its copies' pages. It stays in the list of reservations until it's released.
 - Marks outlast `u`, a change of artist, a visit to another page, a mistake in the dates and a reservation that's canceled or can't be saved. A new deadline unmarks just the copies that are then no longer free. With no marks, `r` does nothing on a copy that isn't free.
 - A reservation's name has its spacing tidied as the records' cells do, and loses any control characters. Two reservations may have the same name.
+- Once reservation 9223372036854775807 is on record, even as released, `r` is refused because no number is left.
 - A deadline is from today to the day that the copies leave. A month typed as the deadline means its last day.
 - Entering the deadline that a reservation already has is a save like any other, so it's refused if the file has changed. A file that was changed and then changed back counts as unchanged.
 - The date and then the eight files are checked at the key that saves, before anything that was typed is judged. Any difference counts, even in a column that's ignored. If several differ, the first is named.

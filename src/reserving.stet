@@ -115,6 +115,7 @@ pub fn Standing.state(self, today: Day) -> State {
 }
 
 pub table Refusal | message: Str {
+  no_number       | "No reservation number is left, since the highest possible has been used."
   too_late        | "The copies would have had to leave before today."
   not_free        | "One of the copies isn't free for those dates."
 }
@@ -132,6 +133,7 @@ spec fn may_reserve(register: Register, ids: [PieceId], proposal: Proposal, toda
 pub fn refusal(register: Register, ids: [PieceId], proposal: Proposal, today: Day) -> Refusal? {
   claim (result is none) == may_reserve(register, ids, proposal, today)
 
+  if register.last_reservation == Int.max_value() { return :no_number }
   if proposal.trip().first < today { return :too_late }
   if ids.any(id => register.obstacle(register.piece(id), proposal, today) is not none) {
     :not_free

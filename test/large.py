@@ -53,6 +53,12 @@ session.press("sv", shows="201 reservations")
 session.press("\x1b[Bp\r", shows="The list is in")
 session.press("\rxy", shows="200 reservations")
 session.press("s", shows="79,999 of 100,000 copies free")
+
+# The very last row changes, and its file keeps its size.
+promises = Path("records/promises.csv")
+promises.write_text(promises.read_text()[:-2] + "8\n")
+session.press("p\r", shows="promises.csv has changed")
+session.press("\r", shows="copies free")
 session.quit()
 
 history, curator_list = sorted(Path("printed").iterdir())

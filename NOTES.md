@@ -1,7 +1,8 @@
 # Notes
 
 ## Open questions about the spec
-- `d` works on a Lapsed reservation, but what if one of its copies has since been reserved, promised or lent? A new deadline would reserve a copy that isn't free, against rule 7. For now Enter is refused until that copy is released from it. One in Clash hasn't let its copies go, so its deadline can be changed, and it stays in Clash.
+- Should printing a list also be refused once another run has changed reservations.csv? For now only the eight files are checked, so such a list may have an old deadline or a released copy.
+- A copy is sent to its borrower after the loan's end, and later leaves on a shipment with no arrival date. What should the days before it was sent be called? They stay committed, but the borrower didn't have it, so for now they're "Not yet sent".
 
 ## Rules that must always hold
 1. A sale changes who owns a copy, and never where it is. A shipment changes where it is, and never who owns it.

@@ -41,7 +41,7 @@ Marks outlast a change of artist and a visit to another page. Submitting dates, 
 
 Through its deadline, a reservation commits each copy from leaving to the end of its work's rest. It has then Lapsed, and commits nothing. Until then it's Open, or in Clash if one of its copies wouldn't now be free, leaving this reservation aside. Releasing its last copy removes it, and its number isn't used again.
 
-`d` gives a reservation a sooner or later deadline, from today to the day that the copies leave, and changes nothing else of it. The field starts as the present deadline or, if that has passed, as it would for a new reservation. Once the leaving day has passed, no box opens. A Lapsed reservation takes its copies again, so they all have to be free. If one isn't, you're told, and its page shows which to release first.
+`d` gives a reservation a sooner or later deadline, from today to the day that the copies leave, and changes nothing else of it. The field starts as the present deadline or, if that has passed, as it would for a new reservation. Once the leaving day has passed, no box opens. A Lapsed reservation takes its copies again, so they all have to be free. If one isn't, you're told, and its page shows which to release first. One in Clash can have its deadline changed, and stays in Clash.
 
 Only an Open reservation prints a list, as `reservation-1.txt`. It has the name, the dates and the deadline, and each copy's caption and lender. The lender is today's owner, or the first if the copy's records begin later, and "Private collection" for a private one. A list is refused or gets a warning as a history does. Its name and every title, year, medium and named lender are searched, and the warning is about any private lender on it.
 
@@ -78,11 +78,16 @@ If a row is malformed or contradicts another, the program names its file and lin
 - An old loan with no shipments can claim a much later one. If the copy is sent to that borrower years afterward, it's held back as if for the old loan, until you record the new loan or promise.
 - Any overnight stop away from the borrowers ends the journey back, even at a depot. The rest is counted from there.
 - A run doesn't see reservations that another makes, changes or releases after it has started. It may show a reserved copy as free, or print a list that's out of date, but it can't reserve, change a deadline or release until it's restarted.
+- The eight files and the date are checked when you press the key, so a change in the moment between that and the save isn't noticed.
 - A program other than this one could lose a change to reservations.csv that it makes in the very instant of a save. Saving an older copy from a spreadsheet loses the reservations made since.
 - If the disk fails just as reservations.csv is replaced, and keeps failing, you're told that the change may be in the file after all.
 
 ## What's proved
-The proofs take the records and today's date as they were when the run started. They end at the search page's rows and at the text that's handed to a printed file, so what the other pages show is only tested. They don't rule out a crash.
+The proofs take the records and today's date as they were when the run started, and a later change stops a save. They end at the search page's rows and at the text that's handed to a printed file, so what the other pages show is only tested. They don't rule out a crash.
+
+**Changes while it's open**
+- Nothing is printed, reserved or given a new deadline until, at that key, each file of records that the run has kept has been read again and found the same. That it keeps all eight, and that unchanged files let the save go ahead, is only tested.
+- If the run follows the clock, none of those happens, and nothing is released, until the computer has again given the run's own date at that key. That it follows the clock just when there's no `--today`, and how the clock becomes a date, is only tested.
 
 **Sales and shipments**
 - A sale changes only who owns a copy, and only from its day on. It's accepted exactly when the seller is the latest owner, and it isn't dated before they got it.
@@ -99,12 +104,13 @@ The proofs take the records and today's date as they were when the run started. 
   - It has been with its owner since the loan's last day.
   - It was sent only after the end, and either it had already been to a borrower since the loan began, or that borrower has a later loan or promise.
 - A loan's or a promise's journeys and its rest each last just as many days as the records give.
+- A copy is "Not returned" only if its records end with one of that loan's or promise's borrowers, so never if a shipment has no arrival date. Nobody is "Not yet back" from the day that such a shipment departs. If the copy wasn't back by then, it's "Not yet back" on just the days that a borrower had it after the end.
 - The search page's rows are just the chosen artist's free copies, all of them and each once, whichever keys led there. With `u` the others are added, and only those are faded and not marked "Free".
 
 **Reservations**
 
 The rules for reserving, releasing and a new deadline are proved of the code that decides them. That the boxes give that code what you typed, and then act on its answer, is only tested.
-- A reservation is allowed exactly when each of its copies is free and needn't have left before today. It gets the number after the highest on record, and a release doesn't lower that. Its name isn't empty, and its deadline is from today to the day of leaving.
+- A reservation is allowed exactly when each of its copies is free and needn't have left before today, and a number is left. It gets the number after the highest on record, and a release doesn't lower that. Its name isn't empty, and its deadline is from today to the day of leaving.
 - Reserving gives the reservation to just the copies that were asked for, and releasing takes away just what was asked for. Every other reservation stays as it was, and nothing else that the browser does changes one, apart from a new deadline.
 - A new deadline goes to each of the reservation's copies. Its number, name, dates, travel days and copies stay as they were, and so does every other reservation.
 - A day is accepted as a deadline exactly when it's from today to the day of leaving.
@@ -112,6 +118,7 @@ The rules for reserving, releasing and a new deadline are proved of the code tha
 - Until a reservation lapses, its copy is judged free only for dates that leave both journeys and a whole rest between the two showings. Reservations never change the day that a copy is back.
 - A reservation's copies are found each once, in the search page's order, and each is judged free exactly when it would be without that reservation. It's Lapsed exactly when its deadline has passed, and otherwise Open exactly when all of them are free.
 - The reservations on the screen change only after a save has succeeded. That the saved file says what the screen does, and so is the same after a restart, is only tested.
+- Reading the reservations gives the file's text, and finds no file only if the system says that nothing has that name, not even a link. That any other failure stops the program from starting is only tested.
 - A save replaces the file only if it still has the text that's expected, or already has the new text. That the expected text is what this run last read or wrote is only tested.
 - Only an Open reservation has a list. Each copy on it has today's owner as its lender, or else its first, and a lender's name is left out exactly when they asked for privacy. That the copies on it are the reservation's own is only tested.
 
@@ -129,6 +136,7 @@ A print is refused exactly when a private party's whole name is found in the tit
 - Marking, which copies `r` and `x` act on, which reservation `d` acts on, when its box opens and what it starts as, that each page and list then has the new deadline, the rows of the list of reservations, and reading and writing their file. Two runs that reserve, change deadlines, release and restart at random have to agree with a plain list. When two save at once, through crashes, power cuts and disk faults, a reservation or a deadline that was shown has to be kept whole.
 - Typing and reading the dates, the keys other than those that save a history or a list, and drawing the rows. For generated dates, the screen has to show just the free copies.
 - The count of free copies, which commitment is given as the reason for one that isn't free, how any reason is worded, the other pages and the timelines.
+- That every page says when the date has changed, and which file a refusal names.
 - What a warning says, which owner it names, and that it's in view at 80 by 24.
 - How a history or a list is worded, what its file is called, and that it's the chosen copy's or reservation's.
 - A few one-line lookups that the claims share with the code, such as `Span.has` and `Register.work`.

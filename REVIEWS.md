@@ -1,4 +1,5 @@
 # Reviews
+Bugs 1, 3, 4, 5 and 10 have since been fixed, and a run now notices that the eight files have changed. Bugs 2 and 6 to 9 are still open.
 
 ## 2027-01-08, of f12f31c
 I drove the built program on a terminal, from copies of sample/. Today is 2027-01-07 unless it says otherwise.

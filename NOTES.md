@@ -1,23 +1,14 @@
 # Notes
 
-## Open questions about the spec
-- Should printing a list also be refused once another run has changed reservations.csv? For now only the eight files are checked, so such a list may have an old deadline or a released copy.
-- A copy is sent to its borrower after the loan's end, and later leaves on a shipment with no arrival date. What should the days before it was sent be called? They stay committed, but the borrower didn't have it, so for now they're "Not yet sent".
-
 ## Rules that must always hold
-1. A sale changes who owns a copy, and never where it is. A shipment changes where it is, and never who owns it.
-2. I'm never offered a copy that's lent, promised, reserved or traveling on any day that I need it, counting the journeys there and back and its rest afterward. Nor am I offered one that would have to leave before its records begin.
-3. A copy gets its whole rest from light between two showings, whichever of them is mine.
-4. A copy that's on record and uncommitted for the whole period is never kept from me.
-5. An owner who asked for privacy is never named in a printed history or a curator's list. One that calls for a warning is never saved unless I pressed `y` at that warning, and a refused one is never saved at all.
-6. A history has no gaps: only its owner can sell a copy, and it can only leave the place where it is. Records that say otherwise are refused, and never skipped.
-7. I can only reserve a free copy, and that includes giving a Lapsed reservation a new deadline. Until that's released or lapses, the copy is never offered for dates that would cut into either showing, its travel or its rest.
-8. A reservation that I've seen made is never lost or altered, unless I release it or its copies, or change its deadline. Its number is never used again.
-9. The program never changes the eight files of records. A change to the reservations is saved whole before it's shown, and never over a file that has changed since this run last read or wrote it.
-10. A new deadline leaves the reservation's number, name, dates, travel days and copies as they were.
-11. A deadline that I've seen changed is the same after a restart.
-12. Nothing is printed, reserved or given a new deadline from records or a date that have changed since the run began. Nor is anything released once the date has.
-13. A reserved copy is never offered because its reservation couldn't be read.
+1. A sale changes who owns a copy, and never where it is. Only a shipment changes where it is, and that never changes who owns it.
+2. A history has no gaps: only its owner can sell a copy, and it can only leave the place where it is. Records that say otherwise are refused, and never skipped.
+3. I'm offered a copy exactly when its records have begun by the day that it leaves, and it isn't lent, promised, reserved or traveling on any day that I need it. Those days include both journeys and its rest from light, so it gets its whole rest between two showings, whichever of them is mine. A reserved copy is never offered because its reservation couldn't be read.
+4. I can only reserve a free copy, and that includes giving a Lapsed reservation a new deadline.
+5. A reservation stays as I last saw it, even after a restart, unless I release it or its copies, or give it a new deadline, which changes nothing else of it. So each change is saved whole before it's shown, and never over a file that has changed since this run last read or wrote it. A reservation's number is never used again.
+6. An owner who asked for privacy is never named in a printed history or a curator's list. One that calls for a warning is never saved unless I pressed `y` at that warning, and a refused one is never saved at all.
+7. The program never changes the eight files of records, and printing never replaces a file.
+8. Nothing is printed, reserved or given a new deadline from records or a date that have changed since the run began. Nor is anything released once the date has.
 
 ## Other rules
 - Both ends of a period count, and so do a shipment's days of departure and arrival.
@@ -25,7 +16,6 @@
 - A copy is offered while it's with someone who neither owns it nor has it on loan. That includes a copy that went early to its next borrower, or went to an old one again after it came back.
 - A copy can leave on the first day of its records. If it would have to leave sooner, the reason is "No record yet", unless another reason applies too.
 - For a loan or a promise from before a copy's records begin, its first owner and holder are taken to have had it then too.
-- Only a shipment moves a copy. A loan commits it, but doesn't move it.
 - A loan or a promise commits a copy for all of its dates and travel days, even if the copy comes back early. Each venue of a tour needs its own row.
 - Only loans, promises to exhibitions and reservations are followed by a rest. Time with an owner isn't.
 - Days in a crate aren't rest, which begins after the journey back. That journey ends at the first overnight stop away from the borrowers, even a depot, and a later shipment doesn't lengthen the rest.
@@ -49,9 +39,8 @@
 - The parts of a name are matched as whole words, whatever the case and accents. No warning is given for initials, titles or these words, in any case: and, the, of, collection, estate, family, foundation, trust, gallery, museum. A name such as Thế, which differs from one of those ten by an accent, still gets one.
 - Chinese, Japanese and Korean characters include kana and whole Hangul syllables, at any width. Where a longer part of a name was found, a warning gives that in place of its characters.
 - Printing saves a text file that's ready for a printer or an e-mail. The program runs no printer.
-- Printing never replaces a file. A second print of a copy or a list ends in `-v2`.
+- A second print of a copy or a list ends in `-v2`.
 - Through its deadline, a reservation commits each copy from leaving to the end of its work's rest. "Reserved" is the reason only if no other commitment applies, but it comes before "No record yet".
-- A reservation never counts as a loan or a promise in deciding when a copy is back.
 - A lapsed reservation commits nothing, and isn't on its copies' pages. It stays in the list of reservations until it's released.
 - Marks outlast `u`, a change of artist, a visit to another page, a mistake in the dates and a reservation that's canceled or can't be saved. A new deadline unmarks just the copies that are then no longer free. With no marks, `r` does nothing on a copy that isn't free.
 - A reservation's name has its spacing tidied as the records' cells do, and loses any control characters. Two reservations may have the same name.
@@ -59,8 +48,9 @@
 - A deadline is from today to the day that the copies leave. A month typed as the deadline means its last day.
 - Entering the deadline that a reservation already has is a save like any other, so it's refused if the file has changed. A file that was changed and then changed back counts as unchanged.
 - The date and then the eight files are checked at the key that saves, before anything that was typed is judged. Any difference counts, even in a column that's ignored. If several differ, the first is named.
+- Printing a list doesn't check reservations.csv, so the list has the reservation as this run knows it.
 - The computer's date also changes if its clock is set back, or its time zone changes. One that can't be read counts as changed, and one that has changed back as unchanged.
 - Reservations of one copy may overlap in the file. Unless one has lapsed, both are then in Clash.
-- On a reservation's page, `p` prints its list, and not the selected copy's history. On a copy's page, `p` always prints the history, and Enter on a "Reserved" row opens that reservation.
+- On a reservation's page, `p` prints its list, and not the selected copy's history. On a copy's page, Enter on a "Reserved" row opens that reservation.
 - On a list, an artist who is also a private owner is named as the artist, and is "Private collection" as a lender.
 - A list is refused or warned of by a history's rules. Its name and every title, year, medium and named lender are searched. The warning names the first private lender on the list that it's about, and counts the others.

@@ -129,6 +129,16 @@ test "a run that hasn't seen another's change can't change a deadline" {
   expect sample.files.all(((name, contents)) => Fs.files["records/{name}"] == contents)
 }
 
+test "nor can it keep the deadline that it knows, though its list still prints with that one" {
+  var first = desk_with_coastlines(), second = Desk()
+  _ = second.press("vd2027-02-20\r")
+  told = first.press("vd\r")
+  expect told.contains("Not changed") and told.contains("reservations.csv has changed")
+  expect first.press("\rp\r").contains("The list is in")
+  expect io.read_text("histories/reservation-1.txt").contains("Deadline: 2027-02-06")
+  expect after_restart("v").contains("2027-02-20 3 Open")
+}
+
 test "a deadline that can't be saved says so, and changes nothing" {
   var desk = desk_with_coastlines()
   before = desk.press("v\r")

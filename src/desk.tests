@@ -58,3 +58,8 @@ pub fn after_restart(keys: Str, today: Str = "2027-01-07") -> Text {
   var desk = Desk(today)
   desk.press(keys)
 }
+
+// Returns what the box on a screen says, as one line.
+pub fn box_text(screen: Str) -> Text {
+  screen.lines().filter_map(line => line.split_text("│").get(1)?.trim()).join(" ")
+}

@@ -44,6 +44,20 @@ test "a new promise stops reserving, a deadline and a list until it's undone, bu
   expect desk.press("\rp\r").contains("The list is in")
 }
 
+test "the first file that has changed is named, before what was typed is judged" {
+  var desk = Desk()
+  marked = desk.press("{next_fall} ")
+  _ = desk.press("r")
+  add_record("promises.csv", "tide,4,aare,edges,2027-10-08,2028-01-23,14")
+  add_record("parties.csv", "newcomer,Ann Newcomer,no,no")
+  told = desk.press("\r\r")
+  expect told.contains("Not reserved")
+  expect told.contains("parties.csv has changed since this run read it")
+  expect not told.contains("name") and not told.contains("promises.csv")
+  expect marked.contains("✓ Inés Okafor Low Tide 1/5") and desk.press("\r") == marked
+  expect not io.exists("records/reservations.csv")
+}
+
 // The keys that lead up to a save, and the key that makes it.
 table Save | keys: Str                       | last_key: Str {
   history  | "p"                             | "\r"

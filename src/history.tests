@@ -1,5 +1,5 @@
 // These tests read what the search and a copy's page say of a shipment with no arrival date.
-import ./desk { Desk, add_record, after_restart, disk_with_sample, next_fall, okafor }
+import ./desk { Desk, add_record, after_restart, disk_with_sample, down, next_fall, okafor }
 import ./sample
 
 with Fs, Disk, FileInfo, FileControl = disk_with_sample()
@@ -59,6 +59,13 @@ test "nor for those before it was sent to them, though it's still kept back then
         "2028-06-03 2028-06-30 Not yet back Fotohaus Aare",
       ],
     )
+
+  page = after_restart("{next_fall}u{down.repeat(3)}\r")
+  expect page.contains("› Low Tide 4/5") and page.contains("\nNot free ")
+  expect page.contains("\nNot yet sent 2026-04-01 to 2028-05-31 (Fotohaus Aare)\n")
+  var lane = (page.lines().first_where(line => line.starts_with("Committed")) else "").char_list()
+  lane.dedup()
+  expect lane.last_items(3) == ['▒', '╍', '»']
 }
 
 test "a borrower with whom a copy's records begin is taken to have kept it since the end" {

@@ -1,6 +1,6 @@
 import ./desk {
-  Desk, add_record, after_restart, disk_with_sample, down, escape, next_fall, rename, reserve_three,
-  write_reservations,
+  Desk, add_record, after_restart, box_text, disk_with_sample, down, escape, next_fall, rename,
+  reserve_three, write_reservations,
 }
 import ./sample
 
@@ -65,6 +65,16 @@ test "a list doesn't print until the copy that clashes is released" {
   expect prints().is_empty()
   _ = desk.press("xyp\r")
   expect printed_list().count("Lender: ") == 2 and not printed_list().contains("Corvid")
+}
+
+test "a file in the folder's place stops a print, and is left alone, until it's removed" {
+  write_reservations(sample.coastlines_rows())
+  io.save("histories", "not a folder")
+  var desk = Desk()
+  expect desk.press("vp\r").contains("Not printed") and io.read_text("histories") == "not a folder"
+  io.remove("histories")
+  expect desk.press("\rp\r").contains("The list is in histories/reservation-1.txt")
+  expect printed_list().starts_with("Coastlines\n")
 }
 
 test "the lender is today's owner, or the first if the records begin later" {
@@ -161,5 +171,41 @@ test "a whole name with no spaces is still refused" {
   var desk = desk_renaming("山田太郎", "山田太郎の肖像")
   expect desk.preview_history("山田太郎の肖像 1/5").contains("has asked for privacy")
   _ = desk.press("y\r")
+  expect prints().is_empty()
+}
+
+test "the characters that were found are given in the name's order" {
+  var desk = desk_renaming("山田太郎", "郎と山")
+  preview = if each(false, true) { desk.press("vp") } else { desk.preview_history("郎と山 1/5") }
+  expect preview.contains("Private owner 山田太郎 │") and preview.contains("Parts found 山, 郎 │")
+}
+
+test "an artist who lends a copy privately is named only as the artist, with no warning" {
+  rename("parties.csv", "Inés Okafor,no", "Inés Okafor,yes")
+  write_reservations(sample.coastlines_rows())
+  var desk = Desk()
+  expect not desk.press("vp").contains("Warning") and desk.press("\r").contains("The list is in")
+  list = printed_list()
+  expect list.count("Okafor") == 3 and list.count("\n\nInés Okafor\n") == 3
+  expect list.lines().filter_map(line => line.strip_prefix("Lender: "))
+    == ["Corvid Foundation", "Private collection", "Private collection"]
+}
+
+test "a refusal says where a history or a list could have the name" {
+  var desk = desk_renaming("Margit Voss", "For Margit Voss")
+  expect box_text(desk.preview_history("For Margit Voss 1/5"))
+    == "Margit Voss has asked for privacy, but that name is part of this work's caption or of another owner's name. Enter close"
+  expect box_text(desk.press("\rsvp"))
+    == "Margit Voss has asked for privacy, but that name is part of this reservation's name, of a work's caption or of a lender's name. Enter close"
+  _ = desk.press("\r")
+  expect prints().is_empty()
+}
+
+test "a list that isn't Open is refused for that, before any name is looked for" {
+  _ = desk_renaming("Margit Voss", "For Margit Voss")
+  expect box_text(after_restart("vpy", "2027-02-07"))
+    == "This reservation has lapsed. Its deadline was 2027-02-06. Enter close"
+  add_record("promises.csv", "tide,1,aare,edges,2027-10-08,2028-01-23,14")
+  expect box_text(after_restart("vpy")).starts_with("This reservation is in Clash.")
   expect prints().is_empty()
 }

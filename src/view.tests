@@ -500,3 +500,21 @@ test "the title bar is one unbroken band" {
   var app = sample_app()
   expect frame_after(edit app, "").runs()[0].all(run => run.style.reverse)
 }
+
+test "the help lists a page's own keys first, and then those that it shares" {
+  var app = sample_app()
+  search = small_screen_after(edit app, "{okafor}{next_fall}")
+  expect search.lines().last_items(2).map(line => line.trim()) == [
+    "a artist  d dates  u unavailable  c clear  o owners  e exhibitions  enter open",
+    "space mark  r reserve  v reservations  p print  q quit",
+  ]
+  expect small_screen_after(edit app, "\r+").lines().last()?.trim()
+    == "+ zoom in  - zoom out  enter open  p print  escape back  s search  q quit"
+}
+
+test "a private owner's page says that she has asked for privacy, and another's doesn't" {
+  var app = sample_app()
+  hers = small_screen_after(edit app, "\r{down}{down}\r")
+  expect hers.contains("› Margit Voss") and hers.contains("Has asked not to be named in print.")
+  expect not small_screen_after(edit app, "so\r").contains("Has asked")
+}

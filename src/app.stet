@@ -7,7 +7,7 @@ import ./load
 import ./pages { Listing, Page, Row }
 import ./piece { Reservation }
 import ./printer
-import ./provenance { Printout }
+import ./printouts { Printout }
 import ./register { PieceId, Register }
 import ./reservation_file { Saved }
 import ./reserving { Release }
@@ -352,13 +352,14 @@ pub fn App.chosen_piece(self) -> PieceId? {
   if @selected_link() is some(:piece(id)) { id } else { none }
 }
 
-pub fn App.preview(edit self, id: PieceId) {
+pub fn App.preview_history(edit self, id: PieceId) {
   // What's up for printing is that copy's history, as of today.
   claim if @dialog is some(:preview(shown)) {
-    provenance.printout(@register, @register.piece(id), @today) returns history and shown == history
+    printouts.ownership_history(@register, @register.piece(id), @today) returns history
+      and shown == history
   }
 
-  printout = provenance.printout(@register, @register.piece(id), @today) catch named {
+  printout = printouts.ownership_history(@register, @register.piece(id), @today) catch named {
     @dialog = :notice(
       "Not printed",
       "{named.name} has asked for privacy, but that name is part of this work's caption or of another owner's name.",
@@ -378,17 +379,17 @@ pub fn App.chosen_reservation(self) -> Reservation? {
 pub fn App.preview_list(edit self, reservation: Reservation) {
   // What's up for printing is that reservation's list, as of today.
   claim if @dialog is some(:preview(shown)) {
-    provenance.curator_list(@register, reservation, @today) returns list and shown == list
+    printouts.curator_list(@register, reservation, @today) returns list and shown == list
   }
 
-  printout = provenance.curator_list(@register, reservation, @today) catch e {
+  printout = printouts.curator_list(@register, reservation, @today) catch e {
     @dialog = :notice("Not printed", match e {
-      provenance.NotOpen(refused) => if refused.state is :lapsed {
+      printouts.NotOpen(refused) => if refused.state is :lapsed {
         "This reservation has lapsed. Its deadline was {days.date_text(reservation.deadline)}."
       } else {
         "This reservation is in Clash. Its page shows which copies are no longer free, and its list can be printed once those are released."
       }
-      provenance.WouldName(named) => "{named.name} has asked for privacy, but that name is part of this reservation's name, of a work's caption or of a lender's name."
+      printouts.WouldName(named) => "{named.name} has asked for privacy, but that name is part of this reservation's name, of a work's caption or of a lender's name."
     })
 
     return

@@ -1,5 +1,5 @@
 // Words a reservation for its curator. It says nothing of whereabouts or other commitments.
-part of provenance
+part of printouts
 
 pub data NotOpen { state: State }
 

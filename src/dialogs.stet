@@ -7,7 +7,7 @@ import ./days
 import ./field
 import ./filter
 import ./headings
-import ./provenance { Clue, Kind, Printout }
+import ./printouts { Clue, Kind, Printout }
 import ./reserving { Release }
 
 const date_hint = "YYYY-MM-DD or YYYY-MM"

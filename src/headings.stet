@@ -6,7 +6,7 @@ import ./availability { Proposal }
 import ./chart
 import ./days
 import ./filter { Filter }
-import ./history
+import ./piece_page
 import ./pages
 import ./piece { Piece }
 
@@ -128,7 +128,7 @@ fn verdict(app: App, piece: Piece) {
 }
 
 fn timelines(edit app: App, piece: Piece) {
-  lanes = history.lanes(app.register, piece, app.filter.proposal, app.today)
+  lanes = piece_page.lanes(app.register, piece, app.filter.proposal, app.today)
   marked = app.current.listing.rows[app.current.selected].day else app.today
   zoom = app.current.zoom
   window = chart.overview(lanes, app.today).zoomed(zoom, marked)

@@ -2,7 +2,7 @@
 import ./catalog { ExhibitionId, PartyId }
 import ./days { Day }
 import ./filter { Filter, Match }
-import ./history
+import ./piece_page
 import ./piece { Piece, Reservation }
 import ./register { PieceId, Register }
 import ./related
@@ -77,7 +77,7 @@ pub fn Page.listing(self, register: Register, filter: Filter, today: Day) -> Lis
 
   match self {
     :search => search(register, filter, today)
-    :piece(id) => history.listing(register, register.piece(id), today)
+    :piece(id) => piece_page.listing(register, register.piece(id), today)
     :party(id) => related.party_listing(register, id, today)
     :exhibition(id) => related.exhibition_listing(register, id, today)
     :owners => related.owners_listing(register, today)

@@ -1,6 +1,6 @@
 // Saves printed histories and curators' lists.
 import io
-import ./provenance { Printout }
+import ./printouts { Printout }
 
 // Returns where the printout went. It never replaces a file, since that may have been sent already,
 // or be the history of another work with the same title.

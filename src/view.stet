@@ -29,7 +29,7 @@ pub fn show(edit app: App, print_folder: Path, reservations_path: Path) {
     if ui.is_pressed(:char('p'), help: "print list") { app.preview_list(reservation) }
     if ui.is_pressed(:char('d'), help: "deadline") { app.ask_for_deadline(reservation) }
   } else if app.chosen_piece() is some(id) and ui.is_pressed(:char('p'), help: "print") {
-    app.preview(id)
+    app.preview_history(id)
   }
 
   if app.selected_release() is some(release) and ui.is_pressed(:char('x'), help: "release") {

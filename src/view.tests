@@ -6,7 +6,7 @@ import ./availability { Proposal }
 import ./catalog { Party, PartyId, Work, WorkId }
 import ./fixtures { day }
 import ./piece { Piece, Sale }
-import ./provenance
+import ./printouts
 import ./sample
 import ./register { Register }
 
@@ -449,7 +449,7 @@ table Answer | keys: Str {
 test "whoever owned a copy, only y saves it at a warning, and only Enter with none" (seed: Int) {
   drawn = DrawnCopy(seed)
   var app = App.new(drawn.register(), drawn.today), is_refused = false
-  _ = provenance.printout(app.register, app.register.pieces[0], app.today) catch _ {
+  _ = printouts.ownership_history(app.register, app.register.pieces[0], app.today) catch _ {
     is_refused = true
   }
 

@@ -1,37 +1,13 @@
-// Words a copy's ownership history for people outside the gallery. It leaves out custody and
-// exhibitions, since either could say who a private owner is.
-part curator_list
-
-import ./catalog { Party, PartyId, Work }
-import ./days { Day, Span }
-import ./names { Name, Phrase }
-import ./piece { Piece, Reservation }
-import ./register { PieceId, Register }
-import ./reserving { State }
+// Words a copy's ownership history. It leaves out custody and exhibitions, since either could say
+// who a private owner is.
+part of printouts
 
 const max_stem_bytes = 120  // File systems limit a name's length.
-const private_credit = "Private collection"
-
-pub type Kind = history | list
-
-// Only this module can make one, and the printer takes nothing else.
-pub type Printout {
-  pub readonly kind: Kind,
-  pub readonly file_stem: Text,
-  pub readonly text: Text,
-  pub readonly clues: List<Clue>,  // Any of these calls for a warning. They're never printed.
-}
-
-// One of a printout's private owners, and the parts of their name that are elsewhere in it.
-pub data Clue { owner: Text, parts: List<Text> }
-
-// The name of a private party is part of some other text that would be printed, such as the title.
-pub data WouldName { name: Text }
 
 // A private owner has no name here.
 data Credit { name: Text?, span: Span }
 
-pub fn printout(register: Register, piece: Piece, today: Day) -> Printout {
+pub fn ownership_history(register: Register, piece: Piece, today: Day) -> Printout {
   claim if succeeds {
     result == lay_out(
       register.work(piece.work),
@@ -125,10 +101,6 @@ fn credits(parties: [Party], piece: Piece, today: Day) -> List<Credit> {
   })
 }
 
-fn public_name(party: Party) -> Text? {
-  if party.is_private { none } else { party.name }
-}
-
 fn lay_out(
   work: Work,
   number: Int,
@@ -160,13 +132,6 @@ fn heading(work: Work, number: Int, today: Day) -> Text {
   "{caption(work, number)}\nOwnership history, as of {days.date_text(today)}\n"
 }
 
-fn caption(work: Work, number: Int) -> Text {
-  var text = "{work.artist}\n{work.title}"
-  if not work.year.is_empty() { text += ", {work.year}" }
-  if not work.medium.is_empty() { text += "\n{work.medium}" }
-  text + "\nNumber {number} from an edition of {work.edition_size}\n"
-}
-
 fn line(credit: Credit) -> Text {
   until = if credit.span.last is some(last) { days.date_text(last) } else { "present" }
   owner = credit.name else private_credit
@@ -177,11 +142,6 @@ fn line(credit: Credit) -> Text {
 fn phrases(work: Work, owners: [Credit]) -> List<Phrase> {
   texts = owners.filter_map(credit => credit.name) + [work.title, work.year, work.medium]
   texts.map(text => Phrase(text))
-}
-
-fn is_named(party: Party, printed: [Phrase]) -> Bool {
-  name = Name(party.name)
-  printed.any(phrase => phrase.names(name))
 }
 
 // The earliest comes first, and one who had the copy twice counts once.
@@ -200,9 +160,4 @@ fn private_owners(register: Register, piece: Piece, today: Day) -> List<PartyId>
   }
 
   found
-}
-
-fn clue_to(owner: Party, printed: [Phrase]) -> Clue? {
-  parts = names.telling_parts(owner.name, printed)
-  if parts.is_empty() { none } else { Clue { owner: owner.name, parts } }
 }

@@ -1,4 +1,4 @@
-// Tells one copy's story in two ways: as a dated list, and as lanes for the chart.
+// A copy's page, which tells its story in two ways: as a dated list, and as lanes for the chart.
 import ./availability { Proposal }
 import ./chart { Bar, Lane, Stroke }
 import ./commitments { Reason }

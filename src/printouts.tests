@@ -4,7 +4,7 @@ import ./fixtures { day }
 import ./sample
 
 fn print(register: Register, label: Str, today: Str = "2027-01-07") -> Printout {
-  printout(register, register.piece(sample.find(register, label)), day(today))
+  ownership_history(register, register.piece(sample.find(register, label)), day(today))
 }
 
 test "a history has the caption and every owner, and doesn't name a private one" {
@@ -27,7 +27,7 @@ test "a history has the caption and every owner, and doesn't name a private one"
 test "no history in the sample names its private owner, who also held copies" {
   register = sample.gallery()
   for piece in register.pieces {
-    expect not printout(register, piece, day("2027-01-07")).text.contains("Voss")
+    expect not ownership_history(register, piece, day("2027-01-07")).text.contains("Voss")
   }
 }
 
@@ -163,7 +163,7 @@ fn print_with(private_name: Str, text: Str, place: Place) -> Printout {
     :owner => register.parties[owners[2]].name = text
   }
 
-  printout(register, piece, day("2027-01-07"))
+  ownership_history(register, piece, day("2027-01-07"))
 }
 
 test "a whole name stops a history however it's written, and half of one gets a warning" (

@@ -1,0 +1,49 @@
+// Words what's printed for people outside the gallery. This file has what histories and lists
+// share.
+part ownership_history, curator_list
+
+import ./catalog { Party, PartyId, Work }
+import ./days { Day, Span }
+import ./names { Name, Phrase }
+import ./piece { Piece, Reservation }
+import ./register { PieceId, Register }
+import ./reserving { State }
+
+const private_credit = "Private collection"
+
+pub type Kind = history | list
+
+// Only this module can make one, and the printer takes nothing else.
+pub type Printout {
+  pub readonly kind: Kind,
+  pub readonly file_stem: Text,
+  pub readonly text: Text,
+  pub readonly clues: List<Clue>,  // Any of these calls for a warning. They're never printed.
+}
+
+// One of a printout's private owners, and the parts of their name that are elsewhere in it.
+pub data Clue { owner: Text, parts: List<Text> }
+
+// The name of a private party is part of some other text that would be printed, such as the title.
+pub data WouldName { name: Text }
+
+fn public_name(party: Party) -> Text? {
+  if party.is_private { none } else { party.name }
+}
+
+fn caption(work: Work, number: Int) -> Text {
+  var text = "{work.artist}\n{work.title}"
+  if not work.year.is_empty() { text += ", {work.year}" }
+  if not work.medium.is_empty() { text += "\n{work.medium}" }
+  text + "\nNumber {number} from an edition of {work.edition_size}\n"
+}
+
+fn is_named(party: Party, printed: [Phrase]) -> Bool {
+  name = Name(party.name)
+  printed.any(phrase => phrase.names(name))
+}
+
+fn clue_to(owner: Party, printed: [Phrase]) -> Clue? {
+  parts = names.telling_parts(owner.name, printed)
+  if parts.is_empty() { none } else { Clue { owner: owner.name, parts } }
+}

@@ -8,6 +8,7 @@ import ./pages { Listing, Page, Row }
 import ./piece { Reservation }
 import ./printer
 import ./printouts { Printout }
+import ./privacy
 import ./register { PieceId, Register }
 import ./reservation_file { Saved }
 import ./reserving { Release }
@@ -389,7 +390,7 @@ pub fn App.preview_list(edit self, reservation: Reservation) {
       } else {
         "This reservation is in Clash. Its page shows which copies are no longer free, and its list can be printed once those are released."
       }
-      printouts.WouldName(named) => "{named.name} has asked for privacy, but that name is part of this reservation's name, of a work's caption or of a lender's name."
+      privacy.WouldName(named) => "{named.name} has asked for privacy, but that name is part of this reservation's name, of a work's caption or of a lender's name."
     })
 
     return

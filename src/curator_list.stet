@@ -38,7 +38,7 @@ fn list_of(register: Register, reservation: Reservation, pieces: [Piece], today:
   // It's refused only to protect a private party whose name was found in it, and then always.
   claim fails == register.parties.any(party => {
     party.is_private
-      and is_named(
+      and privacy.is_named(
         party,
         list_phrases(reservation, items(register.parties, register.works, pieces, today)),
       )
@@ -54,13 +54,8 @@ fn list_of(register: Register, reservation: Reservation, pieces: [Piece], today:
   }
 
   listed = items(register.parties, register.works, pieces, today)
-  printed = list_phrases(reservation, listed)
-  for party in register.parties {
-    if party.is_private and is_named(party, printed) { fail WouldName { name: party.name } }
-  }
-
-  clues =
-    private_lenders(register, pieces, today).filter_map(id => clue_to(register.party(id), printed))
+  lenders = pieces.map(piece => piece.ownership.presumed_on(today))
+  clues = privacy.check(register, lenders, list_phrases(reservation, listed))
   Printout {
     kind: :list,
     file_stem: "reservation-{reservation.number}",
@@ -85,19 +80,6 @@ fn items(parties: [Party], works: [Work], pieces: [Piece], today: Day) -> List<I
     number: piece.number,
     lender: public_name(parties[Int(piece.ownership.presumed_on(today))]),
   })
-}
-
-// In the list's order, and each once.
-fn private_lenders(register: Register, pieces: [Piece], today: Day) -> List<PartyId> {
-  claim every id: PartyId {
-    result.has(id) == any piece in pieces {
-      piece.ownership.presumed_on(today) == id and register.party(id).is_private
-    }
-  }
-
-  Set.of(pieces.map(piece => piece.ownership.presumed_on(today)))
-    .keys()
-    .filter(id => register.party(id).is_private)
 }
 
 // Returns the parts of a list that a private name could be inside, each once.

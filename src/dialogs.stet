@@ -7,7 +7,8 @@ import ./days
 import ./field
 import ./filter
 import ./headings
-import ./printouts { Clue, Kind, Printout }
+import ./printouts { Kind, Printout }
+import ./privacy { Clue }
 import ./reserving { Release }
 
 const date_hint = "YYYY-MM-DD or YYYY-MM"

@@ -102,12 +102,16 @@ fn is_common(word: Str) -> Bool { common_words.has(unicode.lower(unicode.nfkc(wo
 
 fn is_initial(part: Str) -> Bool { part.char_count() == 1 and not part.chars.any(is_unspaced) }
 
+// This decides where a word may end, so it takes in every script that's written without spaces, and
+// all wide characters. Too many do little harm, since a part of a name still has to be there whole.
 fn is_unspaced(char: Char) -> Bool {
   unicode.char_width(char) == 2
     or unicode.script(char) is :katakana | :thai | :lao | :khmer | :myanmar
 }
 
-// Returns a text's Chinese, Japanese and Korean characters, each in its usual form.
+// Returns a text's Chinese, Japanese and Korean characters, each in its usual form. Any one of
+// these gets a warning by itself, so they're chosen more narrowly than by `is_unspaced`: one of
+// them can be a family name, but a Thai letter, a wide Latin letter or a wide comma can't.
 fn cjk_characters(text: Str) -> List<Char> {
   unicode.nfkc(text).chars.filter(char => {
     unicode.script(char) is :han | :bopomofo | :hiragana | :katakana | :hangul

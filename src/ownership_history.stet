@@ -21,15 +21,15 @@ pub fn ownership_history(register: Register, piece: Piece, today: Day) -> Printo
   // It's refused only to protect a private party whose name was found in it, and then always.
   claim fails == register.parties.any(party => {
     party.is_private
-      and is_named(
+      and privacy.is_named(
         party,
-        phrases(register.work(piece.work), credits(register.parties, piece, today)),
+        history_phrases(register.work(piece.work), credits(register.parties, piece, today)),
       )
   })
 
   // It calls for a warning exactly when it has part of the name of one of its own private owners.
   claim if succeeds {
-    searched = phrases(register.work(piece.work), credits(register.parties, piece, today))
+    searched = history_phrases(register.work(piece.work), credits(register.parties, piece, today))
     result.clues.is_empty() == every change in piece.ownership.changes {
       if change.day <= today and register.party(change.value).is_private {
         names.telling_parts(register.party(change.value).name, searched).is_empty()
@@ -38,19 +38,10 @@ pub fn ownership_history(register: Register, piece: Piece, today: Day) -> Printo
   }
 
   work = register.work(piece.work)
-  owners = credits(register.parties, piece, today)
-  printed = phrases(work, owners)
-  for party in register.parties {
-    if party.is_private and is_named(party, printed) { fail WouldName { name: party.name } }
-  }
-
-  unnamed = private_owners(register, piece, today)
-  prove every change in piece.ownership.changes {
-    if change.day <= today and register.party(change.value).is_private { unnamed.has(change.value) }
-  }
-
-  clues = unnamed.filter_map(id => clue_to(register.party(id), printed))
-  lay_out(work, piece.number, owners, today, clues)
+  credited = credits(register.parties, piece, today)
+  owners = piece.ownership.changes.filter(change => change.day <= today).map(change => change.value)
+  clues = privacy.check(register, owners, history_phrases(work, credited))
+  lay_out(work, piece.number, credited, today, clues)
 }
 
 // Whatever the private owners are called, the same history is printed.
@@ -139,25 +130,7 @@ fn line(credit: Credit) -> Text {
 }
 
 // Returns the parts of a history that a private name could be inside.
-fn phrases(work: Work, owners: [Credit]) -> List<Phrase> {
+fn history_phrases(work: Work, owners: [Credit]) -> List<Phrase> {
   texts = owners.filter_map(credit => credit.name) + [work.title, work.year, work.medium]
   texts.map(text => Phrase(text))
-}
-
-// The earliest comes first, and one who had the copy twice counts once.
-fn private_owners(register: Register, piece: Piece, today: Day) -> List<PartyId> {
-  claim every id: PartyId {
-    result.has(id) == any change in piece.ownership.changes {
-      change.value == id and change.day <= today and register.party(id).is_private
-    }
-  }
-
-  var found = List<PartyId>()
-  for change in piece.ownership.changes {
-    if change.day <= today and register.party(change.value).is_private {
-      found.push_unique(change.value)
-    }
-  }
-
-  found
 }

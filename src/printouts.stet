@@ -2,10 +2,11 @@
 // share.
 part ownership_history, curator_list
 
-import ./catalog { Party, PartyId, Work }
+import ./catalog { Party, Work }
 import ./days { Day, Span }
-import ./names { Name, Phrase }
+import ./names { Phrase }
 import ./piece { Piece, Reservation }
+import ./privacy { Clue }
 import ./register { PieceId, Register }
 import ./reserving { State }
 
@@ -21,12 +22,6 @@ pub type Printout {
   pub readonly clues: List<Clue>,  // Any of these calls for a warning. They're never printed.
 }
 
-// One of a printout's private owners, and the parts of their name that are elsewhere in it.
-pub data Clue { owner: Text, parts: List<Text> }
-
-// The name of a private party is part of some other text that would be printed, such as the title.
-pub data WouldName { name: Text }
-
 fn public_name(party: Party) -> Text? {
   if party.is_private { none } else { party.name }
 }
@@ -36,14 +31,4 @@ fn caption(work: Work, number: Int) -> Text {
   if not work.year.is_empty() { text += ", {work.year}" }
   if not work.medium.is_empty() { text += "\n{work.medium}" }
   text + "\nNumber {number} from an edition of {work.edition_size}\n"
-}
-
-fn is_named(party: Party, printed: [Phrase]) -> Bool {
-  name = Name(party.name)
-  printed.any(phrase => phrase.names(name))
-}
-
-fn clue_to(owner: Party, printed: [Phrase]) -> Clue? {
-  parts = names.telling_parts(owner.name, printed)
-  if parts.is_empty() { none } else { Clue { owner: owner.name, parts } }
 }

@@ -1,6 +1,7 @@
 import random
 import unicode
 import ./fixtures { day }
+import ./privacy { WouldName }
 import ./sample
 
 fn print(register: Register, label: Str, today: Str = "2027-01-07") -> Printout {

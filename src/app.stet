@@ -204,23 +204,31 @@ pub fn App.pieces_to_reserve(self) -> List<PieceId> {
   if @marks.is_empty() and @selected_offer() is some(id) { [id] } else { @marks.keys() }
 }
 
+table Action      | refusal_title: Str {
+  reserve         | "Not reserved"
+  change_deadline | "Not changed"
+  release         | "Not released"
+  print           | "Not printed"
+}
+
+fn App.refuse(edit self, action: Action, message: Str) {
+  @dialog = :notice(action.refusal_title, message)
+}
+
 pub fn App.ask_to_reserve(edit self, proposal: Proposal) {
   ids = @pieces_to_reserve()
-  @dialog = if reserving.refusal(@register, ids, proposal, @today) is some(reason) {
-    :notice("Not reserved", reason.message)
-  } else {
-    :reserve(ReserveForm { form: reserving.Form(ids, proposal, @today) })
+  if reserving.refusal(@register, ids, proposal, @today) is some(reason) {
+    return @refuse(:reserve, reason.message)
   }
+
+  @dialog = :reserve(ReserveForm { form: reserving.Form(ids, proposal, @today) })
 }
 
 // A form with a mistake stays open, to be corrected.
 pub fn App.reserve(edit self, form: reserving.Form, path: Path) {
   claim identical(@register, old @register) or reservation_file.save returned _
 
-  @check_date_and_records() catch stale {
-    @dialog = :notice("Not reserved", stale.message())
-    return
-  }
+  @check_date_and_records() catch stale { return @refuse(:reserve, stale.message()) }
 
   request = form.request(@today) catch mistake {
     if edit @dialog is some(:reserve(box)) { box.mistake = mistake }
@@ -229,34 +237,19 @@ pub fn App.reserve(edit self, form: reserving.Form, path: Path) {
 
   var next = copy @register.value
   reservation = reserving.reserve(edit next, request, @today) catch reason {
-    @dialog = :notice("Not reserved", reason.message)
-    return
+    return @refuse(:reserve, reason.message)
   }
 
   text = @saved.with_reservation(next, reservation)
-  @commit(next, text, path) catch e {
-    @dialog = :notice("Not reserved", e.message())
-    return
-  }
+  @commit(next, text, path) catch e { return @refuse(:reserve, e.message()) }
 
   @marks.clear()
   @open(:reservation(reservation))
 }
 
 pub fn App.ask_for_deadline(edit self, reservation: Reservation) {
-  leaves = reservation.proposal.trip().first
-  if leaves < @today {
-    @dialog = :notice(
-      "Not changed",
-      "This reservation's leaving day has passed. It was {days.date_text(leaves)}.",
-    )
-    return
-  }
-
-  deadline = if reservation.has_lapsed(@today) {
-    reserving.usual_deadline(reservation.proposal, @today)
-  } else {
-    reservation.deadline
+  deadline = reserving.suggested_deadline(reservation, @today) catch e {
+    return @refuse(:change_deadline, e.message())
   }
 
   @dialog = :deadline(DeadlineForm { reservation, typed: days.date_text(deadline) })
@@ -266,10 +259,7 @@ pub fn App.ask_for_deadline(edit self, reservation: Reservation) {
 pub fn App.change_deadline(edit self, reservation: Reservation, typed: Str, path: Path) {
   claim identical(@register, old @register) or reservation_file.save returned _
 
-  @check_date_and_records() catch stale {
-    @dialog = :notice("Not changed", stale.message())
-    return
-  }
+  @check_date_and_records() catch stale { return @refuse(:change_deadline, stale.message()) }
 
   deadline = reserving.parse_deadline(typed, reservation.proposal, @today) catch mistake {
     if edit @dialog is some(:deadline(box)) { box.mistake = mistake }
@@ -277,24 +267,12 @@ pub fn App.change_deadline(edit self, reservation: Reservation, typed: Str, path
   }
 
   var next = copy @register.value
-  reserving.change_deadline(
-    edit next,
-    reservation,
-    deadline,
-    @today,
-  ) catch reserving.NoLongerFree(_) {
-    @dialog = :notice(
-      "Not changed",
-      "This reservation has lapsed, and not all of its copies are still free. Its page shows which aren't, and it can have a new deadline once those are released.",
-    )
-    return
+  reserving.change_deadline(edit next, reservation, deadline, @today) catch e {
+    return @refuse(:change_deadline, e.message())
   }
 
   text = @saved.with_deadline(reservation.number, deadline)
-  @commit(next, text, path) catch e {
-    @dialog = :notice("Not changed", e.message())
-    return
-  }
+  @commit(next, text, path) catch e { return @refuse(:change_deadline, e.message()) }
 
   // A mark on a copy that's no longer free couldn't be taken off, and would stop `r`.
   if @filter.proposal is some(proposal) {
@@ -314,15 +292,12 @@ pub fn App.selected_release(self) -> Release? {
 pub fn App.release(edit self, release: Release, path: Path) {
   claim identical(@register, old @register) or reservation_file.save returned _
 
-  @check_date() catch stale {
-    @dialog = :notice("Not released", stale.message())
-    return
-  }
+  @check_date() catch stale { return @refuse(:release, stale.message()) }
 
   var next = copy @register.value
   reserving.release(edit next, release)
   text = @saved.with_release(@register, release, @today)
-  @commit(next, text, path) catch e { @dialog = :notice("Not released", e.message()) }
+  @commit(next, text, path) catch e { @refuse(:release, e.message()) }
 }
 
 // Saves the reservations' file, and only then shows the register that goes with it.
@@ -360,12 +335,8 @@ pub fn App.preview_history(edit self, id: PieceId) {
       and shown == history
   }
 
-  printout = printouts.ownership_history(@register, @register.piece(id), @today) catch named {
-    @dialog = :notice(
-      "Not printed",
-      "{named.name} has asked for privacy, but that name is part of this work's caption or of another owner's name.",
-    )
-    return
+  printout = printouts.ownership_history(@register, @register.piece(id), @today) catch e {
+    return @refuse(:print, e.message())
   }
 
   @dialog = :preview(printout)
@@ -384,31 +355,19 @@ pub fn App.preview_list(edit self, reservation: Reservation) {
   }
 
   printout = printouts.curator_list(@register, reservation, @today) catch e {
-    @dialog = :notice("Not printed", match e {
-      printouts.NotOpen(refused) => if refused.state is :lapsed {
-        "This reservation has lapsed. Its deadline was {days.date_text(reservation.deadline)}."
-      } else {
-        "This reservation is in Clash. Its page shows which copies are no longer free, and its list can be printed once those are released."
-      }
-      privacy.WouldName(named) => "{named.name} has asked for privacy, but that name is part of this reservation's name, of a work's caption or of a lender's name."
+    return @refuse(:print, match e {
+      printouts.NotOpen(state) => state.message()
+      privacy.WouldName(named) => named.message()
     })
-
-    return
   }
 
   @dialog = :preview(printout)
 }
 
 pub fn App.print(edit self, printout: Printout, folder: Path) {
-  @check_date_and_records() catch stale {
-    @dialog = :notice("Not printed", stale.message())
-    return
-  }
+  @check_date_and_records() catch stale { return @refuse(:print, stale.message()) }
 
-  path = printer.save(folder, printout) catch e {
-    @dialog = :notice("Not printed", e.unquoted())
-    return
-  }
+  path = printer.save(folder, printout) catch e { return @refuse(:print, e.unquoted()) }
 
   @dialog = :notice("Printed", "The {printout.kind.name} is in {path.display()}")
 }

@@ -1,7 +1,14 @@
 // Words a reservation for its curator. It says nothing of whereabouts or other commitments.
 part of printouts
 
-pub data NotOpen { state: State }
+pub type NotOpen = lapsed(deadline: Day) | clash
+
+pub fn NotOpen.message(self) -> Text {
+  match self {
+    :lapsed(deadline) => "This reservation has lapsed. Its deadline was {days.date_text(deadline)}."
+    :clash => "This reservation is in Clash. Its page shows which copies are no longer free, and its list can be printed once those are released."
+  }
+}
 
 // A copy on the list. A private lender has no name here.
 data Item { work: Work, number: Int, lender: Text? }
@@ -24,8 +31,11 @@ pub fn curator_list(register: Register, reservation: Reservation, today: Day) ->
   }
 
   standing = reserving.standing(register, reservation, today)
-  state = standing.state(today)
-  if state is not :open { fail NotOpen { state } }
+  match standing.state(today) {
+    :lapsed => fail NotOpen.lapsed(reservation.deadline)
+    :clash => fail NotOpen.clash
+    :open => {}
+  }
 
   list_of(register, reservation, standing.copies.map(found => register.piece(found.id)), today)
 }
@@ -55,7 +65,7 @@ fn list_of(register: Register, reservation: Reservation, pieces: [Piece], today:
 
   listed = items(register.parties, register.works, pieces, today)
   lenders = pieces.map(piece => piece.ownership.presumed_on(today))
-  clues = privacy.check(register, lenders, list_phrases(reservation, listed))
+  clues = privacy.check(register, :list, lenders, list_phrases(reservation, listed))
   Printout {
     kind: :list,
     file_stem: "reservation-{reservation.number}",

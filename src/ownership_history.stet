@@ -40,7 +40,7 @@ pub fn ownership_history(register: Register, piece: Piece, today: Day) -> Printo
   work = register.work(piece.work)
   credited = credits(register.parties, piece, today)
   owners = piece.ownership.changes.filter(change => change.day <= today).map(change => change.value)
-  clues = privacy.check(register, owners, history_phrases(work, credited))
+  clues = privacy.check(register, :history, owners, history_phrases(work, credited))
   lay_out(work, piece.number, credited, today, clues)
 }
 

@@ -8,7 +8,7 @@ import ./names { Phrase }
 import ./piece { Piece, Reservation }
 import ./privacy { Clue }
 import ./register { PieceId, Register }
-import ./reserving { State }
+import ./reserving
 
 const private_credit = "Private collection"
 

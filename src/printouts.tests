@@ -56,7 +56,7 @@ test "nor if another owner's name does" {
     ("parties.csv", "estate,Estate of Margit Voss,no,no"),
     ("sales.csv", "salt,1,2026-01-01,voss,estate"),
   ])
-  expect print(register, "Salt Works 1/3") fails WouldName { name: "Margit Voss" }
+  expect print(register, "Salt Works 1/3") fails WouldName { name: "Margit Voss", kind: :history }
 }
 
 test "nor if it's written another way there" {
@@ -102,7 +102,7 @@ test "nor is it printed if the year or the medium names one" {
     ("works.csv", "new,Ann,New,{caption},1,0"),
     ("copies.csv", "new,1,2020-01-01,halden,halden"),
   ])
-  expect print(register, "New 1/1") fails WouldName { name: "Margit Voss" }
+  expect print(register, "New 1/1") fails WouldName { name: "Margit Voss", kind: :history }
 }
 
 test "an owner of less than a day is listed, and so is one who bought the copy back" {

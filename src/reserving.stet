@@ -216,6 +216,10 @@ pub fn release(edit register: Register, what: Release) {
 
 pub data NoLongerFree {}
 
+pub fn NoLongerFree.message(self) -> Text {
+  "This reservation has lapsed, and not all of its copies are still free. Its page shows which aren't, and it can have a new deadline once those are released."
+}
+
 spec fn has_new_deadline(was: Piece, now: Piece, number: Int, deadline: Day) -> Bool {
   is_same_copy = now.work == was.work
     and now.number == was.number
@@ -326,8 +330,25 @@ pub data Form { ids: List<PieceId>, proposal: Proposal, name: Text = "", deadlin
 
 const usual_days_to_decide = 30
 
-pub fn usual_deadline(proposal: Proposal, today: Day) -> Day {
+fn usual_deadline(proposal: Proposal, today: Day) -> Day {
   min(today + usual_days_to_decide, proposal.trip().first)
+}
+
+pub data LeavingDayPassed { leaves: Day }
+
+pub fn LeavingDayPassed.message(self) -> Text {
+  "This reservation's leaving day has passed. It was {days.date_text(@leaves)}."
+}
+
+// Returns what the deadline box starts as. It fails if no day could be accepted there.
+pub fn suggested_deadline(reservation: Reservation, today: Day) -> Day {
+  leaves = reservation.proposal.trip().first
+  if leaves < today { fail LeavingDayPassed { leaves } }
+  if reservation.has_lapsed(today) {
+    usual_deadline(reservation.proposal, today)
+  } else {
+    reservation.deadline
+  }
 }
 
 pub fn Form.new(take ids: List<PieceId>, proposal: Proposal, today: Day) -> Form {

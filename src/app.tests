@@ -1,7 +1,7 @@
 import random
 import ./desk {
-  Desk, add_record, after_restart, disk_with_sample, down, escape, mark_three, next_fall, okafor,
-  reserve_three, write_reservations,
+  Desk, add_record, after_restart, disk_with_sample, down, end, escape, mark_three, next_fall,
+  okafor, reserve_three, write_reservations,
 }
 import ./fixtures { day }
 import ./sample
@@ -153,7 +153,7 @@ test "releasing the last copy removes the reservation, and each of its pages tha
   var desk = Desk()
 
   // into its copy, and by the last row into it again
-  _ = desk.press("{next_fall}rOne\r\r\r\x1b[F\r")
+  _ = desk.press("{next_fall}rOne\r\r\r{end}\r")
   screen = desk.press("xy")
   expect screen.starts_with("Artwork whereabouts › Low Tide 1/5 Today")
     and not screen.contains("One")
@@ -164,7 +164,7 @@ test "releasing the last copy removes the reservation, and each of its pages tha
 test "x does nothing on the search page or on a copy's" {
   _ = after_restart(reserve_three)
   expect after_restart("xy") == after_restart("")
-  expect after_restart("\r\x1b[Fxy") == after_restart("\r\x1b[F")
+  expect after_restart("\r{end}xy") == after_restart("\r{end}")
 }
 
 test "a run that hasn't seen another's change can neither reserve nor release" {

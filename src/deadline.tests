@@ -1,7 +1,7 @@
 // These tests change a reservation's deadline by its keys.
 import io
 import ./desk {
-  Desk, after_restart, disk_with_sample, down, escape, next_fall, okafor, reservations_path,
+  Desk, after_restart, disk_with_sample, down, end, escape, next_fall, okafor, reservations_path,
   write_reservations,
 }
 import ./sample
@@ -110,7 +110,7 @@ test "a new deadline keeps the page and the row, and reaches the pages that led 
   write_reservations(sample.coastlines_rows() + sample.reservation_rows(2, "Trees", ["birch,1"]))
 
   // into its second copy, and by the last row into it again
-  path = "v{down}\r{down}\r\x1b[F\r{down}{down}"
+  path = "v{down}\r{down}\r{end}\r{down}{down}"
   var desk = Desk()
   expect desk.press("{path}d2027-02-20\r").contains("\nDeadline 2027-02-20")
   var restarted = Desk()
@@ -182,5 +182,5 @@ test "the help has d for a reservation, and elsewhere d changes no deadline" {
   expect desk.press(each("v", "v\r"))
     .ends_with("\nenter open p print list d deadline x release escape back s search q quit")
   expect desk.press("sd").contains("Proposed exhibition")
-  expect after_restart("\r\x1b[Fd") == after_restart("\r\x1b[F")
+  expect after_restart("\r{end}d") == after_restart("\r{end}")
 }

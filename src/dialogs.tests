@@ -1,27 +1,17 @@
-import system { FakeDisk }
 import ./app { DatesForm }
+import ./desk { Desk, disk_with_sample }
 import ./filter { Form }
-import ./register { Register }
 
-with Fs, Disk, FileInfo, FileControl = FakeDisk.new()
+with Fs, Disk, FileInfo, FileControl = disk_with_sample()
 
-type DatesBox { app: App, session: ui.Session }
-
-// It opens with a mistake, so that Enter never closes it.
-fn DatesBox.new() -> DatesBox {
-  var app = App.new(Register {}, 0)
-  app.dialog = :dates(DatesForm { form: Form { opens: "soon", closes: "later" } })
-  DatesBox { app, session: ui.Session.new((80, 24)) }
+// The box opens with a mistake, so that Enter never closes it.
+fn desk_with_dates_box() -> Desk {
+  var opened = Desk()
+  opened.app.dialog = :dates(DatesForm { form: Form { opens: "soon", closes: "later" } })
+  opened
 }
 
-fn DatesBox.press(edit self, keys: Str) {
-  @session.send_keys(keys, uses_alt: false)
-  _ = @session.render((edit provider) => with ui.View = edit provider {
-    show(edit @app, "histories", "reservations.csv")
-  })
-}
-
-fn DatesBox.texts(self) -> List<Text> {
+fn Desk.typed_dates(self) -> List<Text> {
   some(:dates(dates)) = @app.dialog else panic("the box has closed")
   [dates.form.opens, dates.form.closes, dates.form.travel_days]
 }
@@ -33,13 +23,13 @@ table Step    | keys: Str {
   tab         | "\t"
   shift_tab   | "\x1b[Z"
   up          | "\x1b[A"
-  down        | "\x1b[B"
+  down        | desk.down
   click_first | "\x1b[<0;64;10M\x1b[<0;64;10m"
   click_last  | "\x1b[<0;64;12M\x1b[<0;64;12m"
   backspace   | "\x7f"
   left        | "\x1b[D"
   right       | "\x1b[C"
-  home        | "\x1b[H"
+  home        | desk.home
   unused      | "\x1bOP"
 }
 
@@ -88,14 +78,14 @@ fn Model.follow(edit self, step: Step) {
 test "however a field is reached, typing replaces its text until an editing key is pressed" (
   steps: [Step; 10],
 ) {
-  var box = DatesBox(), model = Model {}
+  var box = desk_with_dates_box(), model = Model {}
   for step in steps {
-    box.press(step.keys)
+    _ = box.press(step.keys)
     model.follow(step)
-    expect box.texts() == model.texts
+    expect box.typed_dates() == model.texts
   }
 
-  var typed_ahead = DatesBox()
-  typed_ahead.press(steps.map(step => step.keys).join(""))
-  expect typed_ahead.texts() == model.texts
+  var typed_ahead = desk_with_dates_box()
+  _ = typed_ahead.press(steps.map(step => step.keys).join(""))
+  expect typed_ahead.typed_dates() == model.texts
 }

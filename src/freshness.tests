@@ -59,11 +59,11 @@ test "the first file that has changed is named, before what was typed is judged"
 }
 
 // The keys that lead up to a save, and the key that makes it.
-table Save | keys: Str                       | last_key: Str {
-  history  | "p"                             | "\r"
-  list     | "vp"                            | "y"
-  reserve  | "d2027-09\r2027-11\r\rrRival\r" | "\r"
-  deadline | "vd2027-02-20"                  | "\r"
+table Save | keys: Str             | last_key: Str {
+  history  | "p"                   | "\r"
+  list     | "vp"                  | "y"
+  reserve  | "{next_fall}rRival\r" | "\r"
+  deadline | "vd2027-02-20"        | "\r"
 }
 
 // This name gets the list a warning, so that it's saved by y.

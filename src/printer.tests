@@ -1,6 +1,6 @@
 import ./desk {
-  Desk, add_record, after_restart, box_text, disk_with_sample, down, escape, next_fall, rename,
-  reserve_three, write_reservations,
+  Desk, add_record, after_restart, box_text, disk_with_sample, down, end, escape, home, next_fall,
+  rename, reserve_three, write_reservations,
 }
 import ./sample
 
@@ -46,7 +46,7 @@ test "p and Enter save a reservation's list, from its page or from its row" {
 }
 
 test "p on a reserved copy's page still prints its history, whichever row is selected" {
-  expect after_restart("{reserve_three}\r\x1b[Fp\r").contains("The history is in")
+  expect after_restart("{reserve_three}\r{end}p\r").contains("The history is in")
 }
 
 test "a list prints through its deadline, and then says that it has lapsed" {
@@ -117,7 +117,7 @@ test "a private owner who lends nothing on a list gets no warning, but her whole
   expect prints().is_empty()
 
   // She sold Low Tide 1/5 years ago.
-  expect not desk.press("s\x1b[HrVoss Years\r\rp").contains("Warning")
+  expect not desk.press("s{home}rVoss Years\r\rp").contains("Warning")
   expect desk.press("\r").contains("reservation-2.txt")
 }
 
@@ -134,11 +134,6 @@ fn desk_renaming(owner: Str, title: Str) -> Desk {
   rename("works.csv", "Low Tide", title)
   write_reservations(sample.coastlines_rows())
   Desk()
-}
-
-fn Desk.preview_history(edit self, label: Str) -> Text {
-  @app.open(:piece(sample.find(@app.register, label)))
-  @press("p")
 }
 
 test "a character of a name with no spaces gets a warning, and only y saves the history or list" {

@@ -1,5 +1,5 @@
 import ./desk {
-  Desk, add_record, after_restart, disk_with_sample, down, escape, next_fall, okafor,
+  Desk, add_record, after_restart, disk_with_sample, down, end, escape, next_fall, okafor,
   write_reservations,
 }
 import ./sample
@@ -71,7 +71,7 @@ test "the search page's help has every key in one piece at 80 columns" {
 test "a copy's page shows its reserved days and the reservation's name, until that lapses" {
   write_reservations(sample.coastlines_rows())
   (row, last) = each((0, "2028-03-06"), (10, "2028-06-04"))
-  keys = "{next_fall}u{down.repeat(row)}\r\x1b[F"  // End selects the last row.
+  keys = "{next_fall}u{down.repeat(row)}\r{end}"  // End selects the last row.
   var desk = Desk()
   page = desk.press(keys)
   expect page.contains("2027-08-25 {last} Reserved Coastlines")

@@ -20,15 +20,6 @@ pub fn gallery_with(lines: [(Str, Str)]) -> Register {
   })
 }
 
-// Loads the sample with some of its names, titles or other texts changed, each from one to another.
-pub fn gallery_renaming(changes: [(Str, Str)]) -> Register {
-  load.from_files(name => {
-    var text = file_text(name)
-    for (from, to) in changes { text = text.replace(",{from},", ",\"{to}\",") }
-    text
-  })
-}
-
 pub fn find(register: Register, label: Str) -> PieceId {
   at = register.pieces.find_where(piece => register.label(piece) == label)
   PieceId(at else panic("there's no {label}"))

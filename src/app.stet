@@ -2,16 +2,16 @@
 import ./availability { Proposal }
 import ./days { Day }
 import ./filter { Filter, Form, Mistake }
-import ./freshness { Records, Stale }
-import ./load
+import ./freshness { Stale }
 import ./pages { Listing, Page, Row }
 import ./piece { Reservation }
 import ./printer
 import ./printouts { Printout }
 import ./privacy
 import ./register { PieceId, Register }
-import ./reservation_file { Saved }
+import ./reservation_file
 import ./reserving { Release }
+import ./storage { Storage }
 
 pub type Dialog =
   | artist(ArtistPicker)
@@ -57,8 +57,7 @@ pub type App {
   pub dialog: Dialog? = none,
   last_form: Form = Form {},
   follows_clock: Bool,  // `today` was the computer's date, and wasn't given
-  records: Frozen<Records>,
-  saved: Frozen<Saved>,
+  storage: Storage,
 }
   // The list of offers is never out of date, whether it's on the screen or waiting behind it.
   claim is_up_to_date(@current, @register.value, @filter, @today)
@@ -71,7 +70,7 @@ pub type App {
 
   // What the run began with is never forgotten or replaced.
   claim every method {
-    identical(@records, old @records)
+    identical(@storage.records, old @storage.records)
       and @today == old @today
       and @follows_clock == old @follows_clock
   }
@@ -80,24 +79,11 @@ spec fn is_up_to_date(visit: Visit, register: Register, filter: Filter, today: D
   visit.page is not :search or pages.lists_offers(visit.listing.rows, register, filter, today)
 }
 
-// Starts from the files in a folder.
-pub fn App.load(folder: Path, reservations_path: Path, today: Day, follows_clock: Bool) -> App {
-  var records = Records(), saved = Saved {}
-  register = load.from_files(name => {
-    if name != reservation_file.name { return records.read(folder, name) }
-    saved = reservation_file.read(reservations_path)
-    saved.text()
-  })
-
-  App.new(register, today, follows_clock, records, saved)
-}
-
 pub fn App.new(
   take register: Register,
+  take storage: Storage,
   today: Day,
-  follows_clock: Bool = false,
-  take records: Records = Records(),
-  take saved: Saved = Saved {},
+  follows_clock: Bool,
 ) -> App {
   listing = Frozen.of(Page.search.listing(register, Filter {}, today))
   App {
@@ -105,8 +91,7 @@ pub fn App.new(
     today,
     current: Visit { page: :search, listing },
     follows_clock,
-    records: Frozen.of(records),
-    saved: Frozen.of(saved),
+    storage,
   }
 }
 
@@ -121,7 +106,7 @@ pub fn App.check_date(self) {
 
 fn App.check_date_and_records(self) {
   @check_date()
-  @records.check()
+  @storage.records.check()
 }
 
 pub fn App.selected_link(self) -> Page? { (try @current.listing.rows.get(@current.selected)).link }
@@ -225,7 +210,7 @@ pub fn App.ask_to_reserve(edit self, proposal: Proposal) {
 }
 
 // A form with a mistake stays open, to be corrected.
-pub fn App.reserve(edit self, form: reserving.Form, path: Path) {
+pub fn App.reserve(edit self, form: reserving.Form) {
   claim identical(@register, old @register) or reservation_file.save returned _
 
   @check_date_and_records() catch stale { return @refuse(:reserve, stale.message()) }
@@ -240,8 +225,8 @@ pub fn App.reserve(edit self, form: reserving.Form, path: Path) {
     return @refuse(:reserve, reason.message)
   }
 
-  text = @saved.with_reservation(next, reservation)
-  @commit(next, text, path) catch e { return @refuse(:reserve, e.message()) }
+  text = @storage.reservations.with_reservation(next, reservation)
+  @commit(next, text) catch e { return @refuse(:reserve, e.message()) }
 
   @marks.clear()
   @open(:reservation(reservation))
@@ -256,7 +241,7 @@ pub fn App.ask_for_deadline(edit self, reservation: Reservation) {
 }
 
 // A form with a mistake stays open, to be corrected.
-pub fn App.change_deadline(edit self, reservation: Reservation, typed: Str, path: Path) {
+pub fn App.change_deadline(edit self, reservation: Reservation, typed: Str) {
   claim identical(@register, old @register) or reservation_file.save returned _
 
   @check_date_and_records() catch stale { return @refuse(:change_deadline, stale.message()) }
@@ -271,8 +256,8 @@ pub fn App.change_deadline(edit self, reservation: Reservation, typed: Str, path
     return @refuse(:change_deadline, e.message())
   }
 
-  text = @saved.with_deadline(reservation.number, deadline)
-  @commit(next, text, path) catch e { return @refuse(:change_deadline, e.message()) }
+  text = @storage.reservations.with_deadline(reservation.number, deadline)
+  @commit(next, text) catch e { return @refuse(:change_deadline, e.message()) }
 
   // A mark on a copy that's no longer free couldn't be taken off, and would stop `r`.
   if @filter.proposal is some(proposal) {
@@ -289,24 +274,24 @@ pub fn App.selected_release(self) -> Release? {
   }
 }
 
-pub fn App.release(edit self, release: Release, path: Path) {
+pub fn App.release(edit self, release: Release) {
   claim identical(@register, old @register) or reservation_file.save returned _
 
   @check_date() catch stale { return @refuse(:release, stale.message()) }
 
   var next = copy @register.value
   reserving.release(edit next, release)
-  text = @saved.with_release(@register, release, @today)
-  @commit(next, text, path) catch e { @refuse(:release, e.message()) }
+  text = @storage.reservations.with_release(@register, release, @today)
+  @commit(next, text) catch e { @refuse(:release, e.message()) }
 }
 
 // Saves the reservations' file, and only then shows the register that goes with it.
-fn App.commit(edit self, take register: Register, text: Str, path: Path) {
+fn App.commit(edit self, take register: Register, text: Str) {
   claim if fails { identical(self, old self) } else { reservation_file.save returned _ }
 
   var trail = (@trail + [@current]).filter_map(visit => visit.refreshed(register, @filter, @today))
   current = trail.pop() else panic("the search page is always there")
-  @saved = Frozen.of(reservation_file.save(path, @saved, text))
+  @storage.save_reservations(text)
   @register = Frozen.of(register)
   @trail = trail
   @current = current
@@ -364,10 +349,12 @@ pub fn App.preview_list(edit self, reservation: Reservation) {
   @dialog = :preview(printout)
 }
 
-pub fn App.print(edit self, printout: Printout, folder: Path) {
+pub fn App.print(edit self, printout: Printout) {
   @check_date_and_records() catch stale { return @refuse(:print, stale.message()) }
 
-  path = printer.save(folder, printout) catch e { return @refuse(:print, e.unquoted()) }
+  path = printer.save(@storage.print_folder, printout) catch e {
+    return @refuse(:print, e.unquoted())
+  }
 
   @dialog = :notice("Printed", "The {printout.kind.name} is in {path.display()}")
 }

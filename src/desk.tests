@@ -10,6 +10,7 @@ import ./fixtures { day }
 import ./register { Register }
 import ./reservation_file { Saved }
 import ./sample
+import ./storage
 import ./view
 
 pub const escape = "\x1b"
@@ -54,12 +55,14 @@ pub fn Desk.new(
   follows_clock: Bool = false,
   size: (Int, Int) = standard,
 ) -> Desk {
-  Desk.of(App.load("records", reservations_path, day(today), follows_clock), size)
+  (register, storage) = storage.open("records", "histories")
+  Desk.of(App(register, storage, day(today), follows_clock), size)
 }
 
 // Starts it on a register that a test has made up, in place of the one in the files.
 pub fn Desk.with_register(take register: Register, today: Day) -> Desk {
-  Desk.of(App.new(register, today), standard)
+  (_, storage) = storage.open("records", "histories")
+  Desk.of(App(register, storage, today, follows_clock: false), standard)
 }
 
 fn Desk.of(take app: App, size: (Int, Int)) -> Desk {
@@ -69,9 +72,7 @@ fn Desk.of(take app: App, size: (Int, Int)) -> Desk {
 // Returns the screen after these keys, with each run of spaces made into one.
 pub fn Desk.press(edit self, keys: Str) -> Text {
   @session.send_keys(keys, uses_alt: false)
-  @frame = @session.render((edit provider) => with ui.View = edit provider {
-    view.show(edit @app, "histories", reservations_path)
-  })
+  @frame = @session.render((edit provider) => with ui.View = edit provider { view.show(edit @app) })
 
   @frame.text().lines().map(line => line.words().list().join(" ")).join("\n")
 }

@@ -13,25 +13,16 @@ import ./reserving { Release }
 
 const date_hint = "YYYY-MM-DD or YYYY-MM"
 
-pub fn show(edit app: App, print_folder: Path, reservations_path: Path) {
+pub fn show(edit app: App) {
   match app.dialog else return {
     :artist(_) => ui.dialog("artist", "Artist", () => artist_picker(edit app))
     :dates(_) =>
       ui.dialog("dates", "Proposed exhibition", width: :fixed(54), () => dates_form(edit app))
-    :reserve(_) => ui.dialog(
-      "reserve",
-      "Reserve",
-      width: :fixed(64),
-      () => reserve_form(edit app, reservations_path),
-    )
-    :deadline(_) => ui.dialog(
-      "deadline",
-      "Change the deadline",
-      width: :fixed(64),
-      () => deadline_form(edit app, reservations_path),
-    )
-    :release(release) => confirm_release(edit app, release, reservations_path)
-    :preview(printout) => preview(edit app, printout, print_folder)
+    :reserve(_) => ui.dialog("reserve", "Reserve", width: :fixed(64), () => reserve_form(edit app))
+    :deadline(_) =>
+      ui.dialog("deadline", "Change the deadline", width: :fixed(64), () => deadline_form(edit app))
+    :release(release) => confirm_release(edit app, release)
+    :preview(printout) => preview(edit app, printout)
     :notice(title, message) => notice(edit app, title, message)
   }
 }
@@ -77,7 +68,7 @@ fn dates_form(edit app: App) {
   footer(edit app, "Enter next, then search  Tab move")
 }
 
-fn reserve_form(edit app: App, reservations_path: Path) {
+fn reserve_form(edit app: App) {
   if edit app.dialog is some(:reserve(box)) {
     proposal = box.form.proposal
     count = box.form.ids.size.with_noun("copy", "copies")
@@ -87,27 +78,25 @@ fn reserve_form(edit app: App, reservations_path: Path) {
     if field.show("Name", edit box.form.name, "", edit box.editing) { ui.focus("Deadline") }
     is_submitted = field.show("Deadline", edit box.form.deadline, date_hint, edit box.editing)
     ui.label(box.mistake?.message else "", style: ui.theme().error)
-    if is_submitted { app.reserve(box.form, reservations_path) }
+    if is_submitted { app.reserve(box.form) }
   }
 
   footer(edit app, "Enter next, then reserve  Tab move")
 }
 
-fn deadline_form(edit app: App, reservations_path: Path) {
+fn deadline_form(edit app: App) {
   if edit app.dialog is some(:deadline(box)) {
     ui.label("Reservation {box.reservation.number}: {box.reservation.name}")
     ui.label("Leaving {days.date_text(box.reservation.proposal.trip().first)}")
     is_submitted = field.show("Deadline", edit box.typed, date_hint, edit box.editing)
     ui.label(box.mistake?.message else "", style: ui.theme().error)
-    if is_submitted {
-      app.change_deadline(box.reservation, box.typed, reservations_path)
-    }
+    if is_submitted { app.change_deadline(box.reservation, box.typed) }
   }
 
   footer(edit app, "Enter change")
 }
 
-fn confirm_release(edit app: App, release: Release, reservations_path: Path) {
+fn confirm_release(edit app: App, release: Release) {
   ui.dialog("release", "Release", width: :fixed(64), () => {
     ui.label("Reservation {release.reservation.number}: {release.reservation.name}")
     if release.only is some(id) {
@@ -117,21 +106,21 @@ fn confirm_release(edit app: App, release: Release, reservations_path: Path) {
       ui.label("Release it, with all of its copies?")
     }
 
-    if ui.is_pressed(:char('y')) { app.release(release, reservations_path) }
+    if ui.is_pressed(:char('y')) { app.release(release) }
     footer(edit app, "y release")
   })
 }
 
-fn preview(edit app: App, printout: Printout, print_folder: Path) {
+fn preview(edit app: App, printout: Printout) {
   ui.dialog("preview", "Print", width: :fill, height: :fill, () => {
     headings.date_warning(app)  // This box hides the page.
     warning(printout.kind, printout.clues)
     ui.scroll("sheet", () => ui.text(printout.text))
     if printout.clues.is_empty() {
-      if ui.is_pressed(:enter) { app.print(printout, print_folder) }
+      if ui.is_pressed(:enter) { app.print(printout) }
       footer(edit app, "Enter print to a file")
     } else {
-      if ui.is_pressed(:char('y')) { app.print(printout, print_folder) }
+      if ui.is_pressed(:char('y')) { app.print(printout) }
       footer(edit app, "y print as it stands  Enter saves nothing")
     }
   })

@@ -9,13 +9,14 @@ import terminal
 import time
 import extra/term_ui as ui
 import ./app { App }
-import ./days { Day }
 import ./dialogs
 import ./freshness { Records }
 import ./printer
+import ./register { Register }
 import ./reservation_file
 import ./reserving
 import ./sheet
+import ./storage { Storage }
 import ./view
 
 // Nothing is written but what's printed, and the reservations.
@@ -56,14 +57,12 @@ Options is cli.Cli {
 const time_to_stop = 5s
 
 // Takes over the terminal, runs the view until it ends, and then puts the terminal back.
-fn run_on_screen(edit app: App, print_folder: Path, reservations_path: Path) -> ui.Ending {
+fn run_on_screen(edit app: App) -> ui.Ending {
   (ending, received) = terminal.full_screen(time_to_stop, screen => with ScreenIo = screen.io() {
     ui.run(
       edit app,
       ui.Options { uses_alt: false },
-      (edit draft, edit provider) => with ui.View = edit provider {
-        view.show(edit draft, print_folder, reservations_path)
-      },
+      (edit draft, edit provider) => with ui.View = edit provider { view.show(edit draft) },
     )
   })
 
@@ -73,8 +72,8 @@ fn run_on_screen(edit app: App, print_folder: Path, reservations_path: Path) -> 
 }
 
 // Reports what's wrong, and returns none, if the records can't be used.
-fn load_app(folder: Path, reservations_path: Path, today: Day, follows_clock: Bool) -> App? {
-  App.load(folder, reservations_path, today, follows_clock) catch e {
+fn open_records(folder: Path, print_folder: Path) -> (Register, Storage)? {
+  storage.open(folder, print_folder) catch e {
     match e {
       io.Error(failure) => Log.line("whereabouts: {system.unquoted_line(failure.unquoted())}")
       sheet.Refused(refused) => for problem in refused.problems {
@@ -92,12 +91,10 @@ pub fn main() -> u8 {
     return io.report(1, "whereabouts: can't tell the date, so give --today: {e}")
   }
 
-  follows_clock = options.today is none
-  records = options.folder.path()
-  reservations_path: Path = "{records}/reservations.csv"
-  var app = load_app(records, reservations_path, today, follows_clock) else return 1
   print_folder: Path = if options.out is some(folder) { folder.path() } else { "histories" }
-  ending = run_on_screen(edit app, print_folder, reservations_path) catch e {
+  (register, storage) = open_records(options.folder.path(), print_folder) else return 1
+  var app = App(register, storage, today, follows_clock: options.today is none)
+  ending = run_on_screen(edit app) catch e {
     return io.report(1, "whereabouts: can't use the terminal: {e}")
   }
 

@@ -8,7 +8,7 @@ import ./dialogs
 import ./headings
 
 // This runs again after every key, so it changes the state only inside a handler.
-pub fn show(edit app: App, print_folder: Path, reservations_path: Path) {
+pub fn show(edit app: App) {
   title_bar(app)
   ui.column(padding: (1, 0), () => {
     headings.show(edit app)
@@ -42,7 +42,7 @@ pub fn show(edit app: App, print_folder: Path, reservations_path: Path) {
   }
 
   if ui.is_pressed(:char('q'), help: "quit") { ui.quit() }
-  dialogs.show(edit app, print_folder, reservations_path)
+  dialogs.show(edit app)
 }
 
 fn search_keys(edit app: App) {

@@ -1,4 +1,7 @@
-// The state of the browser, and what the registrar can do to it. It knows nothing of the screen.
+// The state of the browser, and how the registrar moves through it. It knows nothing of the screen.
+part saving
+
+import io
 import ./availability { Proposal }
 import ./days { Day }
 import ./filter { Filter, Form, Mistake }
@@ -9,8 +12,8 @@ import ./printer
 import ./printouts { Printout }
 import ./privacy
 import ./register { PieceId, Register }
-import ./reservation_file
-import ./reserving { Release }
+import ./reservation_file { Unsaved }
+import ./reserving { NoLongerFree, Refusal, Release }
 import ./storage { Storage }
 
 pub type Dialog =
@@ -64,7 +67,7 @@ pub type App {
   claim every visit in @trail { is_up_to_date(visit, @register.value, @filter, @today) }
 
   // Only reserving, a new deadline and releasing change what's on record.
-  claim every method except [reserve, change_deadline, release, commit] {
+  claim every method except [reserve, change_deadline, release, attempt, commit] {
     identical(@register, old @register)
   }
 
@@ -93,20 +96,6 @@ pub fn App.new(
     follows_clock,
     storage,
   }
-}
-
-pub fn App.check_date(self) {
-  // It passes exactly when the date was given, or the computer has just said that it's the same.
-  claim succeeds == (not @follows_clock or any freshness.local_day() returned day { day == @today })
-
-  if not @follows_clock { return }
-  day = freshness.local_day() catch _ { fail Stale.unknown_date }
-  if day != @today { fail Stale.new_date }
-}
-
-fn App.check_date_and_records(self) {
-  @check_date()
-  @storage.records.check()
 }
 
 pub fn App.selected_link(self) -> Page? { (try @current.listing.rows.get(@current.selected)).link }
@@ -189,82 +178,6 @@ pub fn App.pieces_to_reserve(self) -> List<PieceId> {
   if @marks.is_empty() and @selected_offer() is some(id) { [id] } else { @marks.keys() }
 }
 
-table Action      | refusal_title: Str {
-  reserve         | "Not reserved"
-  change_deadline | "Not changed"
-  release         | "Not released"
-  print           | "Not printed"
-}
-
-fn App.refuse(edit self, action: Action, message: Str) {
-  @dialog = :notice(action.refusal_title, message)
-}
-
-pub fn App.ask_to_reserve(edit self, proposal: Proposal) {
-  ids = @pieces_to_reserve()
-  if reserving.refusal(@register, ids, proposal, @today) is some(reason) {
-    return @refuse(:reserve, reason.message)
-  }
-
-  @dialog = :reserve(ReserveForm { form: reserving.Form(ids, proposal, @today) })
-}
-
-// A form with a mistake stays open, to be corrected.
-pub fn App.reserve(edit self, form: reserving.Form) {
-  claim identical(@register, old @register) or reservation_file.save returned _
-
-  @check_date_and_records() catch stale { return @refuse(:reserve, stale.message()) }
-
-  request = form.request(@today) catch mistake {
-    if edit @dialog is some(:reserve(box)) { box.mistake = mistake }
-    return
-  }
-
-  var next = copy @register.value
-  reservation = reserving.reserve(edit next, request, @today) catch reason {
-    return @refuse(:reserve, reason.message)
-  }
-
-  text = @storage.reservations.with_reservation(next, reservation)
-  @commit(next, text) catch e { return @refuse(:reserve, e.message()) }
-
-  @marks.clear()
-  @open(:reservation(reservation))
-}
-
-pub fn App.ask_for_deadline(edit self, reservation: Reservation) {
-  deadline = reserving.suggested_deadline(reservation, @today) catch e {
-    return @refuse(:change_deadline, e.message())
-  }
-
-  @dialog = :deadline(DeadlineForm { reservation, typed: days.date_text(deadline) })
-}
-
-// A form with a mistake stays open, to be corrected.
-pub fn App.change_deadline(edit self, reservation: Reservation, typed: Str) {
-  claim identical(@register, old @register) or reservation_file.save returned _
-
-  @check_date_and_records() catch stale { return @refuse(:change_deadline, stale.message()) }
-
-  deadline = reserving.parse_deadline(typed, reservation.proposal, @today) catch mistake {
-    if edit @dialog is some(:deadline(box)) { box.mistake = mistake }
-    return
-  }
-
-  var next = copy @register.value
-  reserving.change_deadline(edit next, reservation, deadline, @today) catch e {
-    return @refuse(:change_deadline, e.message())
-  }
-
-  text = @storage.reservations.with_deadline(reservation.number, deadline)
-  @commit(next, text) catch e { return @refuse(:change_deadline, e.message()) }
-
-  // A mark on a copy that's no longer free couldn't be taken off, and would stop `r`.
-  if @filter.proposal is some(proposal) {
-    @marks.retain(id => @register.obstacle(@register.piece(id), proposal, @today) is none)
-  }
-}
-
 // Returns the selected row of the list of reservations, or of one reservation's page.
 pub fn App.selected_release(self) -> Release? {
   match (@current.page, try @selected_link()) {
@@ -274,89 +187,16 @@ pub fn App.selected_release(self) -> Release? {
   }
 }
 
-pub fn App.release(edit self, release: Release) {
-  claim identical(@register, old @register) or reservation_file.save returned _
-
-  @check_date() catch stale { return @refuse(:release, stale.message()) }
-
-  var next = copy @register.value
-  reserving.release(edit next, release)
-  text = @storage.reservations.with_release(@register, release, @today)
-  @commit(next, text) catch e { @refuse(:release, e.message()) }
-}
-
-// Saves the reservations' file, and only then shows the register that goes with it.
-fn App.commit(edit self, take register: Register, text: Str) {
-  claim if fails { identical(self, old self) } else { reservation_file.save returned _ }
-
-  var trail = (@trail + [@current]).filter_map(visit => visit.refreshed(register, @filter, @today))
-  current = trail.pop() else panic("the search page is always there")
-  @storage.save_reservations(text)
-  @register = Frozen.of(register)
-  @trail = trail
-  @current = current
-  @dialog = none
-}
-
-fn Visit.refreshed(self, register: Register, filter: Filter, today: Day) -> Visit? {
-  claim if result is some(visit) { is_up_to_date(visit, register, filter, today) }
-
-  page = try @page.refreshed(register)
-  listing = page.listing(register, filter, today)
-  last_row = max(listing.rows.size - 1, 0)
-  Visit { ..self, page, listing: Frozen.of(listing), selected: min(@selected, last_row) }
-}
-
 // Returns the copy that's open, or else the one that's selected.
 pub fn App.chosen_piece(self) -> PieceId? {
   if @current.page is :piece(id) { return id }
   if @selected_link() is some(:piece(id)) { id } else { none }
 }
 
-pub fn App.preview_history(edit self, id: PieceId) {
-  // What's up for printing is that copy's history, as of today.
-  claim if @dialog is some(:preview(shown)) {
-    printouts.ownership_history(@register, @register.piece(id), @today) returns history
-      and shown == history
-  }
-
-  printout = printouts.ownership_history(@register, @register.piece(id), @today) catch e {
-    return @refuse(:print, e.message())
-  }
-
-  @dialog = :preview(printout)
-}
-
 // Returns the reservation that's open, or else the one that's selected in the list of them.
 pub fn App.chosen_reservation(self) -> Reservation? {
   if @current.page is :reservation(reservation) { return reservation }
   @selected_release()?.reservation
-}
-
-pub fn App.preview_list(edit self, reservation: Reservation) {
-  // What's up for printing is that reservation's list, as of today.
-  claim if @dialog is some(:preview(shown)) {
-    printouts.curator_list(@register, reservation, @today) returns list and shown == list
-  }
-
-  printout = printouts.curator_list(@register, reservation, @today) catch e {
-    return @refuse(:print, match e {
-      printouts.NotOpen(state) => state.message()
-      privacy.WouldName(named) => named.message()
-    })
-  }
-
-  @dialog = :preview(printout)
-}
-
-pub fn App.print(edit self, printout: Printout) {
-  @check_date_and_records() catch stale { return @refuse(:print, stale.message()) }
-
-  path = printer.save(@storage.print_folder, printout) catch e {
-    return @refuse(:print, e.unquoted())
-  }
-
-  @dialog = :notice("Printed", "The {printout.kind.name} is in {path.display()}")
 }
 
 fn App.search(edit self, take filter: Filter) {

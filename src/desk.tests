@@ -102,3 +102,10 @@ pub fn wide_screen(keys: Str) -> Text { after_restart(keys, size: wide) }
 pub fn box_text(screen: Str) -> Text {
   screen.lines().filter_map(line => line.split_text("│").get(1)?.trim()).join(" ")
 }
+
+// Returns the names of the files that have been printed.
+pub fn prints() -> List<Text> {
+  if io.exists("histories") { io.list_names("histories") } else { [] }
+}
+
+pub fn printed_list() -> Text { io.read_text("histories/reservation-1.txt") }

@@ -1,5 +1,7 @@
 // The sample gallery, for tests.
+import ./fixtures { day }
 import ./load
+import ./printouts { Printout }
 import ./register { PieceId, Register }
 import ./reservation_file { Saved }
 
@@ -23,6 +25,10 @@ pub fn gallery_with(lines: [(Str, Str)]) -> Register {
 pub fn find(register: Register, label: Str) -> PieceId {
   at = register.pieces.find_where(piece => register.label(piece) == label)
   PieceId(at else panic("there's no {label}"))
+}
+
+pub fn history_of(register: Register, label: Str, today: Str = "2027-01-07") -> Printout {
+  printouts.ownership_history(register, register.piece(find(register, label)), day(today))
 }
 
 // The rows of a reservation for the fall, whose copies are written as "tide,1".

@@ -1,15 +1,9 @@
-import random
 import ./availability { Proposal }
-import ./catalog { Party, PartyId, Work, WorkId }
 import ./desk {
-  Desk, add_record, after_restart, disk_with_sample, down, escape, next_fall, okafor, rename, wide,
+  Desk, add_record, after_restart, disk_with_sample, down, escape, next_fall, okafor, wide,
   wide_screen,
 }
 import ./fixtures { day }
-import ./piece { Piece, Sale }
-import ./printouts
-import ./register { Register }
-import ./sample
 
 with Fs, Disk, FileInfo, FileControl = disk_with_sample()
 
@@ -246,236 +240,10 @@ test "a history that can't be saved says so" {
   expect wide_screen("p\r").contains("Not printed") and Fs.files.size == 8
 }
 
-test "a history that would name a private owner says so, and isn't saved" {
-  add_record("parties.csv", "person,Corvid,yes,no")
-  var desk = Desk(size: wide)
-  expect desk.press("p").contains("Corvid has asked for privacy")
-  _ = desk.press("\r")
-  expect desk.app.dialog is none and Fs.files.size == 8
-}
-
-test "a history with part of a private owner's name gets a warning, and only y saves it" {
-  rename("parties.csv", "Margit Voss", "Zoe and Adam Hart")
-  rename("parties.csv", "Corvid Foundation", "Estate of Zoe Hart")
-  var desk = Desk()
-  _ = desk.preview_history("Low Tide 1/5")
-  _ = desk.press("\r")
-  warning = desk.frame.text()
-  expect Fs.files.size == 8
-  expect warning.contains("Private owner  Zoe and Adam Hart ")
-  expect warning.contains("Parts found    Zoe, Hart ") and not warning.contains("more private")
-  expect warning.contains("y print as it stands  Enter saves nothing  Esc cancel")
-  _ = desk.press("{escape}y")
-  expect desk.app.dialog is none and Fs.files.size == 8
-
-  expect desk.press("py").contains("The history is in")
-  expect Fs.files["histories/ines-okafor-low-tide-1.txt"] == """
-    Inés Okafor
-    Low Tide, 2019
-    Gelatin silver print
-    Number 1 from an edition of 5
-
-    Ownership history, as of 2027-01-07
-      2020-03-02 to 2020-11-20  Inés Okafor
-      2020-11-20 to 2024-04-15  Private collection
-      2024-04-15 to present     Estate of Zoe Hart
-
-    """
-  _ = desk.press("\rp\r")
-  expect desk.frame.text() == warning and Fs.files.size == 9
-}
-
-test "a title gets a warning only for the copies that the private owner has owned" {
-  rename("works.csv", "Salt Works", "Mrs. Voss at Home")
-  var hers = Desk(), other = Desk()
-  _ = hers.preview_history("Mrs. Voss at Home 1/3")
-  expect hers.press("\r").contains("Parts found Voss │") and Fs.files.size == 8
-
-  _ = other.preview_history("Mrs. Voss at Home 3/3")
-  expect not other.press("y").contains("Warning") and Fs.files.size == 8
-  expect other.press("\r").contains("The history is in") and Fs.files.size == 9
-}
-
-test "a word such as Foundation gets no warning" {
-  rename("parties.csv", "Margit Voss", "The Voss Foundation")
-  var desk = Desk()
-  preview = desk.preview_history("Low Tide 1/5")
-  expect preview.contains("Corvid Foundation") and not preview.contains("Warning")
-}
-
-test "y doesn't save a history that's refused" {
-  rename("parties.csv", "Corvid Foundation", "Estate of Margit Voss")
-  var desk = Desk()
-  _ = desk.preview_history("Low Tide 1/5")
-  expect desk.press("y").contains("Margit Voss has asked for privacy")
-  _ = desk.press("\ry")
-  expect desk.app.dialog is none and Fs.files.size == 8
-}
-
-test "the whole warning stays in view at 80 by 24, however long the history and the name are" {
-  count = each(1, 40, 1000)
-  parts = List.filled_by(count, at => "Hart{at}").join(" ")
-  add_record(
-    "parties.csv",
-    "late,Ann Heir,yes,no\nearly,Zoe {parts},yes,no\nheir,Heir Voss {parts},no,no",
-  )
-  add_record(
-    "sales.csv",
-    "tide,4,2025-01-01,okafor,early\ntide,4,2025-01-01,early,okafor\n".repeat(20),
-  )
-  add_record("sales.csv", "tide,4,2026-01-01,okafor,late\ntide,4,2026-01-01,late,voss")
-  add_record("sales.csv", "tide,4,2026-01-01,voss,heir")
-  var desk = Desk()
-  top = desk.preview_history("Low Tide 4/5")
-  bottom = desk.press(down.repeat(60))
-  expect top.contains("Low Tide, 2019") and not bottom.contains("Low Tide, 2019")
-  for screen in [top, bottom] {
-    expect screen.contains("Private owner Zoe Hart0") and screen.contains("Parts found Hart0")
-    expect count == 1000 or screen.count("Hart{count - 1} ") >= 2
-    expect screen.contains("2 more private owners") and screen.contains("y print as it stands")
-  }
-}
-
-// A word as a private party's name has it, and as other text does.
-table Word | private: Str | public: Str    | is_telling: Bool {
-  zoe      | "Zoë"        | "ZOE"          | true
-  hart     | "Hart"       | "hart's"       | true
-  li       | "Li"         | "Lí"           | true
-  light    | "Light"      | "light"        | true
-  harada   | "ハラダ"     | "ハラダの肖像" | true
-  initial  | "K."         | "K"            | false
-  title    | "Mrs."       | "Mrs"          | false
-  common   | "TRUST"      | "Trust"        | false
-}
-
-// Without its number, a name may be found whole, and stop the history.
-data DrawnParty { words: List<Word>, is_numbered: Bool, is_private: Bool }
-
-data DrawnCopy {
-  parties: List<DrawnParty>,
-  owners: List<Int>,  // on days 0 to 3
-  today: Int,
-  artist: Word,
-  caption: List<Word>,
-}
-
-fn any_word(edit rng: random.Rng) -> Word { Word.all[rng.below(Word.all.size)] }
-
-// A generated DrawnCopy would lean toward one public owner, so this draws evenly.
-fn DrawnCopy.new(seed: Int) -> DrawnCopy {
-  var rng = random.new(seed)
-  DrawnCopy {
-    parties: List.filled_by(4, _ => DrawnParty {
-      words: List.filled_by(2, _ => any_word(edit rng)),
-      is_numbered: rng.below(4) > 0,
-      is_private: rng.below(2) > 0,
-    }),
-    owners: List.filled_by(4, _ => rng.below(4)),
-    today: rng.below(4),
-    artist: any_word(edit rng),
-    caption: List.filled_by(3, _ => any_word(edit rng)),
-  }
-}
-
-fn DrawnCopy.register(self) -> Register {
-  parties = List.filled_by(4, at => {
-    party = @parties[at]
-    words = party.words.map(word => if party.is_private { word.private } else { word.public })
-    name = words.join(" ") + if party.is_numbered { " 10{at}" } else { "" }
-    Party { name, is_private: party.is_private, is_gallery: false }
-  })
-
-  work = Work {
-    id: "drawn",
-    artist: @artist.public,
-    title: @caption[0].public,
-    year: @caption[1].public,
-    medium: @caption[2].public,
-    edition_size: 1,
-    rest_days: 0,
-  }
-
-  owners = @owners.map(at => PartyId(at))
-  var piece = Piece.new(WorkId(0), 1, 0, owners[0], holder: PartyId(0))
-  for at in 1..4 {
-    piece.sell(Sale { day: at, seller: owners[at - 1], buyer: owners[at] })
-  }
-
-  Register { parties, works: [work], pieces: [piece] }
-}
-
-// Returns each private owner whom the history could give away, in order, and the words that would.
-fn DrawnCopy.given_away(self) -> List<(Int, List<Word>)> {
-  owners = Set.of(@owners[..@today + 1]).keys()
-  var printed = Set.of(@caption), found = List<(Int, List<Word>)>()
-  for at in owners {
-    if not @parties[at].is_private { printed.extend(@parties[at].words) }
-  }
-
-  for at in owners {
-    words = Set.of(@parties[at].words).keys().filter(word => word.is_telling and printed.has(word))
-    if @parties[at].is_private and not words.is_empty() { found.push((at, words)) }
-  }
-
-  found
-}
-
-table Answer | keys: Str {
-  enter      | "\r"
-  yes        | "y"
-  no         | "n"
-  pasted     | "\x1b[200~y\r\x1b[201~"
-  cancel     | "\x1b"
-}
-
-test "whoever owned a copy, only y saves it at a warning, and only Enter with none" (seed: Int) {
-  drawn = DrawnCopy(seed)
-  var desk = Desk.with_register(drawn.register(), drawn.today), is_refused = false
-  _ = printouts.ownership_history(
-    desk.app.register,
-    desk.app.register.pieces[0],
-    desk.app.today,
-  ) catch _ {
-    is_refused = true
-  }
-
-  given_away = drawn.given_away()
-  consent: Answer = if given_away.is_empty() { :enter } else { :yes }
-  for answer in Answer.all {
-    preview = desk.press("{escape}p")
-    if not is_refused and given_away.first() is some((owner, words)) {
-      expect preview.contains("Private owner {desk.app.register.parties[owner].name} │")
-      expect preview.contains("Parts found {words.map(word => word.private).join(", ")} │")
-      expect preview.contains(" {given_away.size - 1} more private") == (given_away.size > 1)
-    } else {
-      expect not preview.contains("Warning")
-    }
-
-    saved = Fs.files.size
-    _ = desk.press(answer.keys)
-    expect Fs.files.size - saved == if answer == consent and not is_refused { 1 } else { 0 }
-  }
-}
-
 test "a gallery with no records can be browsed" {
   for _, edit contents in Fs.files { contents.truncate(contents.find_or_end('\n')) }
   screen = wide_screen("\rpa\r{next_fall}uo\rse\rs")
   expect screen.contains("0 of 0 copies free") and screen.contains("Nothing to list.")
-}
-
-test "no keys, on a screen of any size, print a private name" (
-  choices: [u8; 24],
-  columns: u8,
-  lines: u8,
-) {
-  var desk = Desk(size: (Int(columns), Int(lines % 50)))
-  _ = desk.press(next_fall)
-  for choice in choices { desk.press_any(choice) }
-
-  for (name, _) in sample.files { _ = Fs.files.swap_remove("records/{name}") }
-  expect Fs.files.all(
-    (name, contents) => not name.contains("voss") and not contents.contains("Voss")
-  )
 }
 
 test "the title bar is one unbroken band" {

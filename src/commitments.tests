@@ -1,7 +1,5 @@
 import ./catalog { ExhibitionId }
-import ./fixtures { day, gallery, loan, museum, onward, shipment, span, stock_piece }
-
-fn march_loan() -> Booking { loan(span("2026-03-01", "2026-03-31")) }
+import ./fixtures { day, gallery, loan, march_loan, museum, onward, shipment, span, stock_piece }
 
 fn stages_of(booking: Booking) -> List<Text> {
   of_booking(stock_piece(), booking, 30, day("2026-01-01"))

@@ -38,6 +38,8 @@ pub fn loan(when: Span) -> Booking {
   }
 }
 
+pub fn march_loan() -> Booking { loan(span("2026-03-01", "2026-03-31")) }
+
 pub fn proposal(opens: Str, closes: Str) -> Proposal {
   Proposal { opens: day(opens), closes: day(closes), travel_days: 7 }
 }

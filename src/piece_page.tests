@@ -1,8 +1,48 @@
-// These tests read what the search and a copy's page say of a shipment with no arrival date.
-import ./desk { Desk, add_record, after_restart, disk_with_sample, down, next_fall, okafor }
+import ./desk {
+  Desk, add_record, after_restart, disk_with_sample, down, next_fall, okafor, wide_screen,
+}
 import ./sample
 
 with Fs, Disk, FileInfo, FileControl = disk_with_sample()
+
+test "a copy opens into parallel timelines, and a list of the same periods" {
+  screen = wide_screen("\r").lines()
+  expect screen.any(line => line.starts_with("Owner ┣") and line.contains("━┣Corvid Foundation━"))
+  expect screen.any(line => line.starts_with("Custody ┣") and line.contains("»┣Margit Voss━"))
+  expect screen.filter(line => line.get(4) == '-') == [
+    "2020-03-02 2020-11-20 Owned Inés Okafor",
+    "2020-03-02 2021-02-08 Held Halden Gallery",
+    "2020-11-20 2024-04-15 Owned Margit Voss (private)",
+    "2021-02-08 2021-02-10 In transit Swift Art Transit, to Margit Voss",
+    "2021-02-10 2024-01-29 Held Margit Voss",
+    "2024-01-29 2024-02-02 In transit Meridian Freight, to Northgate Museum",
+    "2024-02-02 2024-07-02 Held Northgate Museum",
+    "2024-02-10 2024-06-30 On loan Northgate Museum, for The Working Coast",
+    "2024-04-15 onward Owned Corvid Foundation",
+    "2024-07-02 2024-07-05 In transit Meridian Freight, to Corvid Foundation",
+    "2024-07-05 onward Held Corvid Foundation",
+    "2024-07-08 2024-10-05 Resting Northgate Museum, for The Working Coast",
+  ]
+}
+
+test "selecting a sale shows where the copy was that day, and + zooms in on it" {
+  keys = "\r{down.repeat(8)}"
+  expect wide_screen(keys).contains("▲ 2024-04-15")
+  expect wide_screen(keys).contains("Owner: Corvid Foundation Whereabouts: Northgate Museum")
+  expect wide_screen("{keys}+++").contains("┣Northgate Museum━")
+    and not wide_screen(keys).contains("┣Northgate Museum━")
+  expect wide_screen("{keys}++--") == wide_screen(keys)
+}
+
+test "a copy's page says whether it's free, and if not, why" {
+  expect wide_screen("{next_fall}\r")
+    .contains("Free 2027-08-25 to 2028-03-06, with travel and rest")
+  resting = "{next_fall}u{down.repeat(9)}\r"
+  expect wide_screen(resting).contains("Not free 2027-08-25 to 2028-06-04")
+  expect wide_screen(resting).contains("Resting 2027-07-12 to 2028-01-07 (Fotohaus Aare)")
+  expect wide_screen("{next_fall}u{down.repeat(5)}\r")
+    .contains("Not returned 2026-09-28 onward (Corvid")
+}
 
 // Returns a copy's reason for the fall, and those rows of its page that say it's out too long.
 fn verdict(label: Str, today: Str) -> (Text, List<Text>) {

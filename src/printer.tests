@@ -1,10 +1,35 @@
 import ./desk {
-  Desk, add_record, after_restart, disk_with_sample, end, printed_list, prints, reserve_three,
-  write_reservations,
+  Desk, add_record, after_restart, disk_with_sample, down, end, escape, printed_list, prints,
+  reserve_three, wide_screen, write_reservations,
 }
 import ./sample
 
 with Fs, Disk, FileInfo, FileControl = disk_with_sample()
+
+test "p shows the history, and saves it only after Enter" {
+  expect wide_screen("p").contains("2020-11-20 to 2024-04-15 Private collection")
+  expect wide_screen("p{escape}") == wide_screen("") and Fs.files.size == 8
+  expect wide_screen("p\r").contains("The history is in histories/ines-okafor-low-tide-1.txt")
+  saved = Fs.files["histories/ines-okafor-low-tide-1.txt"]
+  expect saved.contains("Private collection") and not saved.contains("Voss")
+}
+
+test "the copy that prints is the one that's open or selected" {
+  expect wide_screen("{down}\r{down}p").contains("Number 2 from an edition of 5")
+  expect wide_screen("e\rp").contains("Number 3 from an edition of 5")
+  expect wide_screen("op") == wide_screen("o")
+}
+
+test "printing never replaces a file" {
+  Fs.files["histories/ines-okafor-low-tide-1.txt"] = copy "as it was sent".bytes
+  expect wide_screen("p\r\rp\r").contains("histories/ines-okafor-low-tide-1-v3.txt")
+  expect Fs.files["histories/ines-okafor-low-tide-1.txt"] == "as it was sent"
+}
+
+test "a history that can't be saved says so" {
+  Fs.free_bytes = 0
+  expect wide_screen("p\r").contains("Not printed") and Fs.files.size == 8
+}
 
 test "p and Enter save a reservation's list, from its page or from its row" {
   var desk = Desk()

@@ -59,15 +59,6 @@ test "two reservations of one copy clash with each other" {
   expect after_restart("v\r").contains("3/3 Inés Okafor Reserved")
 }
 
-test "the search page's help has every key in one piece at 80 columns" {
-  screen = after_restart(each("", okafor, next_fall))
-  for help in ["e exhibitions", "enter open", "v reservations", "p print", "q quit"] {
-    expect screen.contains(help)
-  }
-
-  expect after_restart(next_fall).ends_with("\nspace mark r reserve v reservations p print q quit")
-}
-
 test "a copy's page shows its reserved days and the reservation's name, until that lapses" {
   write_reservations(sample.coastlines_rows())
   (row, last) = each((0, "2028-03-06"), (10, "2028-06-04"))

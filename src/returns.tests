@@ -1,10 +1,8 @@
 import ./catalog { WorkId }
 import ./days { Span }
 import ./fixtures {
-  collector, day, gallery, loan, museum, onward, sale, shipment, span, stock_piece,
+  collector, day, gallery, loan, march_loan, museum, onward, sale, shipment, span, stock_piece,
 }
-
-fn march_loan() -> Booking { loan(span("2026-03-01", "2026-03-31")) }
 
 fn lent_for_march() -> Piece {
   var piece = stock_piece()

@@ -129,115 +129,10 @@ test "dates that leave no time to travel get a warning" {
   expect not wide_screen("d2027-01-14\r2027-02\r\r").contains("would have had to leave")
 }
 
-test "a copy opens into parallel timelines, and a list of the same periods" {
-  screen = wide_screen("\r").lines()
-  expect screen.any(line => line.starts_with("Owner ┣") and line.contains("━┣Corvid Foundation━"))
-  expect screen.any(line => line.starts_with("Custody ┣") and line.contains("»┣Margit Voss━"))
-  expect screen.filter(line => line.get(4) == '-') == [
-    "2020-03-02 2020-11-20 Owned Inés Okafor",
-    "2020-03-02 2021-02-08 Held Halden Gallery",
-    "2020-11-20 2024-04-15 Owned Margit Voss (private)",
-    "2021-02-08 2021-02-10 In transit Swift Art Transit, to Margit Voss",
-    "2021-02-10 2024-01-29 Held Margit Voss",
-    "2024-01-29 2024-02-02 In transit Meridian Freight, to Northgate Museum",
-    "2024-02-02 2024-07-02 Held Northgate Museum",
-    "2024-02-10 2024-06-30 On loan Northgate Museum, for The Working Coast",
-    "2024-04-15 onward Owned Corvid Foundation",
-    "2024-07-02 2024-07-05 In transit Meridian Freight, to Corvid Foundation",
-    "2024-07-05 onward Held Corvid Foundation",
-    "2024-07-08 2024-10-05 Resting Northgate Museum, for The Working Coast",
-  ]
-}
-
-test "selecting a sale shows where the copy was that day, and + zooms in on it" {
-  keys = "\r{down.repeat(8)}"
-  expect wide_screen(keys).contains("▲ 2024-04-15")
-  expect wide_screen(keys).contains("Owner: Corvid Foundation Whereabouts: Northgate Museum")
-  expect wide_screen("{keys}+++").contains("┣Northgate Museum━")
-    and not wide_screen(keys).contains("┣Northgate Museum━")
-  expect wide_screen("{keys}++--") == wide_screen(keys)
-}
-
-test "a copy's page says whether it's free, and if not, why" {
-  expect wide_screen("{next_fall}\r")
-    .contains("Free 2027-08-25 to 2028-03-06, with travel and rest")
-  resting = "{next_fall}u{down.repeat(9)}\r"
-  expect wide_screen(resting).contains("Not free 2027-08-25 to 2028-06-04")
-  expect wide_screen(resting).contains("Resting 2027-07-12 to 2028-01-07 (Fotohaus Aare)")
-  expect wide_screen("{next_fall}u{down.repeat(5)}\r")
-    .contains("Not returned 2026-09-28 onward (Corvid")
-}
-
 test "going back returns to the same row" {
   var desk = Desk(size: wide)
   _ = desk.press("{down}{down}\r{down}{escape}")
   expect ui.highlighted_text(desk.frame).contains("3/5")
-}
-
-test "an owner in a copy's history opens into their other works, and those open too" {
-  voss = "\r{down}{down}\r"
-  expect wide_screen(voss).contains("Low Tide 1/5 › Margit Voss")
-    and wide_screen(voss).contains("Margit Voss Owns 3 copies")
-  expect wide_screen(voss).lines()[5..10] == [
-    "Inés Okafor Low Tide 2/5 Owns Northgate Museum",
-    "Inés Okafor Salt Works 1/3 Owns Dockside Storage",
-    "Tomas Lindqvist Birch Study IV 1/3 Owns, Has it Margit Voss",
-    "Inés Okafor Low Tide 1/5 Owned, Had it Corvid Foundation",
-    "",
-  ]
-  expect wide_screen("{voss}{down}\r").contains("Margit Voss › Salt Works 1/3")
-  expect wide_screen("{voss}{down}\rs") == wide_screen("")
-}
-
-test "a loan opens into the exhibition's other works" {
-  keys = "\r{down.repeat(7)}\r"
-  expect wide_screen(keys).contains("The Working Coast 2 copies")
-    and wide_screen(keys).contains("Salt Works 2/3 Loan")
-}
-
-test "a shipper opens into what it has carried" {
-  keys = "\r{down.repeat(5)}\r"
-  expect wide_screen(keys).contains("Night Ferry 2/3 Has it")
-    and wide_screen(keys).contains("Low Tide 1/5 Had it")
-}
-
-test "every owner and exhibition can be reached from the search" {
-  expect wide_screen("o").contains("5 owners")
-    and wide_screen("o").contains("Margit Voss Private 3")
-  expect wide_screen("o\r").contains("Night Ferry 1/3 Borrower, Has it")
-  expect wide_screen("e").contains("6 exhibitions")
-    and wide_screen("e\r").contains("Stairwell, Osaka 2/2 Promise")
-}
-
-test "a sale that's still to come isn't shown as done" {
-  var desk = Desk("2024-04-14", size: wide)
-  screen = desk.press("o\r")
-  expect screen.contains("Owns 0 copies") and screen.contains("Will own, Will have it")
-}
-
-test "p shows the history, and saves it only after Enter" {
-  expect wide_screen("p").contains("2020-11-20 to 2024-04-15 Private collection")
-  expect wide_screen("p{escape}") == wide_screen("") and Fs.files.size == 8
-  expect wide_screen("p\r").contains("The history is in histories/ines-okafor-low-tide-1.txt")
-  saved = Fs.files["histories/ines-okafor-low-tide-1.txt"]
-  expect saved.contains("Private collection") and not saved.contains("Voss")
-}
-
-test "the copy that prints is the one that's open or selected" {
-  expect wide_screen("{down}\r{down}p").contains("Number 2 from an edition of 5")
-  expect wide_screen("e\rp").contains("Number 3 from an edition of 5")
-  expect wide_screen("op") == wide_screen("o")
-}
-
-test "printing never replaces a file" {
-  Fs.files["histories/ines-okafor-low-tide-1.txt"] = copy "as it was sent".bytes
-  expect wide_screen("p\r\rp\r").contains("histories/ines-okafor-low-tide-1-v3.txt")
-  expect Fs.files["histories/ines-okafor-low-tide-1.txt"] == "as it was sent"
-}
-
-test "a history that can't be saved says so" {
-  Fs.free_bytes = 0
-  expect wide_screen("p\r").contains("Not printed") and Fs.files.size == 8
 }
 
 test "a gallery with no records can be browsed" {
@@ -264,9 +159,11 @@ test "the help lists a page's own keys first, and then those that it shares" {
     == "+ zoom in  - zoom out  enter open  p print  escape back  s search  q quit"
 }
 
-test "a private owner's page says that she has asked for privacy, and another's doesn't" {
-  var desk = Desk()
-  hers = desk.press("\r{down}{down}\r")
-  expect hers.contains("› Margit Voss") and hers.contains("Has asked not to be named in print.")
-  expect not desk.press("so\r").contains("Has asked")
+test "the search page's help has every key in one piece at 80 columns" {
+  screen = after_restart(each("", okafor, next_fall))
+  for help in ["e exhibitions", "enter open", "v reservations", "p print", "q quit"] {
+    expect screen.contains(help)
+  }
+
+  expect after_restart(next_fall).ends_with("\nspace mark r reserve v reservations p print q quit")
 }

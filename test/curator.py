@@ -2,12 +2,11 @@
 """Answers a curator's request from the sample gallery, with the built program."""
 from pathlib import Path
 
-from session import Session
+from session import NEXT_FALL, OKAFOR, SAMPLE, Session
 
-sample = Path(__file__).resolve().parent.parent / "sample"
-session = Session(sample, "--today", "2027-01-07")
-session.press("aokafor\r", shows="11 copies")
-session.press("d2027-09\r2027-11\r\r", shows="6 of 11 copies free")
+session = Session(SAMPLE, "--today", "2027-01-07")
+session.press(OKAFOR, shows="11 copies")
+session.press(NEXT_FALL, shows="6 of 11 copies free")
 session.press("d2028-03\r\x1b[200~2028-05\x1b[201~\r14\r", shows="2028-03-01 to 2028-05-31, plus 14 days")
 session.press("\r", shows="Margit Voss (private)")
 session.press("p\r", shows="The history is in")

@@ -3,15 +3,14 @@
 from contextlib import ExitStack
 from pathlib import Path
 
-from session import Session
+from session import DOWN, NEXT_FALL, SAMPLE, Session
 
 WORKS, EDITION_SIZE, COLLECTORS, ARTISTS = 20_000, 5, 10_000, 1_000
 
-sample = Path(__file__).resolve().parent.parent / "sample"
 Path("records").mkdir()
 with ExitStack() as stack:
     files = {}
-    for path in sample.glob("*.csv"):
+    for path in SAMPLE.glob("*.csv"):
         files[path.stem] = stack.enter_context(open(f"records/{path.name}", "w"))
         print(path.read_text(encoding="utf-8").splitlines()[0], file=files[path.stem])
 
@@ -40,7 +39,7 @@ with open("records/reservations.csv", "w") as file:
         print(f"{work // 100 + 1},Spring,2027-03-01,2027-03-31,7,2027-02-06,w{work},2,", file=file)
 
 session = Session("records", "--today", "2027-01-07", "--out", "printed")
-session.press("d2027-09\r2027-11\r\r", shows="80,000 of 100,000 copies free")
+session.press(NEXT_FALL, shows="80,000 of 100,000 copies free")
 session.press("o", shows="10,001 owners")
 session.press("se\r", shows="Past 100,000 copies")
 session.press("sa999\r", shows="80 of 100 copies free")
@@ -50,7 +49,7 @@ session.press("\r", shows="Connection")
 session.press("sa\r", shows="80,000 of 100,000 copies free")
 session.press("rFall\r\r", shows="Reservation 201")
 session.press("sv", shows="201 reservations")
-session.press("\x1b[Bp\r", shows="The list is in")
+session.press(f"{DOWN}p\r", shows="The list is in")
 session.press("\rxy", shows="200 reservations")
 session.press("s", shows="79,999 of 100,000 copies free")
 

@@ -1,14 +1,10 @@
 #!/usr/bin/env python3
 """Reserves, prints, releases and changes a deadline with the built program, in several runs."""
-import shutil
 from pathlib import Path
 
-from session import Session
+from session import MARK_THREE, NEXT_FALL, Session, copy_sample
 
-DOWN, FALL = "\x1b[B", "d2027-09\r2027-11\r\r"
-
-sample = Path(__file__).resolve().parent.parent / "sample"
-shutil.copytree(sample, "records", ignore=shutil.ignore_patterns("reservations.csv"))
+copy_sample("records")
 records = {path: path.read_bytes() for path in Path("records").iterdir()}
 
 
@@ -17,12 +13,12 @@ def start(today="2027-01-07"):
 
 
 first, second = start(), start()
-first.press(f"aokafor\r{FALL} {DOWN} {DOWN * 4} ", shows="3 marked")
+first.press(MARK_THREE, shows="3 marked")
 first.press("rCoastlines\r\r", shows="Open, 3 copies")
 first.press("p\r", shows="The list is in")
 first.press("\rs", shows="3 of 11 copies free")
 first.quit()
-second.press(f"{FALL}rRival\r\r", shows="reservations.csv has changed")
+second.press(f"{NEXT_FALL}rRival\r\r", shows="reservations.csv has changed")
 second.press("\rv", shows="0 reservations")
 second.quit()
 

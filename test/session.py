@@ -1,14 +1,28 @@
-"""Runs the built program, $PROGRAM, on a pseudo-terminal."""
+"""Runs the built program, $PROGRAM, on a pseudo-terminal, and has what the scripts share."""
 import fcntl
 import os
 import pty
 import re
 import select
+import shutil
 import struct
 import subprocess
 import termios
+from pathlib import Path
 
 TIMEOUT_SECONDS = 50
+SAMPLE = Path(__file__).resolve().parent.parent / "sample"
+
+DOWN = "\x1b[B"
+OKAFOR = "aokafor\r"
+NEXT_FALL = "d2027-09\r2027-11\r\r"
+
+# Marks Low Tide 1/5, Low Tide 2/5 and Salt Works 3/3.
+MARK_THREE = f"{OKAFOR}{NEXT_FALL} {DOWN} {DOWN * 4} "
+
+
+def copy_sample(folder):
+    shutil.copytree(SAMPLE, folder, ignore=shutil.ignore_patterns("reservations.csv"))
 
 
 def visible(output):

@@ -147,47 +147,51 @@ pub fn of_booking(
     }
   }
 
-  claimant = Claimant.party(booking.party)
   outward = Span { first: booking.span.first - booking.travel_days, last: booking.span.first - 1 }
   var stages: List<Commitment> = [
-    Commitment { span: outward, reason: :travel, claimant },
-    Commitment {
-      span: booking.span,
-      reason: if booking.kind is :loan { :loan } else { :promise },
-      claimant,
-    },
+    stage_of(booking, :travel, outward),
+    stage_of(booking, if booking.kind is :loan { :loan } else { :promise }, booking.span),
   ]
   last = booking.span.last else return stages
-  back = returns.return_day(piece, booking, today) else {
-    if piece.custody.latest().value is :in_transit(_) {
-      return stages + stays_after(piece, booking, last)
-    }
-
-    stages.push(Commitment {
-      span: Span { first: last + 1, last: none },
-      reason: :unreturned,
-      claimant,
-    })
-
-    return stages
-  }
-
-  homeward = Span { first: back - booking.travel_days + 1, last: back }
-  overstay = Span { first: last + 1, last: homeward.first - 1 }
-  if not overstay.is_empty() {
-    stages.push(Commitment { span: overstay, reason: :overstay, claimant })
-  }
-
-  stages.push(Commitment { span: homeward, reason: :travel, claimant })
-  if sees_light(booking) {
-    stages.push(Commitment {
-      span: Span { first: back + 1, last: back + rest_days },
-      reason: :rest,
-      claimant,
-    })
+  match outcome(piece, booking, today) {
+    :back_on(back) => add_return_and_rest(edit stages, booking, last, back, rest_days)
+    :kept_by_borrower =>
+      stages.push(stage_of(booking, :unreturned, Span { first: last + 1, last: none }))
+    :on_the_road => stages.append(stays_after(piece, booking, last))
   }
 
   stages
+}
+
+// What becomes of a copy after a booking's last day.
+type Outcome =
+  | back_on(Day)
+  | kept_by_borrower  // with no shipment out on record
+  | on_the_road       // on a shipment with no arrival date
+
+fn outcome(piece: Piece, booking: Booking, today: Day) -> Outcome {
+  if returns.return_day(piece, booking, today) is some(back) { return :back_on(back) }
+  match piece.custody.latest().value {
+    :held_by(_) => :kept_by_borrower
+    :in_transit(_) => :on_the_road
+  }
+}
+
+// If the copy is back late, the booking's travel days come last, after the days that it overstayed.
+fn add_return_and_rest(
+  edit stages: List<Commitment>,
+  booking: Booking,
+  last: Day,
+  back: Day,
+  rest_days: DayCount,
+) {
+  homeward = Span { first: back - booking.travel_days + 1, last: back }
+  overstay = Span { first: last + 1, last: homeward.first - 1 }
+  if not overstay.is_empty() { stages.push(stage_of(booking, :overstay, overstay)) }
+  stages.push(stage_of(booking, :travel, homeward))
+  if sees_light(booking) {
+    stages.push(stage_of(booking, :rest, Span { first: back + 1, last: back + rest_days }))
+  }
 }
 
 // Returns the stays between a booking's `last` day and a shipment with no arrival date. A stay with
@@ -234,14 +238,15 @@ fn stays_after(piece: Piece, booking: Booking, last: Day) -> List<Commitment> {
     first = if at == 0 { last + 1 } else { max(last + 1, changes[at].day) }
     span = Span { first, last: changes[at + 1].day - 1 }
     if span.is_empty() { continue }
-    stays.push(Commitment {
-      span,
-      reason: if booking.borrowers.has(holder) { :overstay } else { :unsent },
-      claimant: :party(booking.party),
-    })
+    reason: Reason = if booking.borrowers.has(holder) { :overstay } else { :unsent }
+    stays.push(stage_of(booking, reason, span))
   }
 
   stays
+}
+
+fn stage_of(booking: Booking, reason: Reason, span: Span) -> Commitment {
+  Commitment { span, reason, claimant: :party(booking.party) }
 }
 
 // A promise that names no exhibition only holds the copy, as for a buyer.

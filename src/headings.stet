@@ -1,24 +1,24 @@
-// What each page shows above its list, and the keys that belong to it.
+// What each page shows above its list.
 import extra/term_ui as ui
 import extra/tui { Style }
 import ./app { App }
 import ./availability { Proposal }
-import ./chart
+import ./chart { Window }
 import ./days
-import ./filter { Filter }
 import ./piece_page
 import ./pages
 import ./piece { Piece }
 
 const bold = Style { bold: true }
 
-pub fn show(edit app: App) {
+// Returns the days that the page's timelines show, if it has any.
+pub fn show(app: App) -> Window? {
   date_warning(app)
   register = app.register
   summary = app.current.listing.summary
   match app.current.page {
-    :search => search_heading(edit app)
-    :piece(id) => piece_heading(edit app, register.piece(id))
+    :search => search_heading(app)
+    :piece(id) => return piece_heading(app, register.piece(id))
     :party(id) => {
       party = register.party(id)
       headline(party.name, summary)
@@ -38,6 +38,8 @@ pub fn show(edit app: App) {
     }
     :reservations => headline("Reservations, newest first", summary)
   }
+
+  none
 }
 
 pub fn date_warning(app: App) {
@@ -53,7 +55,7 @@ fn headline(title: Str, summary: Str) {
   })
 }
 
-fn search_heading(edit app: App) {
+fn search_heading(app: App) {
   ui.row(gap: 2, () => {
     fact("Artist", app.filter.artist else "All")
     if not app.marks.is_empty() {
@@ -73,16 +75,6 @@ fn search_heading(edit app: App) {
   } else {
     fact("Dates", "Any")
   }
-
-  if ui.is_pressed(:char('a'), help: "artist") { app.ask_for_artist() }
-  if ui.is_pressed(:char('d'), help: "dates") { app.ask_for_dates() }
-  if app.filter.proposal is not none and ui.is_pressed(:char('u'), help: "unavailable") {
-    app.toggle_unavailable()
-  }
-
-  if app.filter != Filter {} and ui.is_pressed(:char('c'), help: "clear") { app.clear_filter() }
-  if ui.is_pressed(:char('o'), help: "owners") { app.open(:owners) }
-  if ui.is_pressed(:char('e'), help: "exhibitions") { app.open(:exhibitions) }
 }
 
 fn dates(proposal: Proposal) {
@@ -97,14 +89,14 @@ fn fact(title: Str, value: Str, style: Style = Style {}) {
   })
 }
 
-fn piece_heading(edit app: App, piece: Piece) {
+fn piece_heading(app: App, piece: Piece) -> Window {
   work = app.register.work(piece.work)
   caption = [work.artist, work.title, work.year, work.medium].filter(part => not part.is_empty())
   headline(caption.join(", "), "Rests {work.rest_days.with_noun("day", "days")}")
 
   verdict(app, piece)
   ui.separator()
-  timelines(edit app, piece)
+  timelines(app, piece)
 }
 
 fn verdict(app: App, piece: Piece) {
@@ -127,11 +119,10 @@ fn verdict(app: App, piece: Piece) {
   })
 }
 
-fn timelines(edit app: App, piece: Piece) {
+fn timelines(app: App, piece: Piece) -> Window {
   lanes = piece_page.lanes(app.register, piece, app.filter.proposal, app.today)
   marked = app.current.listing.rows[app.current.selected].day else app.today
-  zoom = app.current.zoom
-  window = chart.overview(lanes, app.today).zoomed(zoom, marked)
+  window = chart.overview(lanes, app.today).zoomed(app.current.zoom, marked)
   ui.canvas(height: :fixed(chart.height(lanes)), (edit frame) => {
     chart.draw(edit frame, lanes, window, app.today, marked)
   })
@@ -142,7 +133,5 @@ fn timelines(edit app: App, piece: Piece) {
     "Owner: {owner}   Whereabouts: {pages.whereabouts_text(app.register, piece, marked)}",
   )
   fact("", chart.legend, ui.theme().muted)
-
-  if window.can_halve() and ui.is_pressed(:char('+'), help: "zoom in") { app.zoom_to(zoom + 1) }
-  if zoom > 0 and ui.is_pressed(:char('-'), help: "zoom out") { app.zoom_to(zoom - 1) }
+  window
 }

@@ -1,17 +1,20 @@
-// What the screen shows, and what each key does.
+// What the screen shows, and what each key does on a page. A box has its own keys, in dialogs.
 import unicode
 import extra/term_ui as ui
 import extra/tui { Style }
 import ./app { App }
+import ./chart { Window }
 import ./days
 import ./dialogs
+import ./filter { Filter }
 import ./headings
 
 // This runs again after every key, so it changes the state only inside a handler.
 pub fn show(edit app: App) {
   title_bar(app)
+  var timelines: Window? = none
   ui.column(padding: (1, 0), () => {
-    headings.show(edit app)
+    timelines = headings.show(app)
     ui.separator()
     rows(edit app)
     ui.separator()
@@ -23,8 +26,17 @@ pub fn show(edit app: App) {
     ui.column(width: :fill, () => ui.key_help())
   })
 
-  if app.selected_link() is some(page) and ui.is_pressed(:enter, help: "open") { app.open(page) }
+  page_keys(edit app, timelines)
+  dialogs.show(edit app)
+}
+
+// The help lists the keys in the order that they're asked about, here and in the functions that
+// this calls. So moving a line changes the screen.
+fn page_keys(edit app: App, timelines: Window?) {
   if app.current.page is :search { search_keys(edit app) }
+  if timelines is some(window) { zoom_keys(edit app, window) }
+  if app.selected_link() is some(page) and ui.is_pressed(:enter, help: "open") { app.open(page) }
+  if app.current.page is :search { reserving_keys(edit app) }
   if app.chosen_reservation() is some(reservation) {
     if ui.is_pressed(:char('p'), help: "print list") { app.preview_list(reservation) }
     if ui.is_pressed(:char('d'), help: "deadline") { app.ask_for_deadline(reservation) }
@@ -42,10 +54,27 @@ pub fn show(edit app: App) {
   }
 
   if ui.is_pressed(:char('q'), help: "quit") { ui.quit() }
-  dialogs.show(edit app)
 }
 
 fn search_keys(edit app: App) {
+  if ui.is_pressed(:char('a'), help: "artist") { app.ask_for_artist() }
+  if ui.is_pressed(:char('d'), help: "dates") { app.ask_for_dates() }
+  if app.filter.proposal is not none and ui.is_pressed(:char('u'), help: "unavailable") {
+    app.toggle_unavailable()
+  }
+
+  if app.filter != Filter {} and ui.is_pressed(:char('c'), help: "clear") { app.clear_filter() }
+  if ui.is_pressed(:char('o'), help: "owners") { app.open(:owners) }
+  if ui.is_pressed(:char('e'), help: "exhibitions") { app.open(:exhibitions) }
+}
+
+fn zoom_keys(edit app: App, window: Window) {
+  zoom = app.current.zoom
+  if window.can_halve() and ui.is_pressed(:char('+'), help: "zoom in") { app.zoom_to(zoom + 1) }
+  if zoom > 0 and ui.is_pressed(:char('-'), help: "zoom out") { app.zoom_to(zoom - 1) }
+}
+
+fn reserving_keys(edit app: App) {
   if app.selected_offer() is not none and ui.is_pressed(:char(' '), help: "mark") {
     app.toggle_mark()
   }

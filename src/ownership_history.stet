@@ -44,24 +44,6 @@ pub fn ownership_history(register: Register, piece: Piece, today: Day) -> Printo
   lay_out(work, piece.number, credited, today, clues)
 }
 
-// Whatever the private owners are called, the same history is printed.
-pub proof fn private_names_leave_no_trace(
-  parties: [Party],
-  renamed: [Party],
-  piece: Piece,
-  today: Day,
-) {
-  require parties.size == renamed.size
-  require every at, party in parties {
-    if party.is_private { renamed[at].is_private } else { renamed[at] == party }
-  }
-
-  claim if credits(parties, piece, today) returns printed
-      and credits(renamed, piece, today) returns printed_if_renamed {
-    printed == printed_if_renamed
-  }
-}
-
 fn credits(parties: [Party], piece: Piece, today: Day) -> List<Credit> {
   spec changes = piece.ownership.changes
 

@@ -1,6 +1,6 @@
 // Words what's printed for people outside the gallery. This file has what histories and lists
 // share.
-part ownership_history, curator_list
+part ownership_history, curator_list, proofs/printouts
 
 import ./catalog { Party, Work }
 import ./days { Day, Span }

@@ -131,20 +131,6 @@ pub fn return_day(piece: Piece, booking: Booking, today: Day) -> Day? {
   max(last + booking.travel_days, try back)
 }
 
-// A copy is back on the same day, whatever reservations it's in.
-pub proof fn reservations_never_change_a_return(
-  piece: Piece,
-  other: Piece,
-  booking: Booking,
-  today: Day,
-  day: Int,
-) {
-  require identical(piece.ownership, other.ownership) and identical(piece.custody, other.custody)
-  require identical(piece.bookings, other.bookings)
-
-  claim is_back_by(piece, booking, today, day) == is_back_by(other, booking, today, day)
-}
-
 spec fn is_settled_by(piece: Piece, day: Day) -> Bool {
   piece.custody.latest().value is :held_by(_)
     and piece.custody.latest().day <= day

@@ -62,3 +62,17 @@ proof fn a_settled_copy_stays_as_it_is(piece: Piece, booking: Booking, last: Day
     }
   }
 }
+
+// A copy is back on the same day, whatever reservations it's in.
+pub proof fn reservations_never_change_a_return(
+  piece: Piece,
+  other: Piece,
+  booking: Booking,
+  today: Day,
+  day: Int,
+) {
+  require identical(piece.ownership, other.ownership) and identical(piece.custody, other.custody)
+  require identical(piece.bookings, other.bookings)
+
+  claim is_back_by(piece, booking, today, day) == is_back_by(other, booking, today, day)
+}

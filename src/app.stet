@@ -4,15 +4,17 @@ part saving
 import io
 import ./availability { Proposal }
 import ./days { Day }
-import ./filter { Filter, Form, Mistake }
+import ./filter { Filter }
 import ./freshness { Stale }
 import ./pages { Listing, Page, Row }
 import ./piece { Reservation }
 import ./printer
 import ./printouts { Printout }
 import ./privacy
+import ./proposal_form { Form, Mistake }
 import ./register { PieceId, Register }
 import ./reservation_file { Unsaved }
+import ./reservation_form
 import ./reserving { NoLongerFree, Refusal, Release }
 import ./storage { Storage }
 
@@ -34,15 +36,15 @@ pub data DatesForm {
 }
 
 pub data ReserveForm {
-  form: reserving.Form,
-  mistake: reserving.Mistake? = none,
+  form: reservation_form.Form,
+  mistake: reservation_form.Mistake? = none,
   editing: Text? = none,
 }
 
 pub data DeadlineForm {
   reservation: Reservation,
   typed: Text,
-  mistake: reserving.Mistake? = none,
+  mistake: reservation_form.Mistake? = none,
   editing: Text? = none,
 }
 

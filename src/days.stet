@@ -29,6 +29,13 @@ pub fn Span.text(self) -> Text {
 // Reads a date such as 2027-09-15.
 pub fn parse_day(text: Str) -> Day? { (try time.Date.parse(text)).day_number() }
 
+// Reads a day or a whole month, and returns its first and last days.
+pub fn parse_day_or_month(text: Str) -> (Day, Day)? {
+  if parse_day(text) is some(day) { return (day, day) }
+  month = try time.YearMonth.parse(text)
+  (month.first_day().day_number(), month.last_day().day_number())
+}
+
 pub fn parse_day_count(text: Str) -> DayCount? { DayCount.of(try text.parse_digits(10)) }
 
 pub fn date_of(day: Day) -> time.Date? { time.Date.from_day_number(try time.DayNumber.of(day)) }

@@ -1,6 +1,6 @@
 import ./app { DatesForm }
 import ./desk { Desk, disk_with_sample }
-import ./filter { Form }
+import ./proposal_form { Form }
 
 with Fs, Disk, FileInfo, FileControl = disk_with_sample()
 

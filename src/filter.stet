@@ -1,17 +1,14 @@
 // Narrows the register to one artist, and to the copies that are free for a proposal.
 import text_search
-import time
-import ./availability { Obstacle, Proposal }
+import ./availability { Proposal }
 import ./days { Day }
-import ./register { PieceId, Register }
+import ./register { PieceId, Register, Verdict }
 
 pub data Filter {
   artist: Text? = none,
   proposal: Proposal? = none,
   shows_unavailable: Bool = false,
 }
-
-pub data Match { id: PieceId, obstacle: Obstacle? }
 
 // The copy is in the register, and is by the artist if one is chosen.
 pub spec fn Filter.covers(self, register: Register, id: PieceId) -> Bool {
@@ -29,7 +26,7 @@ pub spec fn Filter.finds_free(self, register: Register, id: PieceId, today: Day)
 }
 
 // Returns the artist's copies, each with what keeps it from the proposal, if anything does.
-pub fn Filter.candidates(self, register: Register, today: Day) -> List<Match> {
+pub fn Filter.candidates(self, register: Register, today: Day) -> List<Verdict> {
   // They're all of the artist's copies and no others, each once, in the register's order.
   claim every at in 0..register.pieces.size {
     if @covers(register, PieceId(at)) {
@@ -55,7 +52,7 @@ pub fn Filter.candidates(self, register: Register, today: Day) -> List<Match> {
     (candidate.obstacle is none) == @finds_free(register, candidate.id, today)
   }
 
-  var found = List<Match>()
+  var found = List<Verdict>()
   for at, piece in register.pieces {
     if @artist is some(artist) and register.work(piece.work).artist != artist { continue }
     obstacle = if @proposal is some(proposal) {
@@ -64,7 +61,7 @@ pub fn Filter.candidates(self, register: Register, today: Day) -> List<Match> {
       none
     }
 
-    found.push(Match { id: PieceId(at), obstacle })
+    found.push(Verdict { id: PieceId(at), obstacle })
   }
 
   found
@@ -76,29 +73,4 @@ pub fn artists(register: Register, query: Str) -> List<Text> {
     .keys()
     .filter(artist => text_search.fold(artist).contains(text_search.fold(query.trim())))
     .sorted_by(artist => text_search.fold(artist))
-}
-
-// A proposal as it's being typed.
-pub data Form { opens: Text = "", closes: Text = "", travel_days: Text = "7" }
-
-pub table Mistake | message: Str {
-  bad_opening     | "Give the opening as 2027-09-15, or as 2027-09."
-  bad_closing     | "Give the closing as 2027-11-30, or as 2027-11."
-  backward        | "It can't close before it opens."
-  bad_travel      | "Give the travel as a whole number of days."
-}
-
-pub fn Form.proposal(self) -> Proposal {
-  (opens, _) = first_and_last(@opens.trim()) else fail Mistake.bad_opening
-  (_, closes) = first_and_last(@closes.trim()) else fail Mistake.bad_closing
-  if closes < opens { fail Mistake.backward }
-  travel_days = days.parse_day_count(@travel_days.trim()) else fail Mistake.bad_travel
-  Proposal { opens, closes, travel_days }
-}
-
-// Reads a day or a whole month.
-pub fn first_and_last(text: Str) -> (Day, Day)? {
-  if days.parse_day(text) is some(day) { return (day, day) }
-  month = try time.YearMonth.parse(text)
-  (month.first_day().day_number(), month.last_day().day_number())
 }

@@ -5,9 +5,9 @@ import ./app { App }
 import ./availability { Proposal }
 import ./chart { Window }
 import ./days
-import ./piece_page
 import ./pages
 import ./piece { Piece }
+import ./piece_page
 
 const bold = Style { bold: true }
 

@@ -1,10 +1,10 @@
 // What each page of the browser lists. This module words the rows, and the view draws them.
 import ./catalog { ExhibitionId, PartyId }
 import ./days { Day }
-import ./filter { Filter, Match }
-import ./piece_page
+import ./filter { Filter }
 import ./piece { Piece, Reservation }
-import ./register { PieceId, Register }
+import ./piece_page
+import ./register { PieceId, Register, Verdict }
 import ./related
 import ./reservation_pages
 
@@ -138,7 +138,7 @@ fn search(register: Register, filter: Filter, today: Day) -> Listing {
 
 fn search_row(
   register: Register,
-  found: Match,
+  found: Verdict,
   first_column: Size,
   shows_status: Bool,
   today: Day,

@@ -37,6 +37,9 @@ pub fn Register.borrowers(self, party: PartyId, exhibition: ExhibitionId?) -> Li
   found.filter(id => not @party(id).is_gallery)
 }
 
+// A copy, and what keeps it from some dates, if anything does.
+pub data Verdict { id: PieceId, obstacle: Obstacle? }
+
 pub fn Register.obstacle(self, piece: Piece, proposal: Proposal, today: Day) -> Obstacle? {
   availability.obstacle(piece, @work(piece.work).rest_days, proposal, today)
 }

@@ -2,7 +2,7 @@ import file_details
 import ./desk { disk_with_sample, reservations_path }
 import ./fixtures { coastlines, day }
 import ./load
-import ./reserving { Form }
+import ./reservation_form { Form }
 import ./sample
 
 with Fs, Disk, FileInfo, FileControl = disk_with_sample()

@@ -2,12 +2,10 @@
 part proofs/reserving
 
 import ./availability { Proposal }
-import ./days { Day }
-import ./filter { Match }
-import ./piece { Piece, Reservation }
-import ./register { PieceId, Register }
-import ./sheet
 import ./commitments
+import ./days { Day }
+import ./piece { Piece, Reservation }
+import ./register { PieceId, Register, Verdict }
 
 pub table State | label: Str {
   lapsed        | "Lapsed"
@@ -16,7 +14,7 @@ pub table State | label: Str {
 }
 
 // A reservation's copies in the register's order, each with whatever else now keeps it from going.
-pub data Standing { reservation: Reservation, copies: List<Match> }
+pub data Standing { reservation: Reservation, copies: List<Verdict> }
 
 pub spec fn holds(piece: Piece, number: Int) -> Bool {
   any reservation in piece.reservations { reservation.number == number }
@@ -63,7 +61,7 @@ pub fn standing(register: Register, reservation: Reservation, today: Day) -> Sta
     (found.obstacle is none) == can_go(register, found.id, reservation, today)
   }
 
-  var copies = List<Match>()
+  var copies = List<Verdict>()
   for at, piece in register.pieces {
     if piece.is_in(reservation.number) {
       copies.push(judge(register, PieceId(at), reservation, today))
@@ -86,7 +84,7 @@ pub fn standings(register: Register, today: Day) -> List<Standing> {
   found.values().sorted_by(entry => -entry.reservation.number)
 }
 
-fn judge(register: Register, id: PieceId, reservation: Reservation, today: Day) -> Match {
+fn judge(register: Register, id: PieceId, reservation: Reservation, today: Day) -> Verdict {
   claim result.id == id and (result.obstacle is none) == can_go(register, id, reservation, today)
 
   var piece = copy register.piece(id)
@@ -104,7 +102,7 @@ fn judge(register: Register, id: PieceId, reservation: Reservation, today: Day) 
     commitments.is_with_shipper(piece, day) == commitments.is_with_shipper(whole, day)
   }
 
-  Match { id, obstacle: register.obstacle(piece, reservation.proposal, today) }
+  Verdict { id, obstacle: register.obstacle(piece, reservation.proposal, today) }
 }
 
 pub fn Standing.state(self, today: Day) -> State {
@@ -298,68 +296,4 @@ spec fn leaves_room(
       theirs.opens - mine.closes > gap or mine.opens - theirs.closes > gap
     }
   }
-}
-
-// A request as it's being typed.
-pub data Form { ids: List<PieceId>, proposal: Proposal, name: Text = "", deadline: Text }
-
-const usual_days_to_decide = 30
-
-fn usual_deadline(proposal: Proposal, today: Day) -> Day {
-  min(today + usual_days_to_decide, proposal.trip().first)
-}
-
-pub data LeavingDayPassed { leaves: Day }
-
-pub fn LeavingDayPassed.message(self) -> Text {
-  "This reservation's leaving day has passed. It was {days.date_text(@leaves)}."
-}
-
-// Returns what the deadline box starts as. It fails if no day could be accepted there.
-pub fn suggested_deadline(reservation: Reservation, today: Day) -> Day {
-  leaves = reservation.proposal.trip().first
-  if leaves < today { fail LeavingDayPassed { leaves } }
-  if reservation.has_lapsed(today) {
-    usual_deadline(reservation.proposal, today)
-  } else {
-    reservation.deadline
-  }
-}
-
-pub fn Form.new(take ids: List<PieceId>, proposal: Proposal, today: Day) -> Form {
-  Form { ids, proposal, deadline: days.date_text(usual_deadline(proposal, today)) }
-}
-
-pub table Mistake | message: Str {
-  blank_name      | "Give the reservation a name."
-  bad_deadline    | "Give the deadline as 2027-02-06, or as 2027-02."
-  early_deadline  | "The deadline can't be before today."
-  late_deadline   | "The deadline can't be after the day of leaving."
-}
-
-pub fn Form.request(self, today: Day) -> Request {
-  claim if succeeds {
-    result.ids == @ids
-      and result.proposal == @proposal
-      and not result.name.is_empty()
-      and today <= result.deadline <= @proposal.opens - @proposal.travel_days
-  }
-
-  name = sheet.as_cell(@name)
-  if name.is_empty() { fail Mistake.blank_name }
-  deadline = parse_deadline(@deadline, @proposal, today)
-  Request { ids: @ids, proposal: @proposal, name, deadline }
-}
-
-pub fn parse_deadline(typed: Str, proposal: Proposal, today: Day) -> Day {
-  // It takes any day from today to the day of leaving, and no other.
-  spec named = filter.first_and_last(typed.trim())
-  claim succeeds
-    == (named is some((_, last)) and today <= last <= proposal.opens - proposal.travel_days)
-  claim if succeeds { named is some((_, last)) and result == last }
-
-  (_, deadline) = filter.first_and_last(typed.trim()) else fail Mistake.bad_deadline
-  if deadline < today { fail Mistake.early_deadline }
-  if deadline > proposal.trip().first { fail Mistake.late_deadline }
-  deadline
 }

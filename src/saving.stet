@@ -19,11 +19,11 @@ pub fn App.ask_to_reserve(edit self, proposal: Proposal) {
     return @refuse(:reserve, reason.message)
   }
 
-  @dialog = :reserve(ReserveForm { form: reserving.Form(ids, proposal, @today) })
+  @dialog = :reserve(ReserveForm { form: reservation_form.Form(ids, proposal, @today) })
 }
 
 pub fn App.ask_for_deadline(edit self, reservation: Reservation) {
-  deadline = reserving.suggested_deadline(reservation, @today) catch e {
+  deadline = reservation_form.suggested_deadline(reservation, @today) catch e {
     return @refuse(:change_deadline, e.message())
   }
 
@@ -65,7 +65,7 @@ pub fn App.preview_list(edit self, reservation: Reservation) {
 fn App.attempt(
   edit self,
   action: Action,
-  save: fn(edit App) fails reserving.Mistake | Refusal | NoLongerFree | Unsaved | io.Error,
+  save: fn(edit App) fails reservation_form.Mistake | Refusal | NoLongerFree | Unsaved | io.Error,
 ) {
   {
     @check_date()
@@ -75,7 +75,7 @@ fn App.attempt(
     save(edit self)
   } catch e {
     match e {
-      reserving.Mistake(mistake) => @show_mistake(mistake)
+      reservation_form.Mistake(mistake) => @show_mistake(mistake)
       Stale(stale) => @refuse(action, stale.message())
       Refusal(refusal) => @refuse(action, refusal.message)
       NoLongerFree(taken) => @refuse(action, taken.message())
@@ -85,7 +85,7 @@ fn App.attempt(
   }
 }
 
-fn App.show_mistake(edit self, mistake: reserving.Mistake) {
+fn App.show_mistake(edit self, mistake: reservation_form.Mistake) {
   if edit @dialog is some(:reserve(box)) { box.mistake = mistake }
   if edit @dialog is some(:deadline(box)) { box.mistake = mistake }
 }
@@ -99,7 +99,7 @@ pub fn App.check_date(self) {
   if day != @today { fail Stale.new_date }
 }
 
-pub fn App.reserve(edit self, form: reserving.Form) {
+pub fn App.reserve(edit self, form: reservation_form.Form) {
   claim identical(@register, old @register) or reservation_file.save returned _
 
   @attempt(:reserve, (edit app) => {
@@ -117,7 +117,7 @@ pub fn App.change_deadline(edit self, reservation: Reservation, typed: Str) {
   claim identical(@register, old @register) or reservation_file.save returned _
 
   @attempt(:change_deadline, (edit app) => {
-    deadline = reserving.parse_deadline(typed, reservation.proposal, app.today)
+    deadline = reservation_form.parse_deadline(typed, reservation.proposal, app.today)
     var next = copy app.register.value
     reserving.change_deadline(edit next, reservation, deadline, app.today)
     app.commit(next, app.storage.reservations.with_deadline(reservation.number, deadline))

@@ -1,8 +1,24 @@
 #!/usr/bin/env python3
 """Answers a curator's request from the sample gallery, with the built program."""
 from pathlib import Path
+from textwrap import indent
 
-from session import NEXT_FALL, OKAFOR, SAMPLE, Session
+from session import DOWN, NEXT_FALL, OKAFOR, SAMPLE, Session, copy_sample
+
+# First comes the example in README.md, key for key.
+copy_sample("gallery")
+session = Session("gallery", "--today", "2027-01-07")
+session.press(OKAFOR, shows="11 copies")
+session.press(NEXT_FALL, shows="6 of 11 copies free")
+session.press(f" {DOWN} ", shows="2 marked")
+session.press("rCoastlines\r\r", shows="Open, 2 copies")
+session.press("p\r", shows="The list is in")
+session.press("\r", shows="Deadline 2027-02-06")
+session.quit()
+
+readme = (SAMPLE.parent / "README.md").read_text(encoding="utf-8")
+curator_list = Path("histories/reservation-1.txt").read_text(encoding="utf-8")
+assert f":\n\n{indent(curator_list, '    ')}\n" in readme and curator_list.count("Lender") == 2, curator_list
 
 session = Session(SAMPLE, "--today", "2027-01-07")
 session.press(OKAFOR, shows="11 copies")
